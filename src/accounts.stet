@@ -1,14 +1,27 @@
-// Logging in and out.
-import server/http { Anyone, NoLimit, Request, Response, SignedIn }
+// Members. Nobody joins by themselves, since any member can book the lab's capacity and release
+// its disks. An engineer invites them with a code, and they choose their own password.
+import json { Json }
+import server/account
+import server/auth
+import server/http { Anyone, NoLimit, Request, Response, SignedIn, Staff }
 import server/members
+import server/password_reset
 import server/verbs { Verbs }
+import ./access { Role }
 import ./state { database }
 
 pub fn add_routes(edit router: http.Router<Text>) {
   router.write("POST /logout", log_out)
+  router.read("GET /members", list)
+  router.write("POST /members", invite)
+  router.write("PUT /members/:id/role", set_role)
+  router.write("DELETE /members/:id", remove)
 
   // These hash a password, so they get a longer time limit.
-  router.with(members.slow, group => { group.write("POST /login", log_in) })
+  router.with(members.slow, group => {
+    group.write("POST /join", join)
+    group.write("POST /login", log_in)
+  })
 }
 
 // server/members limits the rate of logins itself.
@@ -18,4 +31,53 @@ fn log_in(_: Anyone<NoLimit>, request: Request) -> Response {
 
 fn log_out(caller: SignedIn<Text>, request: Request) -> Response {
   members.log_out(request, caller, database)
+}
+
+data MemberReply is Json { id: Text, name: Text, role: Text }
+data MembersReply is Json { members: List<MemberReply> }
+
+fn member_reply(member: members.Member) -> MemberReply {
+  role = Role.all.first_where(role => role.rank == member.role) else panic("a rank has no role")
+  MemberReply { id: member.id, name: member.name, role: role.name }
+}
+
+fn list(_: SignedIn<Text>) -> MembersReply {
+  MembersReply { members: database.members().list().items.map(member_reply) }
+}
+
+data Invitation is Json { name: Text }
+
+fn invite(engineer: Staff<Text>, request: Request, invitation: Invitation) -> Response {
+  code = auth.new_token()
+  permission = members.as_staff(engineer)
+  response = database.write(request, engineer, (_, tx) => {
+    member = password_reset.invite_by_hand(edit tx, invitation.name, code, permission, database)
+    http.json_of(201, member_reply(member))
+  })
+
+  response.with_token("code", code)
+}
+
+data Joining is Json { code: Text, password: account.Password }
+
+// server/password_reset limits the rate of tries itself.
+fn join(_: Anyone<NoLimit>, request: Request, form: Joining) -> Response {
+  password_reset.finish(request, form.code, form.password, database, (_, _) => http.empty(204))
+}
+
+data RoleForm is Json { role: Role }
+
+fn set_role(engineer: Staff<Text>, request: Request, id: Str, form: RoleForm) -> Response {
+  database.write(request, engineer, (_, tx) => {
+    members.set_role(edit tx, id, form.role.rank, members.as_staff(engineer), database)
+    http.empty(204)
+  })
+}
+
+// The member's bookings stay, since their footage still needs its space.
+fn remove(engineer: Staff<Text>, request: Request, id: Str) -> Response {
+  database.write(request, engineer, (_, tx) => {
+    members.remove_account(edit tx, id, members.as_staff(engineer), database)
+    http.empty(204)
+  })
 }

@@ -2,12 +2,18 @@
 import server/access_test { Customer }
 import server/request_search
 import server/scenarios
-import ./scene { log_in, put_link, with_server }
+import ./scene { add_member, signed_in, member_id, put_link, with_server }
 
 fn set_up_lab(name: Str) -> Customer {
-  ada = log_in("ada")
+  ada = signed_in("ada")
   _ = put_link(ada, name, "set", name, 10)
-  Customer { people: [ada] }
+  crew = add_member(name)
+  _ = add_member("{name}2")
+  _ = ada.put("/members/{member_id("{name}2")}/role", `{"role":"engineer"}`)
+  Customer {
+    people: [ada, crew],
+    refused: [(crew, "PUT DELETE /links/*"), (crew, "POST PUT DELETE /members/*")],
+  }
 }
 
 test "each route admits only those who may use it" with scenarios {
