@@ -13,3 +13,9 @@ pub type ByteCount = Int where 1 <= it <= 1_000_000_000_000_000
 
 // In bytes per second, up to a terabyte.
 pub type Speed = Int where 1 <= it <= 1_000_000_000_000
+
+// The last second of the year 9999, after which RFC 3339 can't name a time.
+pub const end_of_time = 253_402_300_799
+
+// A time, in whole seconds since the start of 1970.
+pub type Second = Int where 0 <= it <= end_of_time
