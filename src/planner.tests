@@ -1,3 +1,4 @@
+import random
 import ./units { end_of_time }
 
 fn span_of(from: Second, until: Second, amount: Int) -> Span { Span { from, until, amount } }
@@ -63,4 +64,82 @@ test "the search gets through a mesh that has billions of routes" {
   }
 
   expect route_taken(links)?.size == 3
+}
+
+// A slow model, which tries every route and every start, a second at a time. It calls nothing of
+// the planner's.
+
+fn model_free(ledger: Ledger, second: Int) -> Int {
+  ledger.capacity
+    - ledger.booked.sum(span => if span.from <= second < span.until { span.amount } else { 0 })
+}
+
+fn model_routes(links: [BookedLink], sites: [Text]) -> List<List<Size>> {
+  site = sites[sites.size - 1]
+  if site == "lab" { return [[]] }
+  var routes = List<List<Size>>()
+  for i, link in links {
+    if link.from == site and not sites.has(link.to) {
+      for rest in model_routes(links, sites + [link.to]) { routes.push([i] + rest) }
+    }
+  }
+
+  routes
+}
+
+// Random bookings are over by this time, so there's no reason to start any later.
+const all_clear = 40
+
+fn model_finish(links: [BookedLink], route: [Size], disk: Ledger, job: Job) -> Int? {
+  var finishes = List<Int>()
+  for start in job.ready..=all_clear {
+    var moved = 0, second: Int = start
+    while moved < job.size {
+      moved += route.map(i => max(model_free(links[i].ledger, second), 0)).min()
+        else panic("no links")
+      second += 1
+    }
+
+    has_space = every held in start..second + job.backup_seconds {
+      model_free(disk, held) >= job.size
+    }
+
+    if has_space { finishes.push(second) }
+  }
+
+  finishes.min()
+}
+
+fn random_ledger(edit rng: random.Rng, capacity: Int) -> Ledger {
+  var ledger = Ledger { capacity }
+  for _ in 0..rng.below(5) {
+    from = rng.below(all_clear - 10)
+    ledger.booked.push(span_of(from, from + 1 + rng.below(10), 1 + rng.below(capacity)))
+  }
+
+  ledger
+}
+
+test "on small networks, the completion is the earliest there is" (seed: u32) {
+  var rng = random.new(seed)
+  sites = ["set", "hub", "roof", "lab"]
+  for _ in 0..20 {
+    var links = List<BookedLink>()
+    for _ in 0..4 + rng.below(7) {
+      (from, to, capacity) = (sites[rng.below(4)], sites[rng.below(4)], 1 + rng.below(9))
+      links.push(link_of(from, to, capacity, random_ledger(edit rng, capacity).booked))
+    }
+
+    disk = random_ledger(edit rng, 40)
+    job = Job { size: 1 + rng.below(42), ready: rng.below(20), backup_seconds: rng.below(6) }
+    wanted = Wanted { source: "set", destination: "lab", job, deadline: rng.below(70) }
+    routes = model_routes(links, ["set"])
+    earliest = routes.filter_map(route => model_finish(links, route, disk, job)).min()
+    match plan_transfer(links, disk, wanted) {
+      :planned(plan) => expect routes.has(plan.route) and plan.steps.last()?.until == earliest
+      :too_late(finish) => expect earliest == finish
+      :no_route => expect routes.is_empty()
+      :no_room => expect not routes.is_empty() and earliest is none
+    }
+  }
 }
