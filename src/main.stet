@@ -11,12 +11,14 @@ import server/members
 import server/saved_state
 import ./access { Role }
 import ./accounts
+import ./disks
 import ./links
 import ./state { database }
 
 fn add_routes(edit router: http.Router<Text>) {
   accounts.add_routes(edit router)
   links.add_routes(edit router)
+  disks.add_routes(edit router)
   router.health("/healthz", () => true)
 }
 
@@ -31,7 +33,7 @@ pub fn main() {
   http_config = http.Config {
     max_body: 65_536,
     staff_role: Role.engineer.rank,
-    logged_params: ["id", "name"],
+    logged_params: ["id", "name", "site"],
   }
 
   // Check the settings first, since opening the data may upgrade it, and that can't be undone.

@@ -2,17 +2,22 @@
 import server/access_test { Customer }
 import server/request_search
 import server/scenarios
-import ./scene { add_member, signed_in, member_id, put_link, with_server }
+import ./scene { add_member, signed_in, member_id, put_disk, put_link, with_server }
 
 fn set_up_lab(name: Str) -> Customer {
   ada = signed_in("ada")
   _ = put_link(ada, name, "set", name, 10)
+  _ = put_disk(ada, name, 1000, 100)
   crew = add_member(name)
   _ = add_member("{name}2")
   _ = ada.put("/members/{member_id("{name}2")}/role", `{"role":"engineer"}`)
   Customer {
     people: [ada, crew],
-    refused: [(crew, "PUT DELETE /links/*"), (crew, "POST PUT DELETE /members/*")],
+    refused: [
+      (crew, "PUT DELETE /links/*"),
+      (crew, "PUT DELETE /disks/*"),
+      (crew, "POST PUT DELETE /members/*"),
+    ],
   }
 }
 

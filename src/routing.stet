@@ -22,11 +22,20 @@ fn is_better(a: Candidate, b: Candidate) -> Bool {
 }
 
 // Returns positions in `links`, or none if no links lead from the source to the destination.
-pub fn quickest_route(links: [BookedLink], source: Str, destination: Str, windows: [Span], size: ByteCount) -> List<Size>? {
+pub fn quickest_route(
+  links: [BookedLink],
+  source: Str,
+  destination: Str,
+  windows: [Span],
+  size: ByteCount,
+) -> List<Size>? {
   free = links.map(link => link.ledger.free())
   unlimited: List<Span> = [Span { from: 0, until: end_of_time, amount: Int.max_value() }]
   var candidates = Heap<Candidate>(), visits = Map<Text, Int>()
-  candidates.push(Candidate { route: [], finish: 0, speeds_before_last_link: Frozen.of(unlimited) }, is_better)
+  candidates.push(
+    Candidate { route: [], finish: 0, speeds_before_last_link: Frozen.of(unlimited) },
+    is_better,
+  )
 
   while candidates.pop(is_better) is some(best) {
     last = best.route.last()
@@ -43,7 +52,10 @@ pub fn quickest_route(links: [BookedLink], source: Str, destination: Str, window
     for i, link in links {
       if link.from != site or best.route.any(used => links[used].from == link.to) { continue }
       finish = finish_time(schedule.narrowest(speeds, free[i]), windows, size)
-      candidates.push(Candidate { route: best.route + [i], finish, speeds_before_last_link: speeds }, is_better)
+      candidates.push(
+        Candidate { route: best.route + [i], finish, speeds_before_last_link: speeds },
+        is_better,
+      )
     }
   }
 

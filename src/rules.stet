@@ -6,8 +6,9 @@ import ./access
 import ./state { State }
 
 pub fn guard_change(before: State, after: State, edit tx: Tx) {
-  State { links: _ } = after  // A new table won't compile until it's listed here.
+  State { links: _, disks: _ } = after  // A new table won't compile until it's listed here.
   guard_links(before, after, edit tx)
+  guard_disks(before, after, edit tx)
 }
 
 fn guard_links(before: State, after: State, edit tx: Tx) {
@@ -18,5 +19,16 @@ fn guard_links(before: State, after: State, edit tx: Tx) {
     "the quota of links",
     after.links.size() <= 200,
     message: "A lab can have at most 200 links.",
+  )
+}
+
+fn guard_disks(before: State, after: State, edit tx: Tx) {
+  by_engineer = after.disks.all_changes(before.disks, (_, _, _) => access.is_engineer(tx.role))
+  tx.guard_rule("only an engineer changes a disk", by_engineer)
+
+  tx.guard_rule(
+    "the quota of disks",
+    after.disks.size() <= 200,
+    message: "A lab can have at most 200 disks.",
   )
 }

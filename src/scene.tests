@@ -32,3 +32,8 @@ pub fn put_link(client: TestClient, name: Str, from: Str, to: Str, speed: Int) -
   form = json.object().put("from", from).put("to", to).put("bytes_per_second", speed)
   client.put("/links/{name}", form.finish())
 }
+
+pub fn put_disk(client: TestClient, site: Str, capacity: Int, backup_speed: Int) -> Reply {
+  form = json.object().put("capacity_bytes", capacity).put("backup_bytes_per_second", backup_speed)
+  client.put("/disks/{site}", form.finish())
+}

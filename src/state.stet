@@ -3,12 +3,26 @@
 import server/saved_state { Tx }
 import server/store
 import ./rules
-import ./units { Name, Speed }
+import ./units { ByteCount, Name, Speed }
 
 // A link carries footage one way. A cable that works both ways is two links.
 pub data Link { from: Name, to: Name, capacity: Speed }
 
-pub type State { pub links: store.Table<Text, Link> = store.Table() }
+// `backup_speed` is how fast one copy is made from the disk.
+pub data StagingDisk { capacity: ByteCount, backup_speed: Speed }
+
+// How long it should take to make both copies, one after the other.
+pub fn StagingDisk.backup_seconds(self, size: ByteCount) -> Size {
+  claim (result - 1) * @backup_speed < 2 * size <= result * @backup_speed
+
+  (2 * size).ceil_div(@backup_speed)
+}
+
+pub type State {
+  pub links: store.Table<Text, Link> = store.Table(),         // by name
+  pub disks: store.Table<Text, StagingDisk> = store.Table(),  // by site
+}
+
 pub State is store.Tables
 
 pub const database = saved_state.Database<State>.new()
