@@ -14,11 +14,13 @@ import ./accounts
 import ./disks
 import ./links
 import ./state { database }
+import ./transfers
 
 fn add_routes(edit router: http.Router<Text>) {
   accounts.add_routes(edit router)
   links.add_routes(edit router)
   disks.add_routes(edit router)
+  transfers.add_routes(edit router)
   router.health("/healthz", () => true)
 }
 

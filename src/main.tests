@@ -2,7 +2,7 @@
 import server/access_test { Customer }
 import server/request_search
 import server/scenarios
-import ./scene { add_member, signed_in, member_id, put_disk, put_link, with_server }
+import ./scene { add_member, ask_for, at, signed_in, member_id, put_disk, put_link, with_server }
 
 fn set_up_lab(name: Str) -> Customer {
   ada = signed_in("ada")
@@ -11,6 +11,7 @@ fn set_up_lab(name: Str) -> Customer {
   crew = add_member(name)
   _ = add_member("{name}2")
   _ = ada.put("/members/{member_id("{name}2")}/role", `{"role":"engineer"}`)
+  _ = ask_for(crew, 600, "set", name, at(0), at(9000))
   Customer {
     people: [ada, crew],
     refused: [

@@ -6,7 +6,8 @@ import ./access
 import ./state { State }
 
 pub fn guard_change(before: State, after: State, edit tx: Tx) {
-  State { links: _, disks: _ } = after  // A new table won't compile until it's listed here.
+  // A new table won't compile until it's listed here.
+  State { links: _, disks: _, bookings: _ } = after
   guard_links(before, after, edit tx)
   guard_disks(before, after, edit tx)
 }

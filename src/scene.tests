@@ -1,5 +1,6 @@
 // Helpers for the tests that run the real server on a simulated network, disk and clock.
 import json
+import time
 import server/scenarios { Reply, TestClient, anonymous, as_user }
 import ./main
 
@@ -36,4 +37,36 @@ pub fn put_link(client: TestClient, name: Str, from: Str, to: Str, speed: Int) -
 pub fn put_disk(client: TestClient, site: Str, capacity: Int, backup_speed: Int) -> Reply {
   form = json.object().put("capacity_bytes", capacity).put("backup_bytes_per_second", backup_speed)
   client.put("/disks/{site}", form.finish())
+}
+
+// Returns the admin of a lab that has one link, of 10 bytes a second from "set" to "lab". The disk
+// there holds 1,000 bytes, and its backups take a second for every 50.
+pub fn open_lab() -> TestClient {
+  ada = signed_in("ada")
+  expect put_link(ada, "fiber", "set", "lab", 10).status() == 200
+  expect put_disk(ada, "lab", 1000, 100).status() == 200
+  ada
+}
+
+// Tests count their seconds from 10:00, which is about an hour after a scene begins.
+fn moment_at(second: Int) -> Moment {
+  (time.parse("2027-03-01T10:00:00Z") else panic("that's a time")) + 1s * second
+}
+
+pub fn at(second: Int) -> Text { "{time.Timestamp.of(moment_at(second))}" }
+
+pub fn ask_for(
+  client: TestClient,
+  size: Int,
+  source: Str,
+  destination: Str,
+  ready: Str,
+  deadline: Str,
+) -> Reply {
+  form = json.object().put("size_bytes", size).put("source", source).put("destination", destination)
+  client.post("/transfers", form.put("ready", ready).put("deadline", deadline).finish())
+}
+
+pub fn request_transfer(client: TestClient, size: Int, ready: Int, deadline: Int = 9000) -> Reply {
+  ask_for(client, size, "set", "lab", at(ready), at(deadline))
 }

@@ -2,6 +2,7 @@
 // response is sent.
 import server/saved_state { Tx }
 import server/store
+import ./booking { Booking }
 import ./rules
 import ./units { ByteCount, Name, Speed }
 
@@ -18,9 +19,19 @@ pub fn StagingDisk.backup_seconds(self, size: ByteCount) -> Size {
   (2 * size).ceil_div(@backup_speed)
 }
 
+pub data BookingIndexes { open_by_start: store.Index<Int>, open_by_disk: store.Index<Text> }
+
+pub BookingIndexes is store.Indexes<Text, Booking> {
+  fn add_keys(edit self, _id: Text, booking: Booking) {
+    @open_by_start.add(booking.reserved.start())
+    @open_by_disk.add(booking.reserved.transfer.destination)
+  }
+}
+
 pub type State {
   pub links: store.Table<Text, Link> = store.Table(),         // by name
   pub disks: store.Table<Text, StagingDisk> = store.Table(),  // by site
+  pub bookings: store.Table<Text, Booking, store.InMemory, BookingIndexes> = store.Table(),
 }
 
 pub State is store.Tables

@@ -1,0 +1,46 @@
+// How bookings are shown to callers.
+import json { Json }
+import time { Timestamp }
+import ./booking { Booking }
+import ./units { Second }
+
+data StepReply { from: Timestamp, until: Timestamp, bytes_per_second: Int }
+
+pub data Details is Json {
+  id: Text,
+  booked_by: Text,
+  size_bytes: Int,
+  source: Text,
+  destination: Text,
+  ready: Timestamp,
+  deadline: Timestamp,
+  start: Timestamp,
+  completion: Timestamp,
+  backups_due: Timestamp,
+  route: List<Text>,
+  steps: List<StepReply>,
+}
+
+pub fn timestamp(second: Second) -> Timestamp { Timestamp.of(Moment.from_seconds(second)) }
+
+pub fn details(id: Str, booking: Booking) -> Details {
+  reserved = booking.reserved
+  Details {
+    id,
+    booked_by: reserved.owner,
+    size_bytes: reserved.transfer.size,
+    source: reserved.transfer.source,
+    destination: reserved.transfer.destination,
+    ready: Timestamp.of(reserved.transfer.ready),
+    deadline: Timestamp.of(reserved.transfer.deadline),
+    start: timestamp(reserved.start()),
+    completion: timestamp(reserved.completion()),
+    backups_due: timestamp(reserved.hold.until),
+    route: reserved.route,
+    steps: reserved.steps.map(step => StepReply {
+      from: timestamp(step.from),
+      until: timestamp(step.until),
+      bytes_per_second: step.amount,
+    }),
+  }
+}

@@ -1,0 +1,94 @@
+// The routes for booking transfers and following them.
+import error
+import json { Json }
+import time { Timestamp }
+import server/http { Request, Response, SignedIn }
+import server/verbs { Verbs }
+import ./booking { Booking, Reservation, Transfer }
+import ./planner
+import ./schedule { Job }
+import ./state { database, State }
+import ./transfer_replies { Details, details, timestamp }
+import ./units { ByteCount, Name, Second }
+import ./usage
+
+pub fn add_routes(edit router: http.Router<Text>) {
+  router.write("POST /transfers", book)
+  router.read("GET /transfers/:id", show)
+}
+
+data TransferForm is Json {
+  size_bytes: ByteCount,
+  source: Name,
+  destination: Name,
+  ready: Timestamp,  // Unlike a Moment, this refuses a year that a reply couldn't show.
+  deadline: Timestamp,
+}
+
+// Planning and saving are one change, so two callers can't be given the same capacity.
+fn book(caller: SignedIn<Text>, request: Request, form: TransferForm) -> Response {
+  TransferForm { size_bytes, source, destination, .. } = form
+  (ready, deadline) = (form.ready.moment(), form.deadline.moment())
+  error.check(
+    source != destination,
+    "the source and the destination have to differ",
+    code: "same_site",
+  )
+  error.check(ready < deadline, "the deadline has to be after the ready time", code: "bad_deadline")
+  transfer = Transfer { size: size_bytes, source, destination, ready, deadline }
+
+  database.write(request, caller, (state, tx) => {
+    reserved = reserve(state, transfer, tx.user_id, tx.now) catch Refusal(refusal) {
+      return http.json(409, json.encode(refusal))
+    }
+
+    (id, booking) = (tx.new_id(), Booking { reserved })
+    state.bookings.insert(id, booking)
+    http.json_of(201, details(id, booking))
+  })
+}
+
+// The server's usual error, with the earliest completion if one was found.
+data Refusal { error: Text, message: Text, earliest_completion: Timestamp? = none }
+Refusal is Json { writes_null = true }
+
+const no_disk = Refusal { error: "no_disk", message: "the destination has no staging disk" }
+const too_large = Refusal { error: "too_large", message: "the footage is larger than the disk" }
+
+const no_route = Refusal {
+  error: "no_route",
+  message: "no links lead from the source to the destination",
+}
+
+const too_late = Refusal { error: "too_late", message: "no plan was found that meets the deadline" }
+
+const no_room = Refusal {
+  error: "no_room",
+  message: "overdue backups hold the disk space, or the work would outlast the year 9999",
+}
+
+fn reserve(state: State, transfer: Transfer, owner: Str, now: Moment) -> Reservation {
+  Transfer { size, source, destination, .. } = transfer
+  disk = state.disks.get(destination) else fail no_disk
+  if size > disk.capacity { fail too_large }
+
+  // Plans are in whole seconds, so the ready time is rounded up and the deadline down.
+  ready = Second.of(max(transfer.ready, now).round_up(1s).seconds()) else fail no_room
+  job = Job { size, ready, backup_seconds: disk.backup_seconds(size) }
+  wanted = planner.Wanted { source, destination, job, deadline: transfer.deadline.seconds() }
+
+  links = usage.booked_links(state).values()
+  match planner.plan_transfer(links, usage.disk_ledger(state, destination), wanted) {
+    :planned(plan) => {
+      route = plan.route.map(i => links[i].name)
+      Reservation { owner, transfer, route, steps: plan.steps, hold: plan.hold }
+    }
+    :too_late(finish) => fail Refusal { ..too_late, earliest_completion: timestamp(finish) }
+    :no_route => fail no_route
+    :no_room => fail no_room
+  }
+}
+
+fn show(_: SignedIn<Text>, request: Request, id: Str) -> Details {
+  database.read(request, state => details(id, error.found(state.bookings.get(id))))
+}

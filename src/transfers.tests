@@ -1,0 +1,86 @@
+import tasks
+import server/scenarios
+import ./scene { ask_for, at, open_lab, put_link, request_transfer, with_server }
+
+test "a transfer's speed steps around an earlier booking on a shared link" with scenarios {
+  with_server(() => {
+    ada = open_lab()
+    _ = put_link(ada, "radio", "truck", "set", 4)
+    first = ask_for(ada, 40, "truck", "lab", at(5), at(60))
+    expect first.json_at("route") == `["radio","fiber"]`
+
+    second = request_transfer(ada, 200, ready: 0)
+    expect second.status() == 201 and second.int_at("steps.size") == 3
+    for i, (from, until, speed) in [(0, 5, 10), (5, 15, 6), (15, 24, 10)] {
+      expect second.text_at("steps.{i}.from") == at(from)
+      expect second.text_at("steps.{i}.until") == at(until)
+      expect second.int_at("steps.{i}.bytes_per_second") == speed
+    }
+
+    expect second.text_at("completion") == at(24) and second.text_at("backups_due") == at(28)
+    expect ada.get("/transfers/{first.text_at("id")}").body == first.body
+  })
+}
+
+test "a missed deadline books nothing, and its earliest completion can be booked" with scenarios {
+  with_server(() => {
+    ada = open_lab()
+    late = request_transfer(ada, 100, ready: 0, deadline: 9)
+    expect late.status() == 409 and late.text_at("error") == "too_late"
+    expect late.text_at("earliest_completion") == at(10)
+    expect request_transfer(ada, 100, ready: 0, deadline: 10).status() == 201
+  })
+}
+
+test "a transfer waits until earlier backups should have freed the disk" with scenarios {
+  with_server(() => {
+    ada = open_lab()
+    expect request_transfer(ada, 600, ready: 0).text_at("backups_due") == at(72)
+    expect request_transfer(ada, 401, ready: 0).text_at("start") == at(72)
+    expect request_transfer(ada, 100, ready: 0).text_at("start") == at(60)
+  })
+}
+
+test "a plan starts neither in the past nor a fraction of a second early" with scenarios {
+  with_server(() => {
+    ada = open_lab()
+    expect ask_for(ada, 10, "set", "lab", "2027-03-01T11:00:00.001+01:00", at(60)).text_at("start")
+      == at(1)
+    expect ask_for(ada, 10, "set", "lab", at(0), "2027-03-01T10:00:00.999Z").status() == 409
+    long_ready = ask_for(ada, 10, "set", "lab", "0000-01-01T00:00:00Z", at(60))
+    expect long_ready.text_at("start").starts_with("2027-03-01T09:00:")
+  })
+}
+
+test "a request that can't be planned is told why" with scenarios {
+  with_server(() => {
+    ada = open_lab()
+    expect ask_for(ada, 10, "set", "moon", at(0), at(60)).text_at("error") == "no_disk"
+    expect ask_for(ada, 10, "moon", "lab", at(0), at(60)).text_at("error") == "no_route"
+    expect ask_for(ada, 10, "lab", "lab", at(0), at(60)).text_at("error") == "same_site"
+    expect request_transfer(ada, 1001, ready: 0).text_at("error") == "too_large"
+    expect request_transfer(ada, 0, ready: 0).text_at("field") == "size_bytes"
+    expect request_transfer(ada, 10, ready: 5, deadline: 5).text_at("error") == "bad_deadline"
+    expect ask_for(ada, 10, "set", "lab", at(0), "9999-12-31T23:59:59-01:00").status() == 400
+    for ready in ["9999-12-31T23:59:58Z", "9999-12-31T23:59:59.5Z"] {
+      refused = ask_for(ada, 10, "set", "lab", ready, "9999-12-31T23:59:59.9Z")
+      expect refused.text_at("error") == "no_room"
+        and refused.json_at("earliest_completion") == "null"
+    }
+  })
+}
+
+test "requests at the same time are given different seconds of the link" with scenarios {
+  with_server(() => {
+    ada = open_lab()
+    replies = simulate(
+      only: [],
+      () => tasks.map_index(3, _ => request_transfer(ada, 100, ready: 0, deadline: 20)),
+    )
+    booked = replies.filter(reply => reply.status() == 201)
+    expect booked.map(reply => reply.text_at("start")).sorted() == [at(0), at(10)]
+    expect replies.any(
+      reply => reply.status() == 409 and reply.text_at("earliest_completion") == at(30)
+    )
+  })
+}

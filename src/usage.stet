@@ -1,0 +1,39 @@
+// What the stored bookings take up on each link and disk.
+import ./booking { Booking }
+import ./routing { BookedLink }
+import ./state { State }
+import ./timeline { Ledger }
+
+pub fn open_bookings(state: State) -> List<Booking> {
+  state.bookings.all_by(it => it.open_by_start).values()
+}
+
+// Every link, by name and in order of name.
+pub fn booked_links(state: State) -> Map<Text, BookedLink> {
+  var links = Map<Text, BookedLink>()
+  for (name, link) in state.links.all().to_list() {
+    links[name] = BookedLink {
+      name,
+      from: link.from,
+      to: link.to,
+      ledger: Ledger { capacity: link.capacity },
+    }
+  }
+
+  for booking in open_bookings(state) {
+    for name in booking.reserved.route {
+      if edit links.get(name) is some(link) { link.ledger.booked.extend(booking.reserved.steps) }
+    }
+  }
+
+  links
+}
+
+// A site without a disk has no capacity.
+pub fn disk_ledger(state: State, site: Str) -> Ledger {
+  bookings = state.bookings.all_with_key(it => it.open_by_disk, site)
+  Ledger {
+    capacity: state.disks.get(site)?.capacity else 0,
+    booked: bookings.map(row => row.value().reserved.hold),
+  }
+}
