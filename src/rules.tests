@@ -1,15 +1,33 @@
 // These tests break each rule on purpose. The routes never do, so nothing else would notice if a
 // rule were weakened or removed.
 import ./access { Role }
+import ./booking { Booking, Transfer }
 import ./state { Link, StagingDisk }
+import ./timeline { Span }
 
 const fiber = Link { from: "set", to: "lab", capacity: 10 }
 const raid = StagingDisk { capacity: 100, backup_speed: 10 }
+
+// A booking of Ann's over the fiber, at one speed. Its backups are due ten seconds after it ends.
+fn booking_of(from: Int, until: Int, speed: Int) -> Booking {
+  size = speed * (until - from)
+  (ready, deadline) = (Moment.from_seconds(from), Moment.from_seconds(until))
+  Booking {
+    reserved: Reservation {
+      owner: "ann",
+      transfer: Transfer { size, source: "set", destination: "lab", ready, deadline },
+      route: ["fiber"],
+      steps: [Span { from, until, amount: speed }],
+      hold: Span { from, until: until + 10, amount: size },
+    },
+  }
+}
 
 fn lab() -> State {
   var state = State {}
   state.links.put("fiber", fiber)
   state.disks.put("lab", raid)
+  state.bookings.put("first", booking_of(10, 20, 6))
   state
 }
 
@@ -40,4 +58,20 @@ test "only an engineer changes a disk" {
 test "a lab has at most 200 disks" {
   expect is_allowed(:engineer, state => for i in 1..200 { state.disks.put("{i}", raid) })
   expect not is_allowed(:engineer, state => for i in 1..201 { state.disks.put("{i}", raid) })
+}
+
+test "a new booking overbooks no link" {
+  expect is_allowed(:crew, state => state.bookings.put("new", booking_of(19, 21, 4)))
+  expect not is_allowed(:crew, state => state.bookings.put("new", booking_of(19, 21, 5)))
+}
+
+test "a new booking overbooks no disk" {
+  expect is_allowed(:crew, state => state.bookings.put("new", booking_of(29, 69, 1)))
+  expect not is_allowed(:crew, state => state.bookings.put("new", booking_of(29, 70, 1)))
+  expect is_allowed(:crew, state => state.bookings.put("new", booking_of(30, 40, 10)))
+}
+
+test "a booking is never removed or moved" {
+  expect not is_allowed(:admin, state => state.bookings.remove("first"))
+  expect not is_allowed(:admin, state => state.bookings.put("first", booking_of(11, 21, 6)))
 }

@@ -5,7 +5,9 @@ import ./units { Second, end_of_time }
 // An amount that lasts from one second up to, but not including, another.
 pub data Span { from: Second, until: Second, amount: Int } where from < until
 
-pub fn Span.overlaps(self, from: Int, until: Int) -> Bool { max(@from, from) < min(@until, until) }
+pub fn any_overlap(first: [Span], second: [Span]) -> Bool {
+  first.any(a => second.any(b => a.from < b.until and b.from < a.until))
+}
 
 // What the spans add up to at one second.
 pub spec fn total_at(spans: [Span], second: Int) -> Int {

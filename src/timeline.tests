@@ -18,3 +18,6 @@ test "one booking may begin at the second that another ends" {
   ledger = Ledger { capacity: 10, booked: [span_of(5, end_of_time, 10), span_of(0, 5, 10)] }
   expect ledger.shortages().is_empty()
 }
+
+expect any_overlap([span_of(0, 5, 1)], [span_of(9, 10, 1), span_of(4, 6, 1)])
+expect not any_overlap([span_of(2, 5, 1)], [span_of(0, 2, 1), span_of(5, 6, 1)])

@@ -1,5 +1,5 @@
 import tasks
-import server/scenarios
+import server/scenarios { Reply, TestClient }
 import ./scene { ask_for, at, open_lab, put_link, request_transfer, with_server }
 
 test "a transfer's speed steps around an earlier booking on a shared link" with scenarios {
@@ -82,5 +82,26 @@ test "requests at the same time are given different seconds of the link" with sc
     expect replies.any(
       reply => reply.status() == 409 and reply.text_at("earliest_completion") == at(30)
     )
+  })
+}
+
+fn request_with_key(client: TestClient, key: Int) -> Reply {
+  request_transfer(client.with_header("idempotency-key", "key-{key}"), 100, ready: 0)
+}
+
+test "whatever fails, an acknowledged booking is kept and a retry doesn't book twice"
+    with scenarios {
+  with_server(() => {
+    ada = open_lab()
+    replies = simulate(() => tasks.map_index(2, key => request_with_key(ada, key)))
+    for reply in replies {
+      if reply.end is :status(201) {
+        expect ada.get("/transfers/{reply.text_at("id")}").json_at("steps")
+          == reply.json_at("steps")
+      }
+    }
+
+    for key in 0..2 { expect request_with_key(ada, key).status() == 201 }
+    expect request_transfer(ada, 100, ready: 0).text_at("start") == at(20)
   })
 }
