@@ -1,4 +1,5 @@
 // The routes by which an engineer describes the staging disks, of which a site has at most one.
+import error
 import json { Json }
 import server/http { Request, Response, SignedIn, Staff }
 import server/verbs { Verbs }
@@ -8,6 +9,7 @@ import ./units { ByteCount, Name, Speed }
 pub fn add_routes(edit router: http.Router<Text>) {
   router.read("GET /disks", list)
   router.write("PUT /disks/:site", describe)
+  router.write("DELETE /disks/:site", remove)
 }
 
 data DiskReply is Json { site: Text, capacity_bytes: Int, backup_bytes_per_second: Int }
@@ -30,5 +32,13 @@ fn describe(engineer: Staff<Text>, request: Request, site: Name, form: DiskForm)
   database.write(request, engineer, (state, _) => {
     state.disks.put(site, disk)
     http.json_of(200, disk_reply(site, disk))
+  })
+}
+
+fn remove(engineer: Staff<Text>, request: Request, site: Name) -> Response {
+  database.write(request, engineer, (state, _) => {
+    if not state.disks.has(site) { fail error.not_found() }
+    state.disks.remove(site)
+    http.empty(204)
   })
 }

@@ -9,6 +9,7 @@ import ./units { Name, Speed }
 pub fn add_routes(edit router: http.Router<Text>) {
   router.read("GET /links", list)
   router.write("PUT /links/:name", describe)
+  router.write("DELETE /links/:name", remove)
 }
 
 data LinkReply is Json { name: Text, from: Text, to: Text, bytes_per_second: Int }
@@ -32,5 +33,13 @@ fn describe(engineer: Staff<Text>, request: Request, name: Name, form: LinkForm)
   database.write(request, engineer, (state, _) => {
     state.links.put(name, link)
     http.json_of(200, link_reply(name, link))
+  })
+}
+
+fn remove(engineer: Staff<Text>, request: Request, name: Name) -> Response {
+  database.write(request, engineer, (state, _) => {
+    if not state.links.has(name) { fail error.not_found() }
+    state.links.remove(name)
+    http.empty(204)
   })
 }

@@ -1,5 +1,5 @@
 import server/scenarios { anonymous, power_loss, start }
-import ./scene { signed_in, put_link, with_server }
+import ./scene { open_lab, put_link, request_transfer, set_clock, signed_in, with_server }
 
 test "a link is described, changed and kept through a power loss" with scenarios {
   with_server(() => {
@@ -24,5 +24,26 @@ test "a link that makes no sense is refused" with scenarios {
     }
 
     expect ada.get("/links").int_at("links.size") == 0
+  })
+}
+
+test "a link can't be slowed, moved or removed until its bookings have passed" with scenarios {
+  with_server(() => {
+    ada = open_lab()
+    expect request_transfer(ada, 1000, ready: 0).status() == 201
+    expect put_link(ada, "fiber", "set", "lab", 20).status() == 200
+    expect put_link(ada, "fiber", "set", "lab", 10).status() == 200
+
+    set_clock(99)
+    expect put_link(ada, "fiber", "set", "lab", 9).status() == 409
+    expect put_link(ada, "fiber", "set", "vault", 10).status() == 409
+    expect put_link(ada, "fiber", "truck", "lab", 10).status() == 409
+    expect ada.delete("/links/fiber").status() == 409
+
+    set_clock(100)
+    expect put_link(ada, "fiber", "set", "lab", 9).status() == 200
+    expect ada.delete("/links/fiber").status() == 204
+    expect ada.delete("/links/fiber").status() == 404
+    expect request_transfer(ada, 10, ready: 0).text_at("error") == "no_route"
   })
 }

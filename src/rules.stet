@@ -4,8 +4,8 @@
 import server/saved_state { Tx }
 import ./access
 import ./booking { Reservation }
-import ./state { State }
-import ./timeline
+import ./state { Link, State }
+import ./timeline { Ledger }
 import ./usage
 
 pub fn guard_change(before: State, after: State, edit tx: Tx) {
@@ -20,6 +20,16 @@ fn guard_links(before: State, after: State, edit tx: Tx) {
   by_engineer = after.links.all_changes(before.links, (_, _, _) => access.is_engineer(tx.role))
   tx.guard_rule("only an engineer changes a link", by_engineer)
 
+  has_room = after.links.all_changes(
+    before.links,
+    (name, _, link) => link_keeps_bookings(before, name, link, tx.now),
+  )
+  tx.guard_rule(
+    "a link keeps room for its bookings",
+    has_room,
+    message: "Bookings need this link. Cancel them or wait for them first.",
+  )
+
   tx.guard_rule(
     "the quota of links",
     after.links.size() <= 200,
@@ -27,15 +37,45 @@ fn guard_links(before: State, after: State, edit tx: Tx) {
   )
 }
 
+// Whether the steps that are still to come fit the link as it's now described, or none if removed.
+fn link_keeps_bookings(before: State, name: Str, changed: Link?, now: Moment) -> Bool {
+  links = usage.booked_links(before)
+  was = links.get(name) else return true
+
+  // A link that leads somewhere else is of no use to the routes that were planned over it.
+  capacity = if changed is some(link) and link.from == was.from and link.to == was.to {
+    Int(link.capacity)
+  } else {
+    0
+  }
+
+  Ledger { ..was.ledger, capacity }.shortages().all(shortage => shortage.until <= now.seconds())
+}
+
 fn guard_disks(before: State, after: State, edit tx: Tx) {
   by_engineer = after.disks.all_changes(before.disks, (_, _, _) => access.is_engineer(tx.role))
   tx.guard_rule("only an engineer changes a disk", by_engineer)
+
+  has_room =
+    after.disks.all_changes(before.disks, (site, _, _) => disk_keeps_bookings(before, after, site))
+  tx.guard_rule(
+    "a disk keeps room for its bookings",
+    has_room,
+    message: "Bookings need this space. Cancel them or confirm their copies first.",
+  )
 
   tx.guard_rule(
     "the quota of disks",
     after.disks.size() <= 200,
     message: "A lab can have at most 200 disks.",
   )
+}
+
+// A disk may always grow, even if that only makes up part of a shortage.
+fn disk_keeps_bookings(before: State, after: State, site: Str) -> Bool {
+  was = before.disks.get(site) else return true
+  ledger = usage.disk_ledger(after, site)
+  ledger.capacity >= was.capacity or ledger.shortages().is_empty()
 }
 
 fn guard_bookings(before: State, after: State, edit tx: Tx) {

@@ -2,7 +2,7 @@
 // rule were weakened or removed.
 import ./access { Role }
 import ./booking { Booking, Transfer }
-import ./state { Link, StagingDisk }
+import ./state { StagingDisk }
 import ./timeline { Span }
 
 const fiber = Link { from: "set", to: "lab", capacity: 10 }

@@ -1,7 +1,7 @@
 // Helpers for the tests that run the real server on a simulated network, disk and clock.
 import json
 import time
-import server/scenarios { Reply, TestClient, anonymous, as_user }
+import server/scenarios { Reply, TestClient, anonymous, as_user, checkpoint, move_clock }
 import ./main
 
 pub fn with_server(scene: fn()) {
@@ -54,6 +54,10 @@ fn moment_at(second: Int) -> Moment {
 }
 
 pub fn at(second: Int) -> Text { "{time.Timestamp.of(moment_at(second))}" }
+
+pub fn set_clock(second: Int) {
+  move_clock(moment_at(second) - Moment.from_ms(checkpoint().at))
+}
 
 pub fn ask_for(
   client: TestClient,

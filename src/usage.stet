@@ -22,6 +22,7 @@ pub fn booked_links(state: State) -> Map<Text, BookedLink> {
 
   for booking in open_bookings(state) {
     for name in booking.reserved.route {
+      // A link can be removed once the steps over it are in the past.
       if edit links.get(name) is some(link) { link.ledger.booked.extend(booking.reserved.steps) }
     }
   }
