@@ -1,6 +1,8 @@
-// A transfer that has been booked.
+// A transfer that has been booked, and what has happened to it since. Its status is worked out from
+// the time whenever it's needed, so no job has to run for a backup to become overdue.
+import json { Json }
 import ./timeline { Span }
-import ./units { ByteCount, Name, Second }
+import ./units { ByteCount, Name, Second, end_of_time }
 
 pub data Transfer {
   size: ByteCount,
@@ -24,4 +26,64 @@ pub fn Reservation.start(self) -> Second { @steps[0].from }
 
 pub fn Reservation.completion(self) -> Second { @steps[@steps.size - 1].until }
 
-pub data Booking { reserved: Reservation }
+// Which member did something, and when.
+pub data Act { member: Text, at: Moment }
+
+pub data Booking { reserved: Reservation, first_copy: Act? = none, second_copy: Act? = none }
+
+pub type BackupCopy = first | second
+pub BackupCopy is Json
+
+pub type Status = scheduled | transferring | backing_up | overdue | backed_up
+
+// An open booking is one that still has its disk space.
+pub fn Booking.is_open(self) -> Bool { @first_copy is none or @second_copy is none }
+
+pub fn Booking.has_arrived(self, now: Moment) -> Bool { now.seconds() >= @reserved.completion() }
+
+pub fn Booking.status(self, now: Moment) -> Status {
+  if not @is_open() { return :backed_up }
+  if now.seconds() >= @reserved.hold.until { return :overdue }
+  if @has_arrived(now) { return :backing_up }
+  if now.seconds() >= @reserved.start() { :transferring } else { :scheduled }
+}
+
+// The disk space that the booking has. Nobody knows when an overdue backup will be finished, so its
+// space is held for all time to come.
+pub fn Booking.held_space(self, now: Moment) -> Span? {
+  // Until both copies are confirmed, all of the reserved space is held, and that hasn't run out.
+  claim if @first_copy is none or @second_copy is none {
+    result is some(held)
+      and held.amount == @reserved.hold.amount
+      and held.from == @reserved.hold.from
+      and held.until >= @reserved.hold.until
+      and (held.until > now.seconds() or held.until == end_of_time)
+  }
+
+  // Confirming both releases it.
+  claim if @first_copy is not none and @second_copy is not none { result is none }
+
+  match @status(now) {
+    :scheduled | :transferring | :backing_up => @reserved.hold
+    :overdue => Span { ..@reserved.hold, until: end_of_time }
+    :backed_up => none
+  }
+}
+
+// Returns false if there's no footage to have copied. A repeat keeps the first confirmation.
+pub fn Booking.confirm(edit self, which: BackupCopy, act: Act) -> Bool {
+  // Confirming one copy never counts for the other.
+  claim if which is :first {
+    @second_copy == old @second_copy
+  } else {
+    @first_copy == old @first_copy
+  }
+
+  if not @has_arrived(act.at) { return false }
+  match which {
+    :first => if @first_copy is none { @first_copy = act }
+    :second => if @second_copy is none { @second_copy = act }
+  }
+
+  true
+}

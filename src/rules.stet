@@ -56,8 +56,10 @@ fn guard_disks(before: State, after: State, edit tx: Tx) {
   by_engineer = after.disks.all_changes(before.disks, (_, _, _) => access.is_engineer(tx.role))
   tx.guard_rule("only an engineer changes a disk", by_engineer)
 
-  has_room =
-    after.disks.all_changes(before.disks, (site, _, _) => disk_keeps_bookings(before, after, site))
+  has_room = after.disks.all_changes(
+    before.disks,
+    (site, _, _) => disk_keeps_bookings(before, after, site, tx.now),
+  )
   tx.guard_rule(
     "a disk keeps room for its bookings",
     has_room,
@@ -72,9 +74,9 @@ fn guard_disks(before: State, after: State, edit tx: Tx) {
 }
 
 // A disk may always grow, even if that only makes up part of a shortage.
-fn disk_keeps_bookings(before: State, after: State, site: Str) -> Bool {
+fn disk_keeps_bookings(before: State, after: State, site: Str, now: Moment) -> Bool {
   was = before.disks.get(site) else return true
-  ledger = usage.disk_ledger(after, site)
+  ledger = usage.disk_ledger(after, site, now)
   ledger.capacity >= was.capacity or ledger.shortages().is_empty()
 }
 
@@ -84,7 +86,9 @@ fn guard_bookings(before: State, after: State, edit tx: Tx) {
   has_room = bookings.all_new_values(
     before.bookings,
     row => row.reserved,
-    reserved => { fits_links(after, reserved) and fits_disk(after, reserved) },
+    reserved => {
+      fits_links(after, reserved) and fits_disk(after, reserved, tx.now)
+    },
   )
   tx.guard_rule("a new booking overbooks no link or disk", has_room)
 
@@ -93,6 +97,10 @@ fn guard_bookings(before: State, after: State, edit tx: Tx) {
     (_, was, now) => was is none or was?.reserved == now?.reserved,
   )
   tx.guard_rule("a booking is never removed or moved", is_kept)
+
+  // Its space may have been given to someone else since.
+  stays_closed = bookings.all_old_rows(before.bookings, was => was.is_open())
+  tx.guard_rule("a closed booking never changes", stays_closed)
 }
 
 fn fits_links(state: State, reserved: Reservation) -> Bool {
@@ -103,7 +111,7 @@ fn fits_links(state: State, reserved: Reservation) -> Bool {
   })
 }
 
-fn fits_disk(state: State, reserved: Reservation) -> Bool {
-  disk = usage.disk_ledger(state, reserved.transfer.destination)
+fn fits_disk(state: State, reserved: Reservation, now: Moment) -> Bool {
+  disk = usage.disk_ledger(state, reserved.transfer.destination, now)
   not timeline.any_overlap(disk.shortages(), [reserved.hold])
 }

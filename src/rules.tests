@@ -1,12 +1,13 @@
 // These tests break each rule on purpose. The routes never do, so nothing else would notice if a
 // rule were weakened or removed.
 import ./access { Role }
-import ./booking { Booking, Transfer }
+import ./booking { Act, Booking, Transfer }
 import ./state { StagingDisk }
 import ./timeline { Span }
 
 const fiber = Link { from: "set", to: "lab", capacity: 10 }
 const raid = StagingDisk { capacity: 100, backup_speed: 10 }
+const by_bo = Act { member: "bo", at: Moment.epoch() }
 
 // A booking of Ann's over the fiber, at one speed. Its backups are due ten seconds after it ends.
 fn booking_of(from: Int, until: Int, speed: Int) -> Booking {
@@ -28,6 +29,12 @@ fn lab() -> State {
   state.links.put("fiber", fiber)
   state.disks.put("lab", raid)
   state.bookings.put("first", booking_of(10, 20, 6))
+  state.bookings.put("done", Booking {
+    ..booking_of(0, 1, 1),
+    first_copy: by_bo,
+    second_copy: by_bo,
+  })
+
   state
 }
 
@@ -74,4 +81,8 @@ test "a new booking overbooks no disk" {
 test "a booking is never removed or moved" {
   expect not is_allowed(:admin, state => state.bookings.remove("first"))
   expect not is_allowed(:admin, state => state.bookings.put("first", booking_of(11, 21, 6)))
+}
+
+test "a closed booking never changes" {
+  expect not is_allowed(:admin, state => state.bookings.put("done", booking_of(0, 1, 1)))
 }

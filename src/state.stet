@@ -23,6 +23,7 @@ pub data BookingIndexes { open_by_start: store.Index<Int>, open_by_disk: store.I
 
 pub BookingIndexes is store.Indexes<Text, Booking> {
   fn add_keys(edit self, _id: Text, booking: Booking) {
+    if not booking.is_open() { return }
     @open_by_start.add(booking.reserved.start())
     @open_by_disk.add(booking.reserved.transfer.destination)
   }

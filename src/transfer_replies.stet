@@ -1,13 +1,14 @@
 // How bookings are shown to callers.
 import json { Json }
 import time { Timestamp }
-import ./booking { Booking }
+import ./booking { Act, Booking, Status }
 import ./units { Second }
 
 data StepReply { from: Timestamp, until: Timestamp, bytes_per_second: Int }
 
 pub data Details is Json {
   id: Text,
+  status: Status,
   booked_by: Text,
   size_bytes: Int,
   source: Text,
@@ -19,14 +20,17 @@ pub data Details is Json {
   backups_due: Timestamp,
   route: List<Text>,
   steps: List<StepReply>,
+  first_copy: Act?,
+  second_copy: Act?,
 }
 
 pub fn timestamp(second: Second) -> Timestamp { Timestamp.of(Moment.from_seconds(second)) }
 
-pub fn details(id: Str, booking: Booking) -> Details {
+pub fn details(id: Str, booking: Booking, now: Moment) -> Details {
   reserved = booking.reserved
   Details {
     id,
+    status: booking.status(now),
     booked_by: reserved.owner,
     size_bytes: reserved.transfer.size,
     source: reserved.transfer.source,
@@ -42,5 +46,7 @@ pub fn details(id: Str, booking: Booking) -> Details {
       until: timestamp(step.until),
       bytes_per_second: step.amount,
     }),
+    first_copy: booking.first_copy,
+    second_copy: booking.second_copy,
   }
 }

@@ -4,7 +4,7 @@ import json { Json }
 import time { Timestamp }
 import server/http { Request, Response, SignedIn }
 import server/verbs { Verbs }
-import ./booking { Booking, Reservation, Transfer }
+import ./booking { Act, BackupCopy, Booking, Reservation, Transfer }
 import ./planner
 import ./schedule { Job }
 import ./state { database, State }
@@ -15,6 +15,7 @@ import ./usage
 pub fn add_routes(edit router: http.Router<Text>) {
   router.write("POST /transfers", book)
   router.read("GET /transfers/:id", show)
+  router.write("PUT /transfers/:id/copies/:which", confirm_copy)
 }
 
 data TransferForm is Json {
@@ -44,7 +45,7 @@ fn book(caller: SignedIn<Text>, request: Request, form: TransferForm) -> Respons
 
     (id, booking) = (tx.new_id(), Booking { reserved })
     state.bookings.insert(id, booking)
-    http.json_of(201, details(id, booking))
+    http.json_of(201, details(id, booking, tx.now))
   })
 }
 
@@ -78,7 +79,7 @@ fn reserve(state: State, transfer: Transfer, owner: Str, now: Moment) -> Reserva
   wanted = planner.Wanted { source, destination, job, deadline: transfer.deadline.seconds() }
 
   links = usage.booked_links(state).values()
-  match planner.plan_transfer(links, usage.disk_ledger(state, destination), wanted) {
+  match planner.plan_transfer(links, usage.disk_ledger(state, destination, now), wanted) {
     :planned(plan) => {
       route = plan.route.map(i => links[i].name)
       Reservation { owner, transfer, route, steps: plan.steps, hold: plan.hold }
@@ -90,5 +91,19 @@ fn reserve(state: State, transfer: Transfer, owner: Str, now: Moment) -> Reserva
 }
 
 fn show(_: SignedIn<Text>, request: Request, id: Str) -> Details {
-  database.read(request, state => details(id, error.found(state.bookings.get(id))))
+  now = Clock.now()
+  database.read(request, state => details(id, error.found(state.bookings.get(id)), now))
+}
+
+// Any member may confirm a copy, since backups often finish on someone else's shift.
+fn confirm_copy(caller: SignedIn<Text>, request: Request, id: Str, which: BackupCopy) -> Response {
+  database.write(request, caller, (state, tx) => {
+    var booking = error.found(state.bookings.get(id))
+    if not booking.confirm(which, Act { member: tx.user_id, at: tx.now }) {
+      fail error.conflict("the footage hasn't arrived", code: "not_arrived")
+    }
+
+    state.bookings.put(id, booking)
+    http.json_of(200, details(id, booking, tx.now))
+  })
 }

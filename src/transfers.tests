@@ -1,6 +1,8 @@
 import tasks
-import server/scenarios { Reply, TestClient }
-import ./scene { ask_for, at, open_lab, put_link, request_transfer, with_server }
+import server/scenarios { Reply, TestClient, power_loss, start }
+import ./scene {
+  add_member, ask_for, at, member_id, open_lab, put_link, request_transfer, set_clock, with_server,
+}
 
 test "a transfer's speed steps around an earlier booking on a shared link" with scenarios {
   with_server(() => {
@@ -103,5 +105,62 @@ test "whatever fails, an acknowledged booking is kept and a retry doesn't book t
 
     for key in 0..2 { expect request_with_key(ada, key).status() == 201 }
     expect request_transfer(ada, 100, ready: 0).text_at("start") == at(20)
+  })
+}
+
+fn path_of(booked: Reply) -> Text { "/transfers/{booked.text_at("id")}" }
+
+test "a booking's status follows the clock" with scenarios {
+  with_server(() => {
+    ada = open_lab()
+    path = path_of(request_transfer(ada, 600, ready: 0))
+    for (second, status) in [
+      (-1, "scheduled"),
+      (0, "transferring"),
+      (59, "transferring"),
+      (60, "backing_up"),
+      (71, "backing_up"),
+      (72, "overdue"),
+    ] {
+      set_clock(second)
+      expect ada.get(path).text_at("status") == status
+    }
+  })
+}
+
+test "an overdue backup keeps its space until both copies are confirmed" with scenarios {
+  with_server(() => {
+    (ada, bo) = (open_lab(), add_member("bo"))
+    path = path_of(request_transfer(ada, 600, ready: 0))
+    set_clock(5000)
+    expect request_transfer(bo, 401, ready: 6000).text_at("error") == "no_room"
+
+    // Confirming the same copy twice isn't confirming both.
+    (one, other) = each(("first", "second"), ("second", "first"))
+    expect bo.put("{path}/copies/{one}", "").status() == 200
+    expect ada.put("{path}/copies/{one}", "").text_at("{one}_copy.member") == member_id("bo")
+    power_loss()
+    start([])
+    expect request_transfer(bo, 401, ready: 6000).text_at("error") == "no_room"
+
+    expect bo.put("{path}/copies/{other}", "").text_at("status") == "backed_up"
+    expect request_transfer(bo, 1000, ready: 6000).text_at("start") == at(6000)
+  })
+}
+
+test "copies can be confirmed from when the footage arrives, which frees the disk early"
+    with scenarios {
+  with_server(() => {
+    ada = open_lab()
+    path = path_of(request_transfer(ada, 600, ready: 0))
+    set_clock(59)
+    expect ada.put("{path}/copies/first", "").text_at("error") == "not_arrived"
+    set_clock(60)
+    expect ada.put("{path}/copies/third", "").status() == 404
+    for which in ["first", "second", "second"] {
+      expect ada.put("{path}/copies/{which}", "").status() == 200
+    }
+
+    expect request_transfer(ada, 1000, ready: 62).text_at("start") == at(62)
   })
 }

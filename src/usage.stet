@@ -31,10 +31,10 @@ pub fn booked_links(state: State) -> Map<Text, BookedLink> {
 }
 
 // A site without a disk has no capacity.
-pub fn disk_ledger(state: State, site: Str) -> Ledger {
-  bookings = state.bookings.all_with_key(it => it.open_by_disk, site)
+pub fn disk_ledger(state: State, site: Str, now: Moment) -> Ledger {
+  bookings = state.bookings.all_with_key(it => it.open_by_disk, site).values()
   Ledger {
     capacity: state.disks.get(site)?.capacity else 0,
-    booked: bookings.map(row => row.value().reserved.hold),
+    booked: bookings.filter_map(booking => booking.held_space(now)),
   }
 }
