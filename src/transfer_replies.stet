@@ -2,13 +2,17 @@
 import json { Json }
 import time { Timestamp }
 import ./booking { Act, Booking, Status }
+import ./flags { Outlook }
+import ./state { State }
 import ./units { Second }
+import ./usage
 
 data StepReply { from: Timestamp, until: Timestamp, bytes_per_second: Int }
 
 pub data Details is Json {
   id: Text,
   status: Status,
+  flagged: Bool,
   booked_by: Text,
   size_bytes: Int,
   source: Text,
@@ -22,15 +26,19 @@ pub data Details is Json {
   steps: List<StepReply>,
   first_copy: Act?,
   second_copy: Act?,
+  blocked_by: List<Text>,
 }
 
 pub fn timestamp(second: Second) -> Timestamp { Timestamp.of(Moment.from_seconds(second)) }
 
-pub fn details(id: Str, booking: Booking, now: Moment) -> Details {
+pub fn details(state: State, id: Str, booking: Booking, now: Moment) -> Details {
   reserved = booking.reserved
+  flagged =
+    booking.is_flagged(Outlook(usage.disk_ledger(state, reserved.transfer.destination, now)))
   Details {
     id,
     status: booking.status(now),
+    flagged,
     booked_by: reserved.owner,
     size_bytes: reserved.transfer.size,
     source: reserved.transfer.source,
@@ -48,5 +56,6 @@ pub fn details(id: Str, booking: Booking, now: Moment) -> Details {
     }),
     first_copy: booking.first_copy,
     second_copy: booking.second_copy,
+    blocked_by: if flagged { usage.overdue_before(state, reserved, now) } else { [] },
   }
 }

@@ -45,7 +45,7 @@ fn book(caller: SignedIn<Text>, request: Request, form: TransferForm) -> Respons
 
     (id, booking) = (tx.new_id(), Booking { reserved })
     state.bookings.insert(id, booking)
-    http.json_of(201, details(id, booking, tx.now))
+    http.json_of(201, details(state, id, booking, tx.now))
   })
 }
 
@@ -92,7 +92,7 @@ fn reserve(state: State, transfer: Transfer, owner: Str, now: Moment) -> Reserva
 
 fn show(_: SignedIn<Text>, request: Request, id: Str) -> Details {
   now = Clock.now()
-  database.read(request, state => details(id, error.found(state.bookings.get(id)), now))
+  database.read(request, state => details(state, id, error.found(state.bookings.get(id)), now))
 }
 
 // Any member may confirm a copy, since backups often finish on someone else's shift.
@@ -104,6 +104,6 @@ fn confirm_copy(caller: SignedIn<Text>, request: Request, id: Str, which: Backup
     }
 
     state.bookings.put(id, booking)
-    http.json_of(200, details(id, booking, tx.now))
+    http.json_of(200, details(state, id, booking, tx.now))
   })
 }

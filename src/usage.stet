@@ -1,5 +1,5 @@
 // What the stored bookings take up on each link and disk.
-import ./booking { Booking }
+import ./booking { Booking, Reservation }
 import ./routing { BookedLink }
 import ./state { State }
 import ./timeline { Ledger }
@@ -37,4 +37,16 @@ pub fn disk_ledger(state: State, site: Str, now: Moment) -> Ledger {
     capacity: state.disks.get(site)?.capacity else 0,
     booked: bookings.filter_map(booking => booking.held_space(now)),
   }
+}
+
+// The ids of the overdue bookings that should have left the disk before this transfer is complete.
+pub fn overdue_before(state: State, reserved: Reservation, now: Moment) -> List<Text> {
+  sharing = state.bookings.all_with_key(it => it.open_by_disk, reserved.transfer.destination)
+  sharing.to_list().filter_map(((id, other)) => {
+    if other.status(now) is :overdue and other.reserved.hold.until < reserved.completion() {
+      some(id)
+    } else {
+      none
+    }
+  })
 }

@@ -1,0 +1,54 @@
+import server/scenarios { TestClient }
+import ./scene { open_lab, put_disk, request_transfer, set_clock, with_server }
+
+fn book(client: TestClient, size: Int, ready: Int) -> Text {
+  request_transfer(client, size, ready).text_at("id")
+}
+
+fn is_flagged(client: TestClient, id: Str) -> Bool {
+  client.get("/transfers/{id}").json_at("flagged") == "true"
+}
+
+test "an overdue backup flags the bookings that need its space, until it's confirmed"
+    with scenarios {
+  with_server(() => {
+    ada = open_lab()
+    slow = book(ada, 600, ready: 0)  // Its backups are due at 72.
+    (next, fitting, distant) =
+      (book(ada, 401, ready: 72), book(ada, 400, ready: 500), book(ada, 401, ready: 8000))
+    set_clock(71)
+    expect not is_flagged(ada, next)
+
+    set_clock(72)
+    expect [slow, next, fitting, distant].map(id => is_flagged(ada, id))
+      == [false, true, false, true]
+    expect ada.get("/transfers/{next}").json_at("blocked_by") == "[\"{slow}\"]"
+
+    expect ada.put("/transfers/{slow}/copies/first", "").status() == 200
+    expect is_flagged(ada, next)
+    expect ada.put("/transfers/{slow}/copies/second", "").status() == 200
+    expect not is_flagged(ada, next) and not is_flagged(ada, distant)
+  })
+}
+
+test "footage that arrived before the shortage isn't flagged" with scenarios {
+  with_server(() => {
+    ada = open_lab()
+    _ = book(ada, 600, ready: 0)
+    arrived = book(ada, 120, ready: 60)  // It's complete at 72, and holds its space until 75.
+    crowded = book(ada, 500, ready: 72)
+    set_clock(73)
+    expect is_flagged(ada, crowded) and not is_flagged(ada, arrived)
+  })
+}
+
+test "a disk that's short of space can grow, and enough space clears the flag" with scenarios {
+  with_server(() => {
+    ada = open_lab()
+    (_, next) = (book(ada, 600, ready: 0), book(ada, 600, ready: 500))
+    set_clock(100)
+    expect put_disk(ada, "lab", 999, 100).status() == 409
+    expect put_disk(ada, "lab", 1199, 100).status() == 200 and is_flagged(ada, next)
+    expect put_disk(ada, "lab", 1200, 100).status() == 200 and not is_flagged(ada, next)
+  })
+}
