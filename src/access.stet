@@ -1,5 +1,7 @@
 // Who may do what. The service is for one lab, so every member may see every link, disk and
 // booking.
+import server/saved_state { Tx }
+import ./booking { Booking }
 
 // `rank` is the number that's stored with a member. A role includes those below it.
 pub table Role | rank: Int {
@@ -9,3 +11,7 @@ pub table Role | rank: Int {
 }
 
 pub fn is_engineer(rank: Int) -> Bool { rank >= Role.engineer.rank }
+
+pub fn may_cancel(tx: Tx, booking: Booking) -> Bool {
+  booking.reserved.owner == tx.user_id or is_engineer(tx.role)
+}

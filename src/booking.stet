@@ -30,19 +30,27 @@ pub fn Reservation.completion(self) -> Second { @steps[@steps.size - 1].until }
 // Which member did something, and when.
 pub data Act { member: Text, at: Moment }
 
-pub data Booking { reserved: Reservation, first_copy: Act? = none, second_copy: Act? = none }
+pub data Booking {
+  reserved: Reservation,
+  first_copy: Act? = none,
+  second_copy: Act? = none,
+  canceled: Act? = none,
+}
 
 pub type BackupCopy = first | second
 pub BackupCopy is Json
 
-pub type Status = scheduled | transferring | backing_up | overdue | backed_up
+pub type Status = scheduled | transferring | backing_up | overdue | backed_up | canceled
 
 // An open booking is one that still has its disk space.
-pub fn Booking.is_open(self) -> Bool { @first_copy is none or @second_copy is none }
+pub fn Booking.is_open(self) -> Bool {
+  @canceled is none and (@first_copy is none or @second_copy is none)
+}
 
 pub fn Booking.has_arrived(self, now: Moment) -> Bool { now.seconds() >= @reserved.completion() }
 
 pub fn Booking.status(self, now: Moment) -> Status {
+  if @canceled is not none { return :canceled }
   if not @is_open() { return :backed_up }
   if now.seconds() >= @reserved.hold.until { return :overdue }
   if @has_arrived(now) { return :backing_up }
@@ -53,7 +61,7 @@ pub fn Booking.status(self, now: Moment) -> Status {
 // space is held for all time to come.
 pub fn Booking.held_space(self, now: Moment) -> Span? {
   // Until both copies are confirmed, all of the reserved space is held, and that hasn't run out.
-  claim if @first_copy is none or @second_copy is none {
+  claim if @canceled is none and (@first_copy is none or @second_copy is none) {
     result is some(held)
       and held.amount == @reserved.hold.amount
       and held.from == @reserved.hold.from
@@ -61,13 +69,15 @@ pub fn Booking.held_space(self, now: Moment) -> Span? {
       and (held.until > now.seconds() or held.until == end_of_time)
   }
 
-  // Confirming both releases it.
-  claim if @first_copy is not none and @second_copy is not none { result is none }
+  // Confirming both releases it, and so does canceling.
+  claim if @canceled is not none or (@first_copy is not none and @second_copy is not none) {
+    result is none
+  }
 
   match @status(now) {
     :scheduled | :transferring | :backing_up => @reserved.hold
     :overdue => Span { ..@reserved.hold, until: end_of_time }
-    :backed_up => none
+    :backed_up | :canceled => none
   }
 }
 
@@ -85,11 +95,23 @@ pub fn Booking.confirm(edit self, which: BackupCopy, act: Act) -> Bool {
     @first_copy == old @first_copy
   }
 
-  if not @has_arrived(act.at) { return false }
+  if @canceled is not none or not @has_arrived(act.at) { return false }
   match which {
     :first => if @first_copy is none { @first_copy = act }
     :second => if @second_copy is none { @second_copy = act }
   }
 
+  true
+}
+
+// Returns false if the footage has arrived. A confirmed copy shows that it has, even if the clock
+// has been set back since.
+pub fn Booking.cancel(edit self, act: Act) -> Bool {
+  // Canceling is no way to free the space of footage that's on the disk.
+  claim if act.at.seconds() >= @reserved.completion() { self == old self }
+
+  if @canceled is not none { return true }
+  if @has_arrived(act.at) or @first_copy is not none or @second_copy is not none { return false }
+  @canceled = act
   true
 }

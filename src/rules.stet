@@ -101,6 +101,13 @@ fn guard_bookings(before: State, after: State, edit tx: Tx) {
   // Its space may have been given to someone else since.
   stays_closed = bookings.all_old_rows(before.bookings, was => was.is_open())
   tx.guard_rule("a closed booking never changes", stays_closed)
+
+  may_cancel = bookings.all_changes(before.bookings, (_, _, changed) => {
+    booking = changed else return true
+    booking.canceled is none or (access.may_cancel(tx, booking) and not booking.has_arrived(tx.now))
+  })
+
+  tx.guard_rule("only its owner or an engineer cancels a booking, before it arrives", may_cancel)
 }
 
 fn fits_links(state: State, reserved: Reservation) -> Bool {

@@ -39,9 +39,9 @@ fn lab() -> State {
 }
 
 // Returns whether the rules let Bo, in this role, make this edit to `lab()`.
-fn is_allowed(role: Role, make_edit: fn(edit State)) -> Bool {
+fn is_allowed(role: Role, now: Int = 0, make_edit: fn(edit State)) -> Bool {
   before = lab()
-  var after = copy before, tx = saved_state.fake_tx("bo", Moment.epoch(), role.rank)
+  var after = copy before, tx = saved_state.fake_tx("bo", Moment.from_seconds(now), role.rank)
   make_edit(edit after)
   saved_state.run_rules(before, after, edit tx)
   tx.broken_rule is none
@@ -85,4 +85,14 @@ test "a booking is never removed or moved" {
 
 test "a closed booking never changes" {
   expect not is_allowed(:admin, state => state.bookings.put("done", booking_of(0, 1, 1)))
+}
+
+fn mark_canceled(edit state: State, id: Str) {
+  expect state.bookings.update(id, booking => { booking.canceled = by_bo })
+}
+
+test "only its owner or an engineer cancels a booking, before it arrives" {
+  expect is_allowed(:engineer, now: 19, state => mark_canceled(edit state, "first"))
+  expect not is_allowed(:crew, now: 19, state => mark_canceled(edit state, "first"))
+  expect not is_allowed(:engineer, now: 20, state => mark_canceled(edit state, "first"))
 }

@@ -26,6 +26,7 @@ pub data Details is Json {
   steps: List<StepReply>,
   first_copy: Act?,
   second_copy: Act?,
+  canceled: Act?,
   blocked_by: List<Text>,
 }
 
@@ -56,6 +57,7 @@ pub fn details(state: State, id: Str, booking: Booking, now: Moment) -> Details 
     }),
     first_copy: booking.first_copy,
     second_copy: booking.second_copy,
+    canceled: booking.canceled,
     blocked_by: if flagged { usage.overdue_before(state, reserved, now) } else { [] },
   }
 }

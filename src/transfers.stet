@@ -4,6 +4,7 @@ import json { Json }
 import time { Timestamp }
 import server/http { Request, Response, SignedIn }
 import server/verbs { Verbs }
+import ./access
 import ./booking { Act, BackupCopy, Booking, Reservation, Transfer }
 import ./planner
 import ./schedule { Job }
@@ -16,6 +17,7 @@ pub fn add_routes(edit router: http.Router<Text>) {
   router.write("POST /transfers", book)
   router.read("GET /transfers/:id", show)
   router.write("PUT /transfers/:id/copies/:which", confirm_copy)
+  router.write("POST /transfers/:id/cancel", cancel)
 }
 
 data TransferForm is Json {
@@ -101,6 +103,25 @@ fn confirm_copy(caller: SignedIn<Text>, request: Request, id: Str, which: Backup
     var booking = error.found(state.bookings.get(id))
     if not booking.confirm(which, Act { member: tx.user_id, at: tx.now }) {
       fail error.conflict("the footage hasn't arrived", code: "not_arrived")
+    }
+
+    state.bookings.put(id, booking)
+    http.json_of(200, details(state, id, booking, tx.now))
+  })
+}
+
+fn cancel(caller: SignedIn<Text>, request: Request, id: Str) -> Response {
+  database.write(request, caller, (state, tx) => {
+    var booking = error.found(state.bookings.get(id))
+    if not access.may_cancel(tx, booking) {
+      fail error.forbidden("only its owner or an engineer can cancel a booking", code: "not_yours")
+    }
+
+    if not booking.cancel(Act { member: tx.user_id, at: tx.now }) {
+      fail error.conflict(
+        "the footage has arrived, so confirm both copies instead",
+        code: "arrived",
+      )
     }
 
     state.bookings.put(id, booking)

@@ -164,3 +164,35 @@ test "copies can be confirmed from when the footage arrives, which frees the dis
     expect request_transfer(ada, 1000, ready: 62).text_at("start") == at(62)
   })
 }
+
+test "its owner or an engineer can cancel a booking, which frees the link and the disk"
+    with scenarios {
+  with_server(() => {
+    (ada, bo, cy) = (open_lab(), add_member("bo"), add_member("cy"))
+    path = path_of(request_transfer(bo, 1000, ready: 0))
+    set_clock(50)
+    expect cy.post("{path}/cancel", "").text_at("error") == "not_yours"
+    canceler = if each(true, false) { bo } else { ada }
+    for _ in 0..2 {
+      expect canceler.post("{path}/cancel", "").text_at("status") == "canceled"
+    }
+
+    expect request_transfer(cy, 1000, ready: 55).text_at("completion") == at(155)
+
+    set_clock(100)
+    expect bo.put("{path}/copies/first", "").text_at("error") == "not_arrived"
+  })
+}
+
+test "footage that has arrived can't be canceled, even if the clock goes back after a copy"
+    with scenarios {
+  with_server(() => {
+    ada = open_lab()
+    path = path_of(request_transfer(ada, 1000, ready: 0))
+    set_clock(100)
+    expect ada.post("{path}/cancel", "").text_at("error") == "arrived"
+    expect ada.put("{path}/copies/{each("first", "second")}", "").status() == 200
+    set_clock(-100)
+    expect ada.post("{path}/cancel", "").text_at("error") == "arrived"
+  })
+}
