@@ -14,6 +14,7 @@ import ./accounts
 import ./disks
 import ./links
 import ./state { database }
+import ./transfer_list
 import ./transfers
 
 fn add_routes(edit router: http.Router<Text>) {
@@ -21,6 +22,7 @@ fn add_routes(edit router: http.Router<Text>) {
   links.add_routes(edit router)
   disks.add_routes(edit router)
   transfers.add_routes(edit router)
+  transfer_list.add_routes(edit router)
   router.health("/healthz", () => true)
 }
 

@@ -1,4 +1,5 @@
 // How bookings are shown to callers.
+import format { Flat }
 import json { Json }
 import time { Timestamp }
 import ./booking { Act, Booking, Status }
@@ -9,7 +10,8 @@ import ./usage
 
 data StepReply { from: Timestamp, until: Timestamp, bytes_per_second: Int }
 
-pub data Details is Json {
+// What a list shows of each booking.
+pub data Summary is Json {
   id: Text,
   status: Status,
   flagged: Bool,
@@ -22,21 +24,23 @@ pub data Details is Json {
   start: Timestamp,
   completion: Timestamp,
   backups_due: Timestamp,
-  route: List<Text>,
-  steps: List<StepReply>,
   first_copy: Act?,
   second_copy: Act?,
   canceled: Act?,
+}
+
+pub data Details is Json {
+  summary: Flat<Summary>,
+  route: List<Text>,
+  steps: List<StepReply>,
   blocked_by: List<Text>,
 }
 
 pub fn timestamp(second: Second) -> Timestamp { Timestamp.of(Moment.from_seconds(second)) }
 
-pub fn details(state: State, id: Str, booking: Booking, now: Moment) -> Details {
+pub fn summary(id: Str, booking: Booking, flagged: Bool, now: Moment) -> Summary {
   reserved = booking.reserved
-  flagged =
-    booking.is_flagged(Outlook(usage.disk_ledger(state, reserved.transfer.destination, now)))
-  Details {
+  Summary {
     id,
     status: booking.status(now),
     flagged,
@@ -49,15 +53,24 @@ pub fn details(state: State, id: Str, booking: Booking, now: Moment) -> Details 
     start: timestamp(reserved.start()),
     completion: timestamp(reserved.completion()),
     backups_due: timestamp(reserved.hold.until),
+    first_copy: booking.first_copy,
+    second_copy: booking.second_copy,
+    canceled: booking.canceled,
+  }
+}
+
+pub fn details(state: State, id: Str, booking: Booking, now: Moment) -> Details {
+  reserved = booking.reserved
+  disk = usage.disk_ledger(state, reserved.transfer.destination, now)
+  flagged = booking.is_flagged(Outlook(disk))
+  Details {
+    summary: Flat(summary(id, booking, flagged, now)),
     route: reserved.route,
     steps: reserved.steps.map(step => StepReply {
       from: timestamp(step.from),
       until: timestamp(step.until),
       bytes_per_second: step.amount,
     }),
-    first_copy: booking.first_copy,
-    second_copy: booking.second_copy,
-    canceled: booking.canceled,
     blocked_by: if flagged { usage.overdue_before(state, reserved, now) } else { [] },
   }
 }
