@@ -14,6 +14,7 @@ pub fn guard_change(before: State, after: State, edit tx: Tx) {
   guard_links(before, after, edit tx)
   guard_disks(before, after, edit tx)
   guard_bookings(before, after, edit tx)
+  if after.bookings.size() > before.bookings.size() { guard_booking_quotas(after, edit tx) }
 }
 
 fn guard_links(before: State, after: State, edit tx: Tx) {
@@ -121,4 +122,16 @@ fn fits_links(state: State, reserved: Reservation) -> Bool {
 fn fits_disk(state: State, reserved: Reservation, now: Moment) -> Bool {
   disk = usage.disk_ledger(state, reserved.transfer.destination, now)
   not timeline.any_overlap(disk.shortages(), [reserved.hold])
+}
+
+// Planning reads every open booking's steps on each of its links, while other writers wait. These
+// quotas keep that short.
+fn guard_booking_quotas(state: State, edit tx: Tx) {
+  open = usage.open_bookings(state)
+  link_steps = open.sum(booking => booking.reserved.steps.size * booking.reserved.route.size)
+  tx.guard_rule(
+    "the quota of open bookings",
+    open.size <= 2_000 and link_steps <= 200_000,
+    message: "Too many bookings are open. Cancel some or confirm their copies first.",
+  )
 }

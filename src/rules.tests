@@ -40,7 +40,10 @@ fn lab() -> State {
 
 // Returns whether the rules let Bo, in this role, make this edit to `lab()`.
 fn is_allowed(role: Role, now: Int = 0, make_edit: fn(edit State)) -> Bool {
-  before = lab()
+  is_allowed_from(lab(), role, now, make_edit)
+}
+
+fn is_allowed_from(before: State, role: Role, now: Int, make_edit: fn(edit State)) -> Bool {
   var after = copy before, tx = saved_state.fake_tx("bo", Moment.from_seconds(now), role.rank)
   make_edit(edit after)
   saved_state.run_rules(before, after, edit tx)
@@ -95,4 +98,28 @@ test "only its owner or an engineer cancels a booking, before it arrives" {
   expect is_allowed(:engineer, now: 19, state => mark_canceled(edit state, "first"))
   expect not is_allowed(:crew, now: 19, state => mark_canceled(edit state, "first"))
   expect not is_allowed(:engineer, now: 20, state => mark_canceled(edit state, "first"))
+}
+
+// Returns whether a lab may take another booking when it has these, besides the one in `lab()`.
+fn has_quota_after(count: Int, booking: Booking) -> Bool {
+  var state = lab()
+  for i in 0..count { state.bookings.put("{i}", booking) }
+  is_allowed_from(state, :crew, 0, after => after.bookings.put("new", booking_of(90, 91, 1)))
+}
+
+test "at most 2,000 bookings are open" {
+  expect has_quota_after(1_998, booking_of(0, 1, 1))
+  expect not has_quota_after(1_999, booking_of(0, 1, 1))
+}
+
+fn booking_with_steps(count: Int) -> Booking {
+  var booking = booking_of(0, 1, 1)
+  booking.reserved.steps = List.filled(count, Span { from: 0, until: 1, amount: 1 })
+  booking.reserved.route = ["radio", "cable"]
+  booking
+}
+
+test "open bookings have at most 200,000 steps, counted on each link" {
+  expect has_quota_after(1, booking_with_steps(99_999))
+  expect not has_quota_after(1, booking_with_steps(100_000))
 }
