@@ -21,6 +21,7 @@ pub fn add_routes(edit router: http.Router<Text>) {
   router.with(members.slow, group => {
     group.write("POST /join", join)
     group.write("POST /login", log_in)
+    group.write("PUT /password", change_password)
   })
 }
 
@@ -31,6 +32,15 @@ fn log_in(_: Anyone<NoLimit>, request: Request) -> Response {
 
 fn log_out(caller: SignedIn<Text>, request: Request) -> Response {
   members.log_out(request, caller, database)
+}
+
+data PasswordForm is Json { old_password: account.Password, password: account.Password }
+
+// This ends the member's sessions, and the reply has the token of a new one.
+fn change_password(caller: SignedIn<Text>, request: Request, form: PasswordForm) -> Response {
+  members.new_password(request, caller, form.old_password, form.password, database, (_, member) => {
+    member.to_response()
+  })
 }
 
 data MemberReply is Json { id: Text, name: Text, role: Text }

@@ -32,3 +32,15 @@ test "a removed member is shut out" with scenarios {
     expect bo.get("/links").status() == 401
   })
 }
+
+test "changing a password takes the old one, and ends the old sessions" with scenarios {
+  with_server(() => {
+    ada = signed_in("ada")
+    expect ada.put("/password", `{"old_password":"a guess","password":"a new password"}`).status()
+      == 403
+    changed =
+      ada.put("/password", `{"old_password":"ada long password","password":"a new password"}`)
+    expect changed.status() == 200 and ada.get("/links").status() == 401
+    expect anonymous().post("/login", `{"name":"ada","password":"a new password"}`).status() == 200
+  })
+}

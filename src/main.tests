@@ -16,7 +16,9 @@ fn set_up_lab(name: Str) -> Customer {
   _ = put_disk(ada, "{name}-spare", 1000, 100)
   _ = ada.delete("/disks/{name}-spare")
   crew = add_member(name)
-  _ = add_member("{name}2")
+  password = "{name}2 long password"
+  unchanged = json.object().put("old_password", password).put("password", password).finish()
+  _ = add_member("{name}2").put("/password", unchanged)
   _ = ada.put("/members/{member_id("{name}2")}/role", `{"role":"engineer"}`)
   _ = ask_for(crew, 600, "set", name, at(0), at(9000))
   Customer {
