@@ -1,0 +1,90 @@
+// Runs the built server at its quotas: 200 links in a mesh, and 2,000 open bookings. The last is of
+// nearly a petabyte, and has to fit between all of the others.
+import exec
+import json { Json }
+import settings
+import unix
+import web
+
+data Session is Json { token: Text }
+data Step { from: Moment, until: Moment, bytes_per_second: Int }
+data Plan is Json { id: Text, route: List<Text>, steps: List<Step> }
+
+const gigabyte = 1_000_000_000
+const petabyte = 1_000_000 * gigabyte
+const year_2100 = Moment.from_seconds(4_102_444_800)
+const password = "a long password"
+
+// Starts the server, and waits until it says that it's ready.
+fn start() -> exec.Child {
+  program = settings.program("PROGRAM") else panic("PROGRAM isn't set")
+  options = exec.Start {
+    output: :pipe,
+    env: [
+      exec.Variable { name: "ADMIN_NAME", value: "ada" },
+      exec.Variable { name: "ADMIN_PASSWORD", value: password },
+    ],
+    overrides: exec.any_environment(),
+  }
+
+  :started(server) = exec.start(program, options) else panic("the server didn't start")
+  if Exec.stream(server, :output)?.next() is none { panic("the server didn't start") }
+  server
+}
+
+fn add_link(api: web.Client, from: Str, to: Str, speed: Int) {
+  form = json.object().put("from", from).put("to", to).put("bytes_per_second", speed)
+  _ = api.request("/links/{from}-{to}", web.Request { method: "PUT", body: :json(form.finish()) })
+}
+
+// The slowest link comes last, so the search has to go through the whole mesh before it.
+fn describe_lab(api: web.Client) {
+  for truck in 0..17 { add_link(api, "truck{truck}", "hub0", 10 * gigabyte) }
+  for a in 0..14 {
+    for b in 0..14 {
+      if a != b { add_link(api, "hub{a}", "hub{b}", 10 * gigabyte) }
+    }
+  }
+
+  add_link(api, "hub13", "lab", gigabyte)
+
+  disk =
+    json.object().put("capacity_bytes", petabyte).put("backup_bytes_per_second", gigabyte).finish()
+  for site in ["hub0", "lab"] {
+    _ = api.request("/disks/{site}", web.Request { method: "PUT", body: :json(disk) })
+  }
+}
+
+fn book(api: web.Client, size: Int, destination: Str, ready: Moment) -> Plan {
+  form =
+    json.object().put("size_bytes", size).put("source", "truck0").put("destination", destination)
+  api.post_json<Plan>(
+    "/transfers",
+    form.put("ready", ready).put("deadline", ready + 1000h).finish(),
+  )
+}
+
+fn main() {
+  url = settings.url("URL") else panic("URL isn't set")
+  var api = web.Client { site: web.site(url) }, server = start()
+  login = json.object().put("name", "ada").put("password", password).finish()
+  api.auth = web.bearer_from_secret(copy api.post_json<Session>("/login", login).token, url)
+  describe_lab(api)
+
+  for i in 0..1_999 { _ = book(api, 10 * gigabyte, "hub0", year_2100 + 2s * i) }
+  size = petabyte - 1000 * gigabyte
+  plan = book(api, size, "lab", year_2100)
+  if plan.steps.size != 1_999 { panic("the plan doesn't use every gap") }
+  moved = plan.steps.sum(step => step.bytes_per_second * (step.until - step.from).seconds())
+  if moved != size { panic("the plan doesn't match the footage's size") }
+
+  _ = exec.stop(server, :kill, 0s)
+  server = start()
+  if api.get_json<Plan>("/transfers/{plan.id}") != plan { panic("a restart changed the plan") }
+
+  // On Windows, :term is a kill.
+  stopped = exec.stop(server, :term, 10s)
+  if stopped is not :exited(0) and Process.system() is not :windows {
+    panic("the server didn't stop cleanly")
+  }
+}
