@@ -21,3 +21,24 @@
 5. Footage that has arrived keeps its disk space until someone confirms both copies, however late.
 6. If an overdue backup leaves no room for my footage, my booking is flagged.
 7. A booking that I was given is never lost or moved, and only I or an engineer can cancel it.
+
+## Other rules
+- Plans are in whole seconds. The ready time is rounded up, and is now if it has passed. The deadline
+  is rounded down. A plan's last second may have more room than the footage needs.
+- A transfer finishes as early as it can, so it takes all the speed that's left, and pauses when
+  there's none. A later request can't displace it, however urgent.
+- A transfer keeps to one route. Of those found to finish together, the one with fewest links wins.
+- A backup is overdue from `backups_due`. Its space then counts as taken for all time to come, so it
+  blocks and flags even bookings that are weeks away.
+- A booking is flagged if the disk is short of space at any time from its start to its completion.
+  It keeps its plan, and the flag clears by itself once there's room. Nobody is sent a message.
+- Copies can be confirmed from the planned completion on, in either order, and one person may
+  confirm both. The second frees the space at once. A confirmation can't be undone.
+- Canceling during a transfer frees its space at once, so whoever cancels deletes the partial files.
+- A link or a disk can't be cut below its bookings, moved or removed while they need it. A new backup
+  speed applies only to later bookings.
+- An invitation's code works once, within a week. A removed member's bookings stay.
+- Names of sites and links are 1 to 64 lower-case letters, digits, `-` or `_`.
+- Sizes go up to a petabyte, speeds to a terabyte a second, and times to the end of the year 9999.
+- A lab may have 200 links, 200 disks and 2,000 open bookings, which may have 200,000 steps between
+  them, counting a step once for each link of its route. Closed bookings are kept for good.
