@@ -49,7 +49,11 @@ pub proof fn unflagged_bookings_fit(disk: Ledger, second: Int) {
 
   if second >= 0 {
     unflagged_bookings_fit(disk, second - 1)
+
+    // These are only some of the bookings, so they fit whenever all of them do.
     prove held_with_room(disk, second) <= timeline.total_at(disk.booked, second)
+
+    // None of them starts during a shortage, so they then hold no more than a second earlier.
     prove if disk.free_at(second) < 0 {
       held_with_room(disk, second) <= held_with_room(disk, second - 1)
     }

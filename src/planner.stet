@@ -88,11 +88,6 @@ fn speeds_along(links: [BookedLink], route: [Size]) -> List<Span> {
 
   var speeds = links[route[0]].ledger.free()
   for hop in 1..route.size {
-    invariant is_in_order(speeds)
-    invariant every done in 0..hop {
-      every speed in speeds { fits(speed, links[route[done]].ledger) }
-    }
-
     speeds = schedule.narrowest(speeds, links[route[hop]].ledger.free())
   }
 

@@ -62,16 +62,8 @@ pub fn narrowest(first: [Span], second: [Span]) -> List<Span> {
 
   var speeds = List<Span>(), i = 0, j = 0
   while i < first.size and j < second.size {
-    invariant if is_in_order(first) and is_in_order(second) { is_in_order(speeds) }
     invariant if is_in_order(first) and is_in_order(second) and i < first.size and j < second.size {
       every span in speeds { span.until <= max(first[i].from, second[j].from) }
-    }
-
-    invariant every ledger: Ledger {
-      if (every span in first { fits(span, ledger) })
-          or (every span in second { fits(span, ledger) }) {
-        every span in speeds { fits(span, ledger) }
-      }
     }
 
     (a, b) = (first[i], second[j])

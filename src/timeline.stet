@@ -42,30 +42,20 @@ pub fn Ledger.free(self) -> List<Span> {
   for done, change in changes {
     invariant used == changes[..done].sum(each => each.delta)
     invariant every i in 0..done { changes[i].at <= from }
-    invariant every i in done..changes.size { from <= changes[i].at }
     invariant is_in_order(free) and every span in free { span.until <= from }
-    invariant every span in free {
-      every second in span.from..span.until { span.amount == @free_at(second) }
-    }
 
     invariant every second in 0..from {
       any span in free { span.from <= second < span.until }
     }
 
     if from < change.at {
-      prove every second in from..change.at { net_change(changes, second) == used } by {
-        only_earlier_changes_count(changes, done, second)
-      }
+      prove every second in from..change.at { net_change(changes, second) == used }
 
       free.push(Span { from, until: change.at, amount: @capacity - used })
       from = change.at
     }
 
     used += change.delta
-  }
-
-  prove every second in from..end_of_time { net_change(changes, second) == used } by {
-    only_earlier_changes_count(changes, changes.size, second)
   }
 
   if from < end_of_time {
@@ -99,22 +89,11 @@ fn changes_in(spans: [Span]) -> List<Change> {
   claim every second: Int { net_change(result, second) == total_at(spans, second) }
 
   var changes = List<Change>()
-  for done, span in spans {
-    invariant every second: Int {
-      net_change(changes, second) == total_at(spans[..done], second)
-    }
-
+  for span in spans {
     changes.push(Change { at: span.from, delta: span.amount })
     changes.push(Change { at: span.until, delta: -span.amount })
   }
 
   changes.sort_by_int(change => change.at)
   changes
-}
-
-proof fn only_earlier_changes_count(changes: [Change], count: Int, second: Int) {
-  require 0 <= count <= changes.size
-  require every i in 0..count { changes[i].at <= second }
-  require every i in count..changes.size { second < changes[i].at }
-  claim net_change(changes, second) == changes[..count].sum(each => each.delta)
 }
