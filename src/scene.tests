@@ -49,7 +49,7 @@ pub fn open_lab() -> TestClient {
 }
 
 // Tests count their seconds from 10:00, which is about an hour after a scene begins.
-fn moment_at(second: Int) -> Moment {
+pub fn moment_at(second: Int) -> Moment {
   (time.parse("2027-03-01T10:00:00Z") else panic("that's a time")) + 1s * second
 }
 

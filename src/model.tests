@@ -1,0 +1,377 @@
+// Runs random days on the real server, beside a model that predicts each answer. The model is
+// written from SPEC.md and NOTES.md, works a second at a time, and calls none of the server's code.
+import json { Json }
+import random { Rng }
+import server/scenarios { Reply, TestClient, move_clock }
+import ./scene {
+  add_member, ask_for, at, moment_at, put_disk, put_link, set_clock, signed_in, with_server,
+}
+
+data Link { from: Text, to: Text, speed: Int }
+data Disk { capacity: Int, backup_speed: Int }
+data Step { from: Int, until: Int, speed: Int }
+
+// Times are in seconds, as scene.tests counts them.
+data Booking {
+  id: Text,
+  owner: Text,
+  size: Int,
+  destination: Text,
+  route: List<Text>,
+  steps: List<Step>,
+  start: Int,
+  completion: Int,
+  due: Int,
+  copies: Set<Text> = Set(),
+  is_canceled: Bool = false,
+}
+
+// The server's clock is kept halfway through the second `now`.
+data Lab {
+  now: Int = 0,
+  links: Map<Text, Link> = Map(),
+  disks: Map<Text, Disk> = Map(),
+  bookings: List<Booking> = [],
+}
+
+fn Booking.is_open(self) -> Bool { not @is_canceled and @copies.size < 2 }
+
+fn Booking.is_overdue(self, now: Int) -> Bool { @is_open() and now >= @due }
+
+fn Booking.status(self, now: Int) -> Str {
+  if @is_canceled { return "canceled" }
+  if @copies.size == 2 { return "backed_up" }
+  if now < @start { return "scheduled" }
+  if now < @completion { return "transferring" }
+  if now < @due { "backing_up" } else { "overdue" }
+}
+
+fn Lab.speed_used(self, link: Str, second: Int) -> Int {
+  @bookings.sum(booking => if booking.is_canceled or not booking.route.has(link) {
+    0
+  } else {
+    booking.steps.sum(step => if step.from <= second < step.until { step.speed } else { 0 })
+  })
+}
+
+fn Lab.speed_left(self, route: [Text], second: Int) -> Int {
+  route.map(link => @links[link].speed - @speed_used(link, second)).min() else panic("no links")
+}
+
+fn Lab.space_used(self, site: Str, second: Int) -> Int {
+  @bookings.sum(booking => {
+    is_there = booking.start <= second and (second < booking.due or booking.is_overdue(@now))
+    if booking.is_open() and booking.destination == site and is_there { booking.size } else { 0 }
+  })
+}
+
+fn Lab.space_left(self, site: Str, second: Int) -> Int {
+  @disks[site].capacity - @space_used(site, second)
+}
+
+// From this second on, nothing starts or ends.
+fn Lab.all_clear(self) -> Int {
+  max(@bookings.map(booking => booking.due).max() else 0, @now)
+}
+
+fn Lab.routes(self, visited: [Text], destination: Str) -> List<List<Text>> {
+  site = visited[visited.size - 1]
+  if site == destination { return [[]] }
+  var routes = List<List<Text>>()
+  for name, link in @links {
+    if link.from != site or visited.has(link.to) { continue }
+    for rest in @routes(visited + [link.to], destination) { routes.push([name] + rest) }
+  }
+
+  routes
+}
+
+data Wanted { size: Int, source: Text, destination: Text, ready: Int, deadline: Int }
+
+fn Lab.backup_seconds(self, wanted: Wanted) -> Int {
+  (2 * wanted.size).ceil_div(@disks[wanted.destination].backup_speed)
+}
+
+// Tries each start in turn.
+fn Lab.earliest_completion(self, wanted: Wanted, route: [Text]) -> Int? {
+  first = max(wanted.ready, @now + 1)
+  for start in first..=max(first, @all_clear()) {
+    if @space_left(wanted.destination, start) < wanted.size { continue }
+    var moved = 0, end = start
+    while moved < wanted.size {
+      moved += @speed_left(route, end)
+      end += 1
+    }
+
+    has_space = every second in start..end + @backup_seconds(wanted) {
+      @space_left(wanted.destination, second) >= wanted.size
+    }
+
+    if has_space { return end }
+  }
+
+  none
+}
+
+// Why the request should be refused, given the completions that its routes allow.
+fn Lab.refusal(self, wanted: Wanted, earliest: Int?) -> Str? {
+  disk = @disks.get(wanted.destination) else return "no_disk"
+  if wanted.size > disk.capacity { return "too_large" }
+  if @routes([wanted.source], wanted.destination).is_empty() { return "no_route" }
+  completion = earliest else return "no_room"
+  if completion > wanted.deadline { "too_late" } else { none }
+}
+
+data SeenStep { from: Moment, until: Moment, bytes_per_second: Int }
+data SeenPlan is Json { route: List<Text>, steps: List<SeenStep> }
+
+fn second_of(moment: Moment) -> Int { (moment - moment_at(0)).seconds() }
+
+fn plan_in(reply: Reply) -> (List<Text>, List<Step>) {
+  plan = json.decode<SeenPlan>(reply.body)
+  steps = plan.steps.map(step => Step {
+    from: second_of(step.from),
+    until: second_of(step.until),
+    speed: step.bytes_per_second,
+  })
+
+  (plan.route, steps)
+}
+
+// Several plans may finish together, so the model checks the server's plan and then adopts it.
+fn Lab.book(edit self, client: TestClient, owner: Str, wanted: Wanted) {
+  Wanted { size, source, destination, ready, deadline } = wanted
+  routes = if @disks.has(destination) { @routes([source], destination) } else { [] }
+  earliest = routes.filter_map(route => @earliest_completion(wanted, route)).min()
+  reply = ask_for(client, size, source, destination, at(ready), at(deadline))
+  if @refusal(wanted, earliest) is some(error) {
+    expect reply.status() == 409 and reply.text_at("error") == error
+    expect reply.json_at("earliest_completion") == match earliest {
+      some(second) => "\"{at(second)}\""
+      none => "null"
+    }
+
+    return
+  }
+
+  expect reply.status() == 201 and reply.json_at("flagged") == "false"
+  expect reply.text_at("ready") == at(ready) and reply.text_at("deadline") == at(deadline)
+  (route, steps) = plan_in(reply)
+  (start, completion) = (steps[0].from, steps[steps.size - 1].until)
+  expect routes.has(route) and start >= ready and start > @now and earliest == completion
+  expect steps.sum(step => step.speed * (step.until - step.from)) >= size
+
+  (id, due) = (reply.text_at("id"), completion + @backup_seconds(wanted))
+  @bookings.push(Booking { id, owner, size, destination, route, steps, start, completion, due })
+  for second in start..due {
+    expect @speed_left(route, second) >= 0 and @space_left(destination, second) >= 0
+  }
+}
+
+// The status that a change to a link or a disk should get.
+table status_of_change(existed: Bool, is_removal: Bool, is_needed: Bool) -> Int {
+  false | true  | _     => 404
+  _     | _     | true  => 409
+  true  | true  | false => 204
+  _     | false | false => 200
+}
+
+// None removes the link.
+fn Lab.change_link(edit self, engineer: TestClient, name: Str, changed: Link?) {
+  was = @links.get(name)
+  is_in_place = changed?.from == was?.from and changed?.to == was?.to
+  speed = if is_in_place { changed?.speed else 0 } else { 0 }
+  is_needed = any second in @now..@all_clear() { @speed_used(name, second) > speed }
+  reply = match changed {
+    some(link) => put_link(engineer, name, link.from, link.to, link.speed)
+    none => engineer.delete("/links/{name}")
+  }
+
+  expect reply.status() == status_of_change(was is not none, changed is none, is_needed)
+  if is_needed { return }
+  if changed is some(link) { @links[name] = link } else { _ = @links.swap_remove(name) }
+}
+
+// None removes the disk.
+fn Lab.change_disk(edit self, engineer: TestClient, site: Str, changed: Disk?) {
+  capacity = changed?.capacity else 0
+  is_needed = capacity < (@disks.get(site)?.capacity else 0)
+    and any second in @now..=@all_clear() { @space_used(site, second) > capacity }
+  reply = match changed {
+    some(disk) => put_disk(engineer, site, disk.capacity, disk.backup_speed)
+    none => engineer.delete("/disks/{site}")
+  }
+
+  expect reply.status() == status_of_change(@disks.has(site), changed is none, is_needed)
+  if is_needed { return }
+  if changed is some(disk) { @disks[site] = disk } else { _ = @disks.swap_remove(site) }
+}
+
+fn Lab.confirm(edit self, client: TestClient, position: Int, which: Str) {
+  edit booking = @bookings[position]
+  is_there = not booking.is_canceled and @now >= booking.completion
+  reply = client.put("/transfers/{booking.id}/copies/{which}", "")
+  expect reply.status() == if is_there { 200 } else { 409 }
+  if is_there { booking.copies.add(which) }
+}
+
+// Ada is the only engineer.
+fn Lab.cancel(edit self, client: TestClient, name: Str, position: Int) {
+  edit booking = @bookings[position]
+  status = client.post("/transfers/{booking.id}/cancel", "").status()
+  if name != "ada" and name != booking.owner {
+    expect status == 403
+  } else if booking.is_canceled or @now < booking.completion {
+    expect status == 200
+    booking.is_canceled = true
+  } else {
+    expect status == 409
+  }
+}
+
+// The seconds of its transfer at which a booking's disk is over capacity.
+fn Lab.short_seconds(self, booking: Booking) -> List<Int> {
+  var seconds = List<Int>()
+  for second in booking.start..booking.completion {
+    if booking.is_open() and @space_left(booking.destination, second) < 0 { seconds.push(second) }
+  }
+
+  seconds
+}
+
+// The backups that are still on the disk, past their time, at one of those seconds.
+fn Lab.blocked_by(self, booking: Booking) -> List<Text> {
+  short = @short_seconds(booking)
+  ids_of(@bookings.filter(other => {
+    other.destination == booking.destination
+      and other.is_overdue(@now)
+      and short.any(second => second >= other.due)
+  }))
+}
+
+fn ids_of(bookings: [Booking]) -> List<Text> { bookings.map(booking => booking.id) }
+
+data SeenAct { member: Text }
+
+data Seen is Json {
+  id: Text,
+  status: Text,
+  flagged: Bool,
+  size_bytes: Int,
+  start: Moment,
+  completion: Moment,
+  backups_due: Moment,
+  first_copy: SeenAct?,
+  second_copy: SeenAct?,
+}
+
+data SeenList is Json { transfers: List<Seen> }
+
+fn listed(client: TestClient, show: Str) -> List<Seen> {
+  json.decode<SeenList>(client.get("/transfers?show={show}").body).transfers
+}
+
+fn Lab.check_summary(self, seen: Seen, booking: Booking) {
+  expect seen.id == booking.id and seen.size_bytes == booking.size
+  expect seen.status == booking.status(@now)
+  expect seen.flagged == not @short_seconds(booking).is_empty()
+  expect [seen.start, seen.completion, seen.backups_due].map(second_of)
+    == [booking.start, booking.completion, booking.due]
+  expect (seen.first_copy is not none) == booking.copies.has("first")
+  expect (seen.second_copy is not none) == booking.copies.has("second")
+}
+
+// Compares all that a member can see of the bookings, singly and in each list.
+fn Lab.check_bookings(self, client: TestClient) {
+  history = listed(client, "history").reversed()
+  expect history.size == @bookings.size
+  for i, booking in @bookings {
+    reply = client.get("/transfers/{booking.id}")
+    @check_summary(history[i], booking)
+    @check_summary(json.decode<Seen>(reply.body), booking)
+    expect plan_in(reply) == (booking.route, booking.steps)
+    expect reply.json_at("blocked_by") == json.encode(@blocked_by(booking))
+  }
+
+  open = @bookings.filter(booking => booking.is_open()).sorted_by(booking => booking.start)
+  for (show, bookings) in [
+    ("open", open),
+    ("overdue", open.filter(booking => booking.is_overdue(@now))),
+    ("flagged", open.filter(booking => not @short_seconds(booking).is_empty())),
+  ] {
+    expect listed(client, show).map(seen => seen.id) == ids_of(bookings)
+  }
+}
+
+// The vault's footage can pass through the lab, and there's a choice of route to each.
+const network: List<(Text, Text, Text)> = [
+  ("fiber", "set", "lab"),
+  ("radio", "set", "truck"),
+  ("van", "truck", "lab"),
+  ("cable", "truck", "vault"),
+  ("tunnel", "lab", "vault"),
+]
+
+fn pick(edit rng: Rng, names: [Str]) -> Text { names[rng.below(names.size)] }
+
+fn random_disk(edit rng: Rng) -> Disk {
+  Disk { capacity: 25 + rng.below(40), backup_speed: 5 + rng.below(20) }
+}
+
+fn Lab.take_random_step(edit self, edit rng: Rng, ada: TestClient, bo: TestClient) {
+  (name, client) = if rng.below(2) == 0 { ("ada", ada) } else { ("bo", bo) }
+  site = pick(edit rng, ["lab", "vault"])
+  match rng.below(20) {
+    0..=3 if not @bookings.is_empty() => {
+      position = rng.below(@bookings.size)
+      for _ in 0..2 {
+        @confirm(client, position, pick(edit rng, ["first", "second"]))
+      }
+    }
+    4..=5 if not @bookings.is_empty() => @cancel(client, name, rng.below(@bookings.size))
+    6..=8 => {
+      (link, from, to) = network[rng.below(network.size)]
+      speed = 1 + rng.below(8)
+      @change_link(ada, link, match rng.below(6) {
+        0 => none
+        1 => Link { from: to, to: from, speed }
+        else => Link { from, to, speed }
+      })
+    }
+    9..=10 => @change_disk(ada, site, if rng.below(5) == 0 { none } else { random_disk(edit rng) })
+    else => {
+      (source, ready) = (pick(edit rng, ["set", "set", "truck"]), @now - 3 + rng.below(25))
+      (size, deadline) = (1 + rng.below(35), ready + 1 + rng.below(60))
+      @book(client, name, Wanted { size, source, destination: site, ready, deadline })
+    }
+  }
+}
+
+fn Lab.set_time(edit self, second: Int) {
+  @now = second
+  set_clock(second)
+  move_clock(500ms)
+}
+
+test "through a random day, the server gives every answer that the model does" (seed: u32)
+    with scenarios {
+  set_time_limit(2m)
+  with_server(() => {
+    (ada, bo) = (signed_in("ada"), add_member("bo"))
+    var rng = random.new(seed), lab = Lab {}
+    for (name, from, to) in network {
+      lab.change_link(ada, name, Link { from, to, speed: 1 + rng.below(8) })
+    }
+
+    for site in ["lab", "vault"] { lab.change_disk(ada, site, random_disk(edit rng)) }
+    for _ in 0..6 {
+      for _ in 0..7 {
+        lab.set_time(lab.now + rng.below(4))
+        lab.take_random_step(edit rng, ada, bo)
+      }
+
+      lab.set_time(lab.now + rng.below(4))
+      lab.check_bookings(bo)
+    }
+  })
+}
