@@ -24,6 +24,15 @@ pub fn plan_transfer(links: [BookedLink], disk: Ledger, wanted: Wanted) -> Outco
     }
   }
 
+  // The steps come one after another, and each moves something.
+  claim if result is :planned(plan) {
+    plan.steps.size > 0 and is_in_order(plan.steps) and every step in plan.steps { step.amount > 0 }
+  }
+
+  claim if result is :planned(plan) {
+    is_route(links, plan.route, wanted.source, wanted.destination)
+  }
+
   // Whenever the plan uses a link, it and the earlier bookings are within the link's capacity.
   claim if result is :planned(plan) {
     every i in plan.route { i < links.size and has_room(links[i].ledger, plan.steps) }
@@ -34,9 +43,11 @@ pub fn plan_transfer(links: [BookedLink], disk: Ledger, wanted: Wanted) -> Outco
 
   // The footage's whole size is held from before it moves until its backups should be finished.
   claim if result is :planned(plan) {
-    plan.hold.amount == wanted.job.size and every step in plan.steps {
-      plan.hold.from <= step.from and step.until + wanted.job.backup_seconds <= plan.hold.until
-    }
+    plan.hold.amount == wanted.job.size
+      and plan.hold.from == plan.steps[0].from
+      and every step in plan.steps {
+        plan.hold.from <= step.from and step.until + wanted.job.backup_seconds <= plan.hold.until
+      }
   }
 
   // A completion that would meet the deadline is never called too late.

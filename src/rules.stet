@@ -1,23 +1,15 @@
 // The rules that every change has to pass, whichever route made it. If one is broken, nothing is
 // saved. A rule with a message is a refusal, which the caller gets as a 409. The others only fail
-// if a route has a bug.
+// if a route has a bug, and `keeps_rule` with `proved require` proves that none has.
 import server/saved_state { Tx }
 import ./access
 import ./booking { Reservation }
+import ./promises
 import ./state { Link, State }
 import ./timeline { Ledger }
 import ./usage
 
-pub fn guard_change(before: State, after: State, edit tx: Tx) {
-  // A new table won't compile until it's listed here.
-  State { links: _, disks: _, bookings: _ } = after
-  guard_links(before, after, edit tx)
-  guard_disks(before, after, edit tx)
-  guard_bookings(before, after, edit tx)
-  if after.bookings.size() > before.bookings.size() { guard_booking_quotas(after, edit tx) }
-}
-
-fn guard_links(before: State, after: State, edit tx: Tx) {
+pub fn guard_links(before: State, after: State, edit tx: Tx) {
   by_engineer = after.links.all_changes(before.links, (_, _, _) => access.is_engineer(tx.role))
   tx.guard_rule("only an engineer changes a link", by_engineer)
 
@@ -53,7 +45,7 @@ fn link_keeps_bookings(before: State, name: Str, changed: Link?, now: Moment) ->
   Ledger { ..was.ledger, capacity }.shortages().all(shortage => shortage.until <= now.seconds())
 }
 
-fn guard_disks(before: State, after: State, edit tx: Tx) {
+pub fn guard_disks(before: State, after: State, edit tx: Tx) {
   by_engineer = after.disks.all_changes(before.disks, (_, _, _) => access.is_engineer(tx.role))
   tx.guard_rule("only an engineer changes a disk", by_engineer)
 
@@ -81,7 +73,34 @@ fn disk_keeps_bookings(before: State, after: State, site: Str, now: Moment) -> B
   ledger.capacity >= was.capacity or ledger.shortages().is_empty()
 }
 
-fn guard_bookings(before: State, after: State, edit tx: Tx) {
+pub fn guard_new_bookings(before: State, after: State, edit tx: Tx) {
+  covers_size = all_new(before, after, reserved => promises.covers_size(reserved))
+  kept_covers_size = tx.keeps_rule("a new booking's speeds cover its size", covers_size)
+  proved require kept_covers_size
+
+  is_in_time = all_new(before, after, reserved => promises.is_in_time(reserved, tx.now))
+  kept_in_time = tx.keeps_rule("a new booking keeps to its ready time and deadline", is_in_time)
+  proved require kept_in_time
+
+  holds_footage = all_new(before, after, reserved => promises.holds_footage(after, reserved))
+  kept_holds_footage = tx.keeps_rule("a new booking holds space for its backups", holds_footage)
+  proved require kept_holds_footage
+
+  joins_sites = all_new(before, after, reserved => promises.joins_sites(after, reserved))
+  kept_joins_sites = tx.keeps_rule("a new booking's route joins its two sites", joins_sites)
+  proved require kept_joins_sites
+
+  is_callers = all_new(before, after, reserved => reserved.owner == tx.user_id)
+  kept_callers = tx.keeps_rule("a new booking belongs to whoever made it", is_callers)
+  proved require kept_callers
+}
+
+// Whether the rule is true of each reservation that this change makes.
+fn all_new(before: State, after: State, rule: fn(Reservation) -> Bool) -> Bool {
+  after.bookings.all_new_values(before.bookings, booking => booking.reserved, rule)
+}
+
+pub fn guard_bookings(before: State, after: State, edit tx: Tx) {
   bookings = after.bookings
 
   has_room = bookings.all_new_values(
@@ -92,12 +111,6 @@ fn guard_bookings(before: State, after: State, edit tx: Tx) {
     },
   )
   tx.guard_rule("a new booking overbooks no link or disk", has_room)
-
-  is_kept = bookings.all_changes(
-    before.bookings,
-    (_, was, now) => was is none or was?.reserved == now?.reserved,
-  )
-  tx.guard_rule("a booking is never removed or moved", is_kept)
 
   // Its space may have been given to someone else since.
   stays_closed = bookings.all_old_rows(before.bookings, was => was.is_open())
@@ -126,8 +139,9 @@ fn fits_disk(state: State, reserved: Reservation, now: Moment) -> Bool {
 
 // Planning reads every open booking's steps on each of its links, while other writers wait. These
 // quotas keep that short.
-fn guard_booking_quotas(state: State, edit tx: Tx) {
-  open = usage.open_bookings(state)
+pub fn guard_booking_quotas(before: State, after: State, edit tx: Tx) {
+  if after.bookings.size() <= before.bookings.size() { return }
+  open = usage.open_bookings(after)
   link_steps = open.sum(booking => booking.reserved.steps.size * booking.reserved.route.size)
   tx.guard_rule(
     "the quota of open bookings",

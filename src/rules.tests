@@ -6,16 +6,16 @@ import ./state { StagingDisk }
 import ./timeline { Span }
 
 const fiber = Link { from: "set", to: "lab", capacity: 10 }
-const raid = StagingDisk { capacity: 100, backup_speed: 10 }
+const raid = StagingDisk { capacity: 100, backup_speed: 20 }
 const by_bo = Act { member: "bo", at: Moment.epoch() }
 
-// A booking of Ann's over the fiber, at one speed. Its backups are due ten seconds after it ends.
+// A booking of Bo's over the fiber, at one speed. Its backups are due ten seconds after it ends.
 fn booking_of(from: Int, until: Int, speed: Int) -> Booking {
   size = speed * (until - from)
   (ready, deadline) = (Moment.from_seconds(from), Moment.from_seconds(until))
   Booking {
     reserved: Reservation {
-      owner: "ann",
+      owner: "bo",
       transfer: Transfer { size, source: "set", destination: "lab", ready, deadline },
       route: ["fiber"],
       steps: [Span { from, until, amount: speed }],
@@ -28,7 +28,9 @@ fn lab() -> State {
   var state = State {}
   state.links.put("fiber", fiber)
   state.disks.put("lab", raid)
-  state.bookings.put("first", booking_of(10, 20, 6))
+  var anns = booking_of(10, 20, 6)
+  anns.reserved.owner = "ann"
+  state.bookings.put("first", anns)
   state.bookings.put("done", Booking {
     ..booking_of(0, 1, 1),
     first_copy: by_bo,
@@ -40,14 +42,19 @@ fn lab() -> State {
 
 // Returns whether the rules let Bo, in this role, make this edit to `lab()`.
 fn is_allowed(role: Role, now: Int = 0, make_edit: fn(edit State)) -> Bool {
-  is_allowed_from(lab(), role, now, make_edit)
+  broken_from(lab(), role, now, make_edit) is none
 }
 
-fn is_allowed_from(before: State, role: Role, now: Int, make_edit: fn(edit State)) -> Bool {
+// Returns the first rule that such an edit breaks.
+fn broken_by(role: Role, now: Int = 0, make_edit: fn(edit State)) -> Text? {
+  broken_from(lab(), role, now, make_edit)
+}
+
+fn broken_from(before: State, role: Role, now: Int, make_edit: fn(edit State)) -> Text? {
   var after = copy before, tx = saved_state.fake_tx("bo", Moment.from_seconds(now), role.rank)
   make_edit(edit after)
   saved_state.run_rules(before, after, edit tx)
-  tx.broken_rule is none
+  tx.broken_rule.map(rule => "{rule.text()}")
 }
 
 test "only an engineer changes a link" {
@@ -70,20 +77,72 @@ test "a lab has at most 200 disks" {
   expect not is_allowed(:engineer, state => for i in 1..201 { state.disks.put("{i}", raid) })
 }
 
+// Returns the rule that's broken by a fair booking of 20 bytes, from 40 to 50, after this slip.
+fn broken_by_slip(now: Int = 0, slip: fn(edit Reservation)) -> Text? {
+  var before = lab(), booking = booking_of(40, 50, 2)
+  before.links.put("radio", Link { ..fiber, to: "truck" })
+  before.links.put("van", Link { ..fiber, from: "truck" })
+  slip(edit booking.reserved)
+  broken_from(before, :crew, now, state => state.bookings.put("new", booking))
+}
+
+fn span_of(from: Int, until: Int, amount: Int) -> Span { Span { from, until, amount } }
+
+test "a new booking's speeds cover its size" {
+  rule = "a new booking's speeds cover its size"
+  expect broken_by_slip(it => it.steps = [span_of(40, 41, 10), span_of(45, 50, 2)]) is none
+  expect broken_by_slip(it => it.steps = [span_of(40, 41, 9), span_of(45, 50, 2)]) == rule
+  expect broken_by_slip(it => it.steps = [span_of(40, 49, 3), span_of(49, 50, -1)]) == rule
+}
+
+test "a new booking keeps to its ready time and deadline" {
+  rule = "a new booking keeps to its ready time and deadline"
+  expect broken_by_slip(now: 40, _ => {}) is none
+  expect broken_by_slip(now: 41, _ => {}) == rule
+  expect broken_by_slip(it => it.transfer.ready += 1us) == rule
+  expect broken_by_slip(it => it.transfer.deadline -= 1us) == rule
+  for stray in [span_of(39, 40, 1), span_of(50, 51, 1)] {
+    expect broken_by_slip(it => it.steps = [span_of(40, 45, 2), stray, span_of(45, 50, 2)]) == rule
+  }
+}
+
+test "a new booking holds space for its backups" {
+  rule = "a new booking holds space for its backups"
+  expect broken_by_slip(it => it.hold = span_of(40, 52, 20)) is none
+  for hold in [span_of(41, 52, 20), span_of(40, 51, 20), span_of(40, 52, 19)] {
+    expect broken_by_slip(it => it.hold = hold) == rule
+  }
+
+  expect broken_by_slip(it => it.transfer.destination = "truck") == rule
+}
+
+test "a new booking's route joins its two sites" {
+  expect broken_by_slip(it => it.route = ["radio", "van"]) is none
+  for route in ["", "radio", "van", "van radio", "radio fiber", "radio gone van"] {
+    expect broken_by_slip(it => it.route = route.words().map(name => copy name))
+      == "a new booking's route joins its two sites"
+  }
+}
+
+expect broken_by_slip(it => it.owner = "ann") == "a new booking belongs to whoever made it"
+
 test "a new booking overbooks no link" {
   expect is_allowed(:crew, state => state.bookings.put("new", booking_of(19, 21, 4)))
-  expect not is_allowed(:crew, state => state.bookings.put("new", booking_of(19, 21, 5)))
+  expect broken_by(:crew, state => state.bookings.put("new", booking_of(19, 21, 5)))
+    == "a new booking overbooks no link or disk"
 }
 
 test "a new booking overbooks no disk" {
   expect is_allowed(:crew, state => state.bookings.put("new", booking_of(29, 69, 1)))
-  expect not is_allowed(:crew, state => state.bookings.put("new", booking_of(29, 70, 1)))
+  expect broken_by(:crew, state => state.bookings.put("new", booking_of(29, 70, 1)))
+    == "a new booking overbooks no link or disk"
   expect is_allowed(:crew, state => state.bookings.put("new", booking_of(30, 40, 10)))
 }
 
 test "a booking is never removed or moved" {
-  expect not is_allowed(:admin, state => state.bookings.remove("first"))
-  expect not is_allowed(:admin, state => state.bookings.put("first", booking_of(11, 21, 6)))
+  rule = "a booking is never removed or moved"
+  expect broken_by(:admin, state => state.bookings.remove("first")) == rule
+  expect broken_by(:admin, state => state.bookings.put("first", booking_of(11, 21, 6))) == rule
 }
 
 test "a closed booking never changes" {
@@ -104,7 +163,7 @@ test "only its owner or an engineer cancels a booking, before it arrives" {
 fn has_quota_after(count: Int, booking: Booking) -> Bool {
   var state = lab()
   for i in 0..count { state.bookings.put("{i}", booking) }
-  is_allowed_from(state, :crew, 0, after => after.bookings.put("new", booking_of(90, 91, 1)))
+  broken_from(state, :crew, 0, after => after.bookings.put("new", booking_of(90, 91, 1))) is none
 }
 
 test "at most 2,000 bookings are open" {

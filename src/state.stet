@@ -42,5 +42,21 @@ pub const database = saved_state.Database<State>.new()
 pub State is saved_state.Stored {
   keeps_members = true
 
-  fn rules(before: State, after: State, edit tx: Tx) { rules.guard_change(before, after, edit tx) }
+  // This needs a `proved require` of its own, or those in rules.stet wouldn't reach the routes.
+  fn rules(before: State, after: State, edit tx: Tx) {
+    // A new table won't compile until it's listed here.
+    State { links: _, disks: _, bookings } = after
+    rules.guard_links(before, after, edit tx)
+    rules.guard_disks(before, after, edit tx)
+    rules.guard_new_bookings(before, after, edit tx)
+    rules.guard_bookings(before, after, edit tx)
+    rules.guard_booking_quotas(before, after, edit tx)
+
+    is_kept = bookings.all_changes(
+      before.bookings,
+      (_, was, now) => was is none or was?.reserved == now?.reserved,
+    )
+    kept_bookings = tx.keeps_rule("a booking is never removed or moved", is_kept)
+    proved require kept_bookings
+  }
 }

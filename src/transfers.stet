@@ -7,6 +7,7 @@ import server/verbs { Verbs }
 import ./access
 import ./booking { Act, BackupCopy, Booking, Reservation, Transfer }
 import ./planner
+import ./promises
 import ./schedule { Job }
 import ./state { database, State }
 import ./transfer_replies { Details, details, timestamp }
@@ -71,6 +72,12 @@ const no_room = Refusal {
 }
 
 fn reserve(state: State, transfer: Transfer, owner: Str, now: Moment) -> Reservation {
+  claim if succeeds { result.owner == owner and result.transfer == transfer }
+  claim if succeeds { promises.covers_size(result) }
+  claim if succeeds { promises.is_in_time(result, now) }
+  claim if succeeds { promises.holds_footage(state, result) }
+  claim if succeeds { promises.joins_sites(state, result) }
+
   Transfer { size, source, destination, .. } = transfer
   disk = state.disks.get(destination) else fail no_disk
   if size > disk.capacity { fail too_large }

@@ -10,6 +10,8 @@ pub fn open_bookings(state: State) -> List<Booking> {
 
 // Every link, by name and in order of name.
 pub fn booked_links(state: State) -> Map<Text, BookedLink> {
+  claim every name, link in result { link.name == name and is_stored(state, link) }
+
   var links = Map<Text, BookedLink>()
   for (name, link) in state.links.all().to_list() {
     links[name] = BookedLink {
@@ -28,6 +30,11 @@ pub fn booked_links(state: State) -> Map<Text, BookedLink> {
   }
 
   links
+}
+
+pub spec fn is_stored(state: State, link: BookedLink) -> Bool {
+  state.links.row(link.name) is some(row)
+    and (row.from, row.to, row.capacity) == (link.from, link.to, link.ledger.capacity)
 }
 
 // A site without a disk has no capacity.
