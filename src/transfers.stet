@@ -29,17 +29,37 @@ data TransferForm is Json {
   deadline: Timestamp,
 }
 
+// A Moment has only microseconds, so a finer ready time is rounded up and a finer deadline down.
+fn TransferForm.transfer(self) -> Transfer {
+  claim (result.size, result.source, result.destination) == (@size_bytes, @source, @destination)
+  claim 0 <= result.ready.micros() * 1000 - nanos(@ready) < 1000
+  claim 0 <= nanos(@deadline) - result.deadline.micros() * 1000 < 1000
+
+  ready = @ready.moment() + if @ready.to_parts().1 % 1000 == 0 { 0us } else { 1us }
+  Transfer {
+    size: @size_bytes,
+    source: @source,
+    destination: @destination,
+    ready,
+    deadline: @deadline.moment(),
+  }
+}
+
+spec fn nanos(time: Timestamp) -> Int { time.to_parts().0 * 1_000_000_000 + time.to_parts().1 }
+
 // Planning and saving are one change, so two callers can't be given the same capacity.
 fn book(caller: SignedIn<Text>, request: Request, form: TransferForm) -> Response {
-  TransferForm { size_bytes, source, destination, .. } = form
-  (ready, deadline) = (form.ready.moment(), form.deadline.moment())
+  transfer = form.transfer()
   error.check(
-    source != destination,
+    transfer.source != transfer.destination,
     "the source and the destination have to differ",
     code: "same_site",
   )
-  error.check(ready < deadline, "the deadline has to be after the ready time", code: "bad_deadline")
-  transfer = Transfer { size: size_bytes, source, destination, ready, deadline }
+  error.check(
+    transfer.ready < transfer.deadline,
+    "the deadline has to be after the ready time",
+    code: "bad_deadline",
+  )
 
   database.write(request, caller, (state, tx) => {
     reserved = reserve(state, transfer, tx.user_id, tx.now) catch Refusal(refusal) {

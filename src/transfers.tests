@@ -48,6 +48,8 @@ test "a plan starts neither in the past nor a fraction of a second early" with s
     ada = open_lab()
     expect ask_for(ada, 10, "set", "lab", "2027-03-01T11:00:00.001+01:00", at(60)).text_at("start")
       == at(1)
+    expect ask_for(ada, 10, "set", "lab", "2027-03-01T10:00:05.000000001Z", at(60)).text_at("start")
+      == at(6)
     expect ask_for(ada, 10, "set", "lab", at(0), "2027-03-01T10:00:00.999Z").status() == 409
     long_ready = ask_for(ada, 10, "set", "lab", "0000-01-01T00:00:00Z", at(60))
     expect long_ready.text_at("start").starts_with("2027-03-01T09:00:")
