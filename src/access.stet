@@ -13,5 +13,8 @@ pub table Role | rank: Int {
 pub fn is_engineer(rank: Int) -> Bool { rank >= Role.engineer.rank }
 
 pub fn may_cancel(tx: Tx, booking: Booking) -> Bool {
+  // The route and the rule both call this, so only this claim would notice a slip in it.
+  claim result == (tx.user_id == booking.reserved.owner or tx.role > Role.crew.rank)
+
   booking.reserved.owner == tx.user_id or is_engineer(tx.role)
 }

@@ -88,6 +88,12 @@ pub fn Booking.is_flagged(self, outlook: Outlook) -> Bool {
 
 // Returns false if there's no footage to have copied. A repeat keeps the first confirmation.
 pub fn Booking.confirm(edit self, which: BackupCopy, act: Act) -> Bool {
+  // A copy can be confirmed from the planned completion on, and then it's the one that was named.
+  claim result == (@canceled is none and act.at.seconds() >= @reserved.completion())
+  claim if result {
+    if which is :first { @first_copy is not none } else { @second_copy is not none }
+  }
+
   // Confirming one copy never counts for the other.
   claim if which is :first {
     @second_copy == old @second_copy
@@ -107,6 +113,14 @@ pub fn Booking.confirm(edit self, which: BackupCopy, act: Act) -> Bool {
 // Returns false if the footage has arrived. A confirmed copy shows that it has, even if the clock
 // has been set back since.
 pub fn Booking.cancel(edit self, act: Act) -> Bool {
+  // It can be canceled until it arrives, and true means that it has been.
+  claim result == (@canceled is not none)
+  claim if act.at.seconds() < @reserved.completion()
+      and @first_copy is none
+      and @second_copy is none {
+    result
+  }
+
   // Canceling is no way to free the space of footage that's on the disk.
   claim if act.at.seconds() >= @reserved.completion() { self == old self }
 

@@ -3,7 +3,7 @@
 // if a route has a bug, and `keeps_rule` with `proved require` proves that none has.
 import server/saved_state { Tx }
 import ./access
-import ./booking { Reservation }
+import ./booking { Act, Booking, Reservation }
 import ./promises
 import ./state { Link, State }
 import ./timeline { Ledger }
@@ -93,6 +93,12 @@ pub fn guard_new_bookings(before: State, after: State, edit tx: Tx) {
   is_callers = all_new(before, after, reserved => reserved.owner == tx.user_id)
   kept_callers = tx.keeps_rule("a new booking belongs to whoever made it", is_callers)
   proved require kept_callers
+
+  has_room = all_new(before, after, reserved => {
+    fits_links(after, reserved) and fits_disk(after, reserved, tx.now)
+  })
+
+  tx.guard_rule("a new booking overbooks no link or disk", has_room)
 }
 
 // Whether the rule is true of each reservation that this change makes.
@@ -100,28 +106,71 @@ fn all_new(before: State, after: State, rule: fn(Reservation) -> Bool) -> Bool {
   after.bookings.all_new_values(before.bookings, booking => booking.reserved, rule)
 }
 
-pub fn guard_bookings(before: State, after: State, edit tx: Tx) {
+pub fn guard_confirmations(before: State, after: State, edit tx: Tx) {
   bookings = after.bookings
 
-  has_room = bookings.all_new_values(
-    before.bookings,
-    row => row.reserved,
-    reserved => {
-      fits_links(after, reserved) and fits_disk(after, reserved, tx.now)
-    },
-  )
-  tx.guard_rule("a new booking overbooks no link or disk", has_room)
+  are_kept = bookings.all_changes(before.bookings, (_, was, now) => {
+    (was?.first_copy is none or was?.first_copy == now?.first_copy)
+      and (was?.second_copy is none or was?.second_copy == now?.second_copy)
+  })
+
+  kept_confirmations = tx.keeps_rule("a confirmation stays", are_kept)
+  proved require kept_confirmations
+
+  have_arrived = bookings.all_changes(before.bookings, (_, was, now) => {
+    booking = now else return true
+    copies(now) <= copies(was) or (booking.canceled is none and is_complete(booking, tx.now))
+  })
+
+  kept_arrived = tx.keeps_rule("only footage that has arrived is confirmed", have_arrived)
+  proved require kept_arrived
+
+  is_one = bookings.total_change(before.bookings, booking => copies(booking)) <= 1
+  kept_one = tx.keeps_rule("a change confirms one copy at most", is_one)
+  proved require kept_one
+
+  act = Act { member: tx.user_id, at: tx.now }
+  are_signed = bookings.all_changes(before.bookings, (_, was, now) => {
+    (now?.first_copy is none or now?.first_copy == was?.first_copy or now?.first_copy == act)
+      and (now?.second_copy is none
+        or now?.second_copy == was?.second_copy
+        or now?.second_copy == act)
+  })
+
+  kept_signed = tx.keeps_rule("a confirmation says who made it, and when", are_signed)
+  proved require kept_signed
+}
+
+// How many of its copies are confirmed.
+fn copies(booking: Booking?) -> Int {
+  (if booking?.first_copy is none { 0 } else { 1 })
+    + (if booking?.second_copy is none { 0 } else { 1 })
+}
+
+// The routes ask `has_arrived`. This is worked out apart from that, so one slip can't fool both.
+fn is_complete(booking: Booking, now: Moment) -> Bool {
+  now >= Moment.from_seconds(booking.reserved.completion())
+}
+
+pub fn guard_closing(before: State, after: State, edit tx: Tx) {
+  bookings = after.bookings
 
   // Its space may have been given to someone else since.
   stays_closed = bookings.all_old_rows(before.bookings, was => was.is_open())
-  tx.guard_rule("a closed booking never changes", stays_closed)
+  kept_closed = tx.keeps_rule("a closed booking never changes", stays_closed)
+  proved require kept_closed
 
   may_cancel = bookings.all_changes(before.bookings, (_, _, changed) => {
     booking = changed else return true
-    booking.canceled is none or (access.may_cancel(tx, booking) and not booking.has_arrived(tx.now))
+    booking.canceled is none
+      or (access.may_cancel(tx, booking)
+        and not is_complete(booking, tx.now)
+        and copies(booking) == 0)
   })
 
-  tx.guard_rule("only its owner or an engineer cancels a booking, before it arrives", may_cancel)
+  kept_may_cancel =
+    tx.keeps_rule("only its owner or an engineer cancels a booking, before it arrives", may_cancel)
+  proved require kept_may_cancel
 }
 
 fn fits_links(state: State, reserved: Reservation) -> Bool {

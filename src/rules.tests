@@ -1,7 +1,7 @@
 // These tests break each rule on purpose. The routes never do, so nothing else would notice if a
 // rule were weakened or removed.
 import ./access { Role }
-import ./booking { Act, Booking, Transfer }
+import ./booking { BackupCopy, Transfer }
 import ./state { StagingDisk }
 import ./timeline { Span }
 
@@ -147,6 +147,14 @@ test "a booking is never removed or moved" {
 
 test "a closed booking never changes" {
   expect not is_allowed(:admin, state => state.bookings.put("done", booking_of(0, 1, 1)))
+
+  var before = lab()
+  mark_canceled(edit before, "first")
+  reopened = broken_from(before, :admin, 0, state => {
+    expect state.bookings.update("first", booking => { booking.canceled = none })
+  })
+
+  expect reopened == "a closed booking never changes"
 }
 
 fn mark_canceled(edit state: State, id: Str) {
@@ -157,6 +165,59 @@ test "only its owner or an engineer cancels a booking, before it arrives" {
   expect is_allowed(:engineer, now: 19, state => mark_canceled(edit state, "first"))
   expect not is_allowed(:crew, now: 19, state => mark_canceled(edit state, "first"))
   expect not is_allowed(:engineer, now: 20, state => mark_canceled(edit state, "first"))
+}
+
+fn by_bo_at(second: Int) -> Act { Act { member: "bo", at: Moment.from_seconds(second) } }
+
+fn set_copy(edit state: State, id: Str, which: BackupCopy, act: Act?) {
+  expect state.bookings.update(id, booking => match which {
+    :first => booking.first_copy = act
+    :second => booking.second_copy = act
+  })
+}
+
+test "a booking with a confirmed copy isn't canceled, even if the clock goes back" {
+  var before = lab()
+  set_copy(edit before, "first", each(BackupCopy.all), by_bo_at(20))
+  expect broken_from(before, :engineer, 19, state => mark_canceled(edit state, "first"))
+    == "only its owner or an engineer cancels a booking, before it arrives"
+}
+
+test "a confirmation stays" {
+  var before = lab()
+  (which, replacement) = (each(BackupCopy.all), each(none, some(by_bo_at(21))))
+  set_copy(edit before, "first", which, by_bo_at(20))
+  expect broken_from(before, :admin, 21, state => set_copy(edit state, "first", which, replacement))
+    == "a confirmation stays"
+}
+
+test "only footage that has arrived is confirmed" {
+  (rule, which) = ("only footage that has arrived is confirmed", each(BackupCopy.all))
+  expect is_allowed(:crew, now: 20, state => set_copy(edit state, "first", which, by_bo_at(20)))
+  expect broken_by(:crew, now: 19, state => set_copy(edit state, "first", which, by_bo_at(19)))
+    == rule
+
+  var before = lab()
+  mark_canceled(edit before, "first")
+  expect broken_from(before, :crew, 20, state => set_copy(edit state, "first", which, by_bo_at(20)))
+    == rule
+}
+
+test "a change confirms one copy at most, of the same booking or another" {
+  var before = lab()
+  before.bookings.put("other", booking_of(0, 1, 1))
+  broken = broken_from(before, :crew, 20, state => {
+    set_copy(edit state, "first", :first, by_bo_at(20))
+    set_copy(edit state, each("first", "other"), :second, by_bo_at(20))
+  })
+
+  expect broken == "a change confirms one copy at most"
+}
+
+test "a confirmation says who made it, and when" {
+  (which, act) = (each(BackupCopy.all), each(by_bo_at(20), Act { ..by_bo_at(21), member: "ann" }))
+  expect broken_by(:crew, now: 21, state => set_copy(edit state, "first", which, act))
+    == "a confirmation says who made it, and when"
 }
 
 // Returns whether a lab may take another booking when it has these, besides the one in `lab()`.

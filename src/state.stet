@@ -49,7 +49,8 @@ pub State is saved_state.Stored {
     rules.guard_links(before, after, edit tx)
     rules.guard_disks(before, after, edit tx)
     rules.guard_new_bookings(before, after, edit tx)
-    rules.guard_bookings(before, after, edit tx)
+    rules.guard_confirmations(before, after, edit tx)
+    rules.guard_closing(before, after, edit tx)
     rules.guard_booking_quotas(before, after, edit tx)
 
     is_kept = bookings.all_changes(
