@@ -191,7 +191,7 @@ fn fits_disk(state: State, reserved: Reservation, now: Moment) -> Bool {
 pub fn guard_booking_quotas(before: State, after: State, edit tx: Tx) {
   if after.bookings.size() <= before.bookings.size() { return }
   open = usage.open_bookings(after)
-  link_steps = open.sum(booking => booking.reserved.steps.size * booking.reserved.route.size)
+  link_steps = open.sum(((_, booking)) => booking.reserved.steps.size * booking.reserved.route.size)
   tx.guard_rule(
     "the quota of open bookings",
     open.size <= 2_000 and link_steps <= 200_000,
