@@ -4,6 +4,7 @@
 import server/saved_state { Tx }
 import ./access
 import ./booking { Act, Booking, Reservation }
+import ./capacity { all_fits, disk_fits, has_no_negative_amounts, link_fits }
 import ./promises
 import ./state { Link, State }
 import ./timeline { Ledger }
@@ -13,15 +14,17 @@ pub fn guard_links(before: State, after: State, edit tx: Tx) {
   by_engineer = after.links.all_changes(before.links, (_, _, _) => access.is_engineer(tx.role))
   tx.guard_rule("only an engineer changes a link", by_engineer)
 
-  has_room = after.links.all_changes(
-    before.links,
-    (name, _, link) => link_keeps_bookings(before, name, link, tx.now),
-  )
+  has_room = links_keep_bookings(before, after, tx.now)
   tx.guard_rule(
     "a link keeps room for its bookings",
     has_room,
     message: "Bookings need this link. Cancel them or wait for them first.",
   )
+
+  // Whichever route made the change, it's either refused here or leaves no link overbooked.
+  proved require if has_room and all_fits(before, tx.now) {
+    every name: Text { link_fits(after, name, tx.now) }
+  }
 
   tx.guard_rule(
     "the quota of links",
@@ -30,9 +33,24 @@ pub fn guard_links(before: State, after: State, edit tx: Tx) {
   )
 }
 
-// Whether the steps that are still to come fit the link as it's now described, or none if removed.
-fn link_keeps_bookings(before: State, name: Str, changed: Link?, now: Moment) -> Bool {
-  links = usage.booked_links(before)
+// This compares every link, since a proof learns nothing from `all_changes` being true.
+fn links_keep_bookings(before: State, after: State, now: Moment) -> Bool {
+  claim if result and identical(after.bookings, before.bookings) and all_fits(before, now) {
+    every name: Text { link_fits(after, name, now) }
+  }
+
+  before.links.all().to_list().all(((name, was)) => {
+    after.links.get(name) == was or link_keeps_bookings(before, after, name, now)
+  })
+}
+
+// Whether the steps that are still to come fit the link as it's now described, if at all.
+fn link_keeps_bookings(before: State, after: State, name: Str, now: Moment) -> Bool {
+  claim if result and identical(after.bookings, before.bookings) and all_fits(before, now) {
+    link_fits(after, name, now)
+  }
+
+  (links, changed) = (usage.booked_links(before), after.links.get(name))
   was = links.get(name) else return true
 
   // A link that leads somewhere else is of no use to the routes that were planned over it.
@@ -49,15 +67,19 @@ pub fn guard_disks(before: State, after: State, edit tx: Tx) {
   by_engineer = after.disks.all_changes(before.disks, (_, _, _) => access.is_engineer(tx.role))
   tx.guard_rule("only an engineer changes a disk", by_engineer)
 
-  has_room = after.disks.all_changes(
-    before.disks,
-    (site, _, _) => disk_keeps_bookings(before, after, site, tx.now),
-  )
+  has_room = disks_keep_bookings(before, after, tx.now)
   tx.guard_rule(
     "a disk keeps room for its bookings",
     has_room,
     message: "Bookings need this space. Cancel them or confirm their copies first.",
   )
+
+  proof capacity.overdue_holds_only_add(before, tx.now.seconds())
+
+  // Whichever route made the change, it's either refused here or leaves no disk overbooked.
+  proved require if has_room and all_fits(before, tx.now) {
+    every site: Text { disk_fits(after, site) }
+  }
 
   tx.guard_rule(
     "the quota of disks",
@@ -66,8 +88,23 @@ pub fn guard_disks(before: State, after: State, edit tx: Tx) {
   )
 }
 
+fn disks_keep_bookings(before: State, after: State, now: Moment) -> Bool {
+  claim if result and identical(after.bookings, before.bookings) and all_fits(before, now) {
+    every site: Text { disk_fits(after, site) }
+  }
+
+  before.disks.all().to_list().all(((site, was)) => {
+    after.disks.get(site) == was or disk_keeps_bookings(before, after, site, now)
+  })
+}
+
 // A disk may always grow, even if that only makes up part of a shortage.
 fn disk_keeps_bookings(before: State, after: State, site: Str, now: Moment) -> Bool {
+  claim if result and identical(after.bookings, before.bookings) and all_fits(before, now) {
+    disk_fits(after, site)
+  }
+
+  proof capacity.overdue_holds_only_add(after, now.seconds())
   was = before.disks.get(site) else return true
   ledger = usage.disk_ledger(after, site, now)
   ledger.capacity >= was.capacity or ledger.shortages().is_empty()
@@ -93,6 +130,8 @@ pub fn guard_new_bookings(before: State, after: State, edit tx: Tx) {
   is_callers = all_new(before, after, reserved => reserved.owner == tx.user_id)
   kept_callers = tx.keeps_rule("a new booking belongs to whoever made it", is_callers)
   proved require kept_callers
+
+  proved require if has_no_negative_amounts(before) { has_no_negative_amounts(after) }
 
   has_room = all_new(before, after, reserved => {
     fits_links(after, reserved) and fits_disk(after, reserved, tx.now)

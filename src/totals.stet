@@ -1,6 +1,6 @@
 // What the stored bookings add up to, as the claims about capacity and flags mean it. These go
 // through every row, and use neither the indexes nor the code that the planner's input comes from.
-import ./booking { Booking }
+import ./booking { Booking, Reservation }
 import ./state { State }
 import ./timeline { total_at }
 
@@ -9,10 +9,14 @@ pub spec fn is_closed(booking: Booking) -> Bool {
     or (booking.first_copy is not none and booking.second_copy is not none)
 }
 
+pub spec fn speed_on(reserved: Reservation, link: Str, second: Int) -> Int {
+  claim if every step in reserved.steps { step.amount >= 0 } { result >= 0 }
+
+  reserved.route.sum(name => if name == link { total_at(reserved.steps, second) } else { 0 })
+}
+
 pub spec fn speed_of(booking: Booking, link: Str, second: Int) -> Int {
-  if is_closed(booking) { return 0 }
-  speed = total_at(booking.reserved.steps, second)
-  booking.reserved.route.sum(name => if name == link { speed } else { 0 })
+  if is_closed(booking) { 0 } else { speed_on(booking.reserved, link, second) }
 }
 
 pub spec fn speed_booked(state: State, link: Str, second: Int) -> Int {
@@ -29,6 +33,8 @@ pub spec fn space_of(booking: Booking, site: Str, now: Int, second: Int) -> Int 
 pub spec fn space_held(state: State, site: Str, now: Int, second: Int) -> Int {
   state.bookings.entries().sum(row => space_of(row.1, site, now, second))
 }
+
+pub spec fn link_capacity(state: State, link: Str) -> Int { state.links.row(link)?.capacity else 0 }
 
 pub spec fn disk_capacity(state: State, site: Str) -> Int { state.disks.row(site)?.capacity else 0 }
 

@@ -6,6 +6,7 @@ import server/http { Request, Response, SignedIn }
 import server/verbs { Verbs }
 import ./access
 import ./booking { Act, BackupCopy, Booking, Reservation, Transfer }
+import ./capacity
 import ./planner
 import ./promises
 import ./schedule { Job }
@@ -97,6 +98,8 @@ fn reserve(state: State, transfer: Transfer, owner: Str, now: Moment) -> Reserva
   claim if succeeds { promises.is_in_time(result, now) }
   claim if succeeds { promises.holds_footage(state, result) }
   claim if succeeds { promises.joins_sites(state, result) }
+  claim if succeeds { capacity.links_have_room(state, result) }
+  claim if succeeds { capacity.disk_has_room(state, result, now.seconds()) }
 
   Transfer { size, source, destination, .. } = transfer
   disk = state.disks.get(destination) else fail no_disk
@@ -108,10 +111,17 @@ fn reserve(state: State, transfer: Transfer, owner: Str, now: Moment) -> Reserva
   wanted = planner.Wanted { source, destination, job, deadline: transfer.deadline.seconds() }
 
   links = usage.booked_links(state).values()
+  prove every link in links { usage.is_stored(state, link) }
+  prove every j in 0..links.size {
+    every i in 0..j { links[i].name != links[j].name }
+  }
+
   match planner.plan_transfer(links, usage.disk_ledger(state, destination, now), wanted) {
     :planned(plan) => {
       route = plan.route.map(i => links[i].name)
-      Reservation { owner, transfer, route, steps: plan.steps, hold: plan.hold }
+      reserved = Reservation { owner, transfer, route, steps: plan.steps, hold: plan.hold }
+      proof capacity.room_on_each_link(state, reserved)
+      reserved
     }
     :too_late(finish) => fail Refusal { ..too_late, earliest_completion: timestamp(finish) }
     :no_route => fail no_route
