@@ -1,7 +1,6 @@
 // A transfer that has been booked, and what has happened to it since. Its status is worked out from
 // the time whenever it's needed, so no job has to run for a backup to become overdue.
 import json { Json }
-import ./flags { Outlook }
 import ./timeline { Span }
 import ./units { ByteCount, Name, Second, end_of_time }
 
@@ -79,11 +78,6 @@ pub fn Booking.held_space(self, now: Moment) -> Span? {
     :overdue => Span { ..@reserved.hold, until: end_of_time }
     :backed_up | :canceled => none
   }
-}
-
-// `outlook` is that of the destination's disk.
-pub fn Booking.is_flagged(self, outlook: Outlook) -> Bool {
-  @is_open() and outlook.flags(@reserved.start(), @reserved.completion())
 }
 
 // Returns false if there's no footage to have copied. A repeat keeps the first confirmation.

@@ -4,7 +4,7 @@ import ./timeline { Ledger, Span }
 import ./units { Second, end_of_time }
 
 // A disk's shortages, worked out once for all of its bookings.
-pub type Outlook { disk: Ledger, shortages: List<Span> }
+pub type Outlook { pub readonly disk: Ledger, shortages: List<Span> }
   claim every second in 0..end_of_time {
     (@disk.free_at(second) < 0) == any span in @shortages { span.from <= second < span.until }
   }

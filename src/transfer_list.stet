@@ -3,11 +3,11 @@ import json { Json }
 import server/http { Request, SignedIn }
 import server/store { Page }
 import server/verbs { Verbs }
+import ./affected { are_current, lacks_room }
 import ./booking { Booking }
 import ./flags { Outlook }
 import ./state { database, State }
 import ./transfer_replies { Summary, summary }
-import ./usage
 
 pub fn add_routes(edit router: http.Router<Text>) { router.read("GET /transfers", list) }
 
@@ -26,35 +26,51 @@ fn list(_: SignedIn<Text>, request: Request, wanted: Wanted) -> ListReply {
   })
 }
 
-// The history has every booking, newest first. The other lists are in order of start.
 fn page_of(state: State, wanted: Wanted, now: Moment) -> Page<Summary> {
-  Wanted { show, from, limit } = wanted
-  sites = state.disks.all().keys()
-  outlooks = Map.of(sites, site => (site, Outlook(usage.disk_ledger(state, site, now))))
-  if show is :history {
-    rows = state.bookings.all().reversed()
-    rows.page(from, limit, (id, booking) => entry(show, id, booking, outlooks, now))
-  } else {
-    rows = state.bookings.all_by(it => it.open_by_start)
-    rows.page(from, limit, (id, booking) => entry(show, id, booking, outlooks, now))
+  claim every shown in result.items {
+    state.bookings.row(shown.id) is some(booking)
+      and shown.flagged == lacks_room(state, booking, now)
   }
+
+  outlooks = affected.outlooks_by_site(state, now)
+  rows = rows_of(state, wanted, outlooks, now)
+  items = rows.items.map(((id, booking)) => summary(state, id, booking, outlooks, now))
+  Page { items, next: rows.next }
 }
 
-fn entry(
+// The history has every booking, newest first. The other lists are in order of start.
+fn rows_of(
+  state: State,
+  wanted: Wanted,
+  outlooks: Map<Text, Outlook>,
+  now: Moment,
+) -> Page<(Text, Booking)> {
+  claim every (id, booking) in result.items { identical(state.bookings.row(id), some(booking)) }
+
+  Wanted { show, from, limit } = wanted
+  if show is :history {
+    return state.bookings.all().reversed().page(from, limit, (id, booking) => some((id, booking)))
+  }
+
+  state.bookings.all_by(it => it.open_by_start).page(from, limit, (id, booking) => {
+    if is_listed(state, show, booking, outlooks, now) { some((id, booking)) } else { none }
+  })
+}
+
+fn is_listed(
+  state: State,
   show: Selection,
-  id: Str,
   booking: Booking,
   outlooks: Map<Text, Outlook>,
   now: Moment,
-) -> Summary? {
-  // A closed booking's disk may have been removed.
-  flagged = outlooks.get(booking.reserved.transfer.destination) is some(outlook)
-    and booking.is_flagged(outlook)
-  is_shown = match show {
-    :open | :history => true
-    :overdue => booking.status(now) is :overdue
-    :flagged => flagged
+) -> Bool {
+  claim if are_current(outlooks, state, now) and show is :flagged {
+    result == lacks_room(state, booking, now)
   }
 
-  if is_shown { summary(id, booking, flagged, now) } else { none }
+  match show {
+    :open | :history => true
+    :overdue => booking.status(now) is :overdue
+    :flagged => affected.is_flagged(state, booking, outlooks, now)
+  }
 }

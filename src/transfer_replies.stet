@@ -2,11 +2,11 @@
 import format { Flat }
 import json { Json }
 import time { Timestamp }
+import ./affected { are_current, blocks, lacks_room }
 import ./booking { Act, Booking, Status }
 import ./flags { Outlook }
 import ./state { State }
 import ./units { Second }
-import ./usage
 
 data StepReply { from: Timestamp, until: Timestamp, bytes_per_second: Int }
 
@@ -38,12 +38,21 @@ pub data Details is Json {
 
 pub fn timestamp(second: Second) -> Timestamp { Timestamp.of(Moment.from_seconds(second)) }
 
-pub fn summary(id: Str, booking: Booking, flagged: Bool, now: Moment) -> Summary {
+pub fn summary(
+  state: State,
+  id: Str,
+  booking: Booking,
+  outlooks: Map<Text, Outlook>,
+  now: Moment,
+) -> Summary {
+  claim result.id == id
+  claim if are_current(outlooks, state, now) { result.flagged == lacks_room(state, booking, now) }
+
   reserved = booking.reserved
   Summary {
     id,
     status: booking.status(now),
-    flagged,
+    flagged: affected.is_flagged(state, booking, outlooks, now),
     booked_by: reserved.owner,
     size_bytes: reserved.transfer.size,
     source: reserved.transfer.source,
@@ -60,17 +69,25 @@ pub fn summary(id: Str, booking: Booking, flagged: Bool, now: Moment) -> Summary
 }
 
 pub fn details(state: State, id: Str, booking: Booking, now: Moment) -> Details {
+  claim result.summary.value.flagged == lacks_room(state, booking, now)
+  claim every named: Text {
+    result.blocked_by.has(named)
+      == (lacks_room(state, booking, now)
+        and state.bookings.row(named) is some(other)
+        and blocks(other, booking.reserved, now))
+  }
+
   reserved = booking.reserved
-  disk = usage.disk_ledger(state, reserved.transfer.destination, now)
-  flagged = booking.is_flagged(Outlook(disk))
+  shown = summary(state, id, booking, Map(), now)
+  blocked_by = if shown.flagged { affected.blocking_ids(state, reserved, now) } else { [] }
   Details {
-    summary: Flat(summary(id, booking, flagged, now)),
+    summary: Flat(shown),
     route: reserved.route,
     steps: reserved.steps.map(step => StepReply {
       from: timestamp(step.from),
       until: timestamp(step.until),
       bytes_per_second: step.amount,
     }),
-    blocked_by: if flagged { usage.overdue_before(state, reserved, now) } else { [] },
+    blocked_by,
   }
 }

@@ -26,7 +26,7 @@ pub fn open_bookings(state: State) -> List<(Text, Booking)> {
   state.bookings.all_by(it => it.open_by_start).to_map().map((id, booking) => (id, booking))
 }
 
-fn open_bookings_at(state: State, site: Str) -> List<(Text, Booking)> {
+pub fn open_bookings_at(state: State, site: Str) -> List<(Text, Booking)> {
   claim are_rows_where(result, state, booking => {
     not is_closed(booking) and booking.reserved.transfer.destination == site
   })
@@ -119,16 +119,4 @@ pub fn disk_ledger(state: State, site: Str, now: Moment) -> Ledger {
     capacity: state.disks.get(site)?.capacity else 0,
     booked: open.filter_map(((_, booking)) => booking.held_space(now)),
   }
-}
-
-// The ids of the overdue bookings that should have left the disk before this transfer is complete.
-pub fn overdue_before(state: State, reserved: Reservation, now: Moment) -> List<Text> {
-  sharing = state.bookings.all_with_key(it => it.open_by_disk, reserved.transfer.destination)
-  sharing.to_list().filter_map(((id, other)) => {
-    if other.status(now) is :overdue and other.reserved.hold.until < reserved.completion() {
-      some(id)
-    } else {
-      none
-    }
-  })
 }
