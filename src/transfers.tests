@@ -1,7 +1,8 @@
 import tasks
 import server/scenarios { Reply, TestClient, power_loss, start }
 import ./scene {
-  add_member, ask_for, at, member_id, open_lab, put_link, request_transfer, set_clock, with_server,
+  add_member, ask_for, at, member_id, open_lab, put_disk, put_link, request_transfer, set_clock,
+  with_server,
 }
 
 test "a transfer's speed steps around an earlier booking on a shared link" with scenarios {
@@ -196,5 +197,42 @@ test "footage that has arrived can't be canceled, even if the clock goes back af
     expect ada.put("{path}/copies/{each("first", "second")}", "").status() == 200
     set_clock(-100)
     expect ada.post("{path}/cancel", "").text_at("error") == "arrived"
+  })
+}
+
+test "whatever fails, two people confirming at once lose no acknowledged copy" with scenarios {
+  with_server(() => {
+    (clients, copies) = ([open_lab(), add_member("bo")], ["first", "second"])
+    path = path_of(request_transfer(clients[0], 600, ready: 0))
+    set_clock(5000)
+    replies =
+      simulate(() => tasks.map_index(2, i => clients[i].put("{path}/copies/{copies[i]}", "")))
+
+    seen = clients[0].get(path)
+    for i, reply in replies {
+      if reply.end is :status(200) { expect seen.contains("{copies[i]}_copy") }
+    }
+
+    has_both = seen.contains("first_copy") and seen.contains("second_copy")
+    expect seen.text_at("status") == if has_both { "backed_up" } else { "overdue" }
+    next = request_transfer(clients[0], 401, ready: 900_000, deadline: 999_000)
+    expect next.status() == if has_both { 201 } else { 409 }
+  })
+}
+
+test "if a booking and a cut to its link or disk come at once, just one of them succeeds"
+    with scenarios {
+  with_server(() => {
+    (ada, cuts_link) = (open_lab(), each(true, false))
+    replies = simulate(only: [], () => tasks.map_index(2, i => {
+      if i == 0 { return request_transfer(ada, 1000, ready: 0, deadline: 100) }
+      if cuts_link {
+        put_link(ada, "fiber", "set", "lab", 9)
+      } else {
+        put_disk(ada, "lab", 999, 100)
+      }
+    }))
+
+    expect (replies[0].status(), replies[1].status()) is (201, 409) | (409, 200)
   })
 }
