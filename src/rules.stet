@@ -229,8 +229,8 @@ fn fits_disk(state: State, reserved: Reservation, now: Moment) -> Bool {
 // quotas keep that short.
 pub fn guard_booking_quotas(before: State, after: State, edit tx: Tx) {
   if after.bookings.size() <= before.bookings.size() { return }
-  open = usage.open_bookings(after)
-  link_steps = open.sum(((_, booking)) => booking.reserved.steps.size * booking.reserved.route.size)
+  open = after.bookings.all_by(it => it.open_by_start).values()
+  link_steps = open.sum(booking => booking.reserved.steps.size * booking.reserved.route.size)
   tx.guard_rule(
     "the quota of open bookings",
     open.size <= 2_000 and link_steps <= 200_000,

@@ -19,11 +19,11 @@ spec fn are_rows_where(rows: [(Text, Booking)], state: State, test: fn(Booking) 
     })
 }
 
-pub fn open_bookings(state: State) -> List<(Text, Booking)> {
+fn open_bookings(state: State) -> List<(Text, Booking)> {
   claim are_rows_where(result, state, booking => not is_closed(booking))
 
   // The map is how a proof knows that no booking comes twice.
-  state.bookings.all_by(it => it.open_by_start).to_map().map((id, booking) => (id, booking))
+  state.bookings.all_by(it => it.open_by_start).to_map().into_list()
 }
 
 pub fn open_bookings_at(state: State, site: Str) -> List<(Text, Booking)> {
