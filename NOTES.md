@@ -32,6 +32,7 @@
   blocks and flags even bookings that are weeks away.
 - A booking is flagged if the disk is short of space at any time from its start to its completion.
   It keeps its plan, and the flag clears by itself once there's room. Nobody is sent a message.
+- `blocked_by` is in the order that the bookings were made. Confirming only some may clear the flag.
 - Copies can be confirmed from the planned completion on, in either order, and one person may
   confirm both. The second frees the space at once. A confirmation can't be undone.
 - Canceling during a transfer frees its space at once, so whoever cancels deletes the partial files.

@@ -63,25 +63,47 @@ A booking's `status` is `scheduled`, `transferring`, `backing_up`, `overdue`, `b
 
 ## What's proved, and what isn't
 
-**Proved,** for every input:
-- A plan's speeds multiplied by their durations cover the footage, and every step lies between the
-  ready time and the deadline.
-- Added to the bookings that the planner is given, a plan takes none of its links, nor its disk,
-  beyond capacity at any second. It holds the footage's whole size from its first step until the
-  time for both copies has passed.
-- Unless it's canceled, a booking holds its space until both copies are confirmed. Confirming one
-  never counts for the other, and canceling does nothing once the planned completion has come.
-- Given what's held on a disk, a transfer's period is flagged exactly if the disk is over capacity at
-  some second of it, and the bookings that have room as they start all fit on the disk together.
+The proofs take the word of Stet's store for what its tables and indexes do.
 
-**Checked on every change:** that a new route joins the source to the destination, that a new
-booking overbooks nothing that's stored, that no link or disk is cut below its bookings, that no plan
-is moved or removed, and who may change the network or cancel.
+**Proved of every change,** whichever route makes it:
+- A new booking's speeds multiplied by their durations cover its size. Every step lies between its
+  ready time and its deadline, and none is in the past.
+- Its route is made of stored links that lead from its source to its destination. That rests on a
+  check of the search's answer on every call, as the search itself isn't proved.
+- It holds its whole size on that disk, from its first step until there's been time for two copies.
+- A new lab has nothing overbooked, and no change that's saved overbooks a disk at any second, or a
+  link from now on. That counts each open booking as it was booked, since an overdue backup can
+  still leave a disk short. It doesn't cover a clock that's set back to before a link was cut.
+- No booking is removed or moved, and a closed one never changes. It belongs to whoever made it.
+  Only they or an engineer can cancel it, and only before its planned completion.
+- A copy can't be confirmed before that completion, or once the booking is canceled. A change
+  confirms one copy at most. A confirmation says who made it and when, and stays.
 
-**Only tested:**
+**Proved of the functions that the routes call,** for any stored rows:
+- A plan is for the size, sites and times in the request. It fits on the disk even if no overdue
+  backup is ever confirmed.
+- The planner and the flags count every open booking once, and an overdue backup's space as held for
+  all time to come. A booking is open until it's canceled or both copies are confirmed.
+- A copy can be confirmed from the planned completion on, unless the booking is canceled. One with no
+  confirmed copy can be canceled until then.
+- A booking is shown as `flagged`, alone or in a list, exactly if it's open and its disk is over
+  capacity at some second of its transfer.
+- Its `blocked_by` then names exactly the overdue bookings on that disk that were due before its
+  completion, and there's at least one. Without a flag, it names none.
+- The bookings that have room as they start all fit on the disk together.
+
+**Checked on every change:** that a new booking fits beside the overdue backups, that no link is moved
+from under its bookings, that only an engineer changes the network, and the quotas. A cut to a link
+or a disk is refused by such a check too, which is proved to let no overbooking through. The server
+library lets a request make only one change to the bookings.
+
+**Only tested,** mostly against a model of a lab with two disks, a choice of routes and a changing
+network:
 - That a plan is found when there is one, and that it's the earliest. On small networks it's compared
   with trying every route and start. The search goes on from at most 16 routes to each site, so in a
   large mesh it may miss the best.
-- Gathering the stored bookings for the planner and the flags, rounding times to whole seconds, and
-  turning plans and flags into replies.
-- Signing in, simultaneous requests, and keeping bookings through crashes and retries.
+- That a fair change to a link or a disk is accepted.
+- That each route hands those functions the right request, booking and time.
+- The rest of each reply, and which bookings are on which page of a list.
+- Signing in, simultaneous requests, and keeping bookings and confirmations through crashes and
+  retries.

@@ -1,6 +1,6 @@
 // The rules that every change has to pass, whichever route made it. If one is broken, nothing is
 // saved. A rule with a message is a refusal, which the caller gets as a 409. The others only fail
-// if a route has a bug, and `keeps_rule` with `proved require` proves that none has.
+// if a route has a bug, and a `proved require` proves that none has.
 import server/saved_state { Tx }
 import ./access
 import ./booking { Act, Booking, Reservation }
