@@ -89,13 +89,13 @@ The proofs take the word of Stet's store for what its tables and indexes do.
 - A booking is shown as `flagged`, alone or in a list, exactly if it's open and its disk is over
   capacity at some second of its transfer.
 - Its `blocked_by` then names exactly the overdue bookings on that disk that were due before its
-  completion, and there's at least one. Without a flag, it names none.
+  completion. As no change overbooks a disk, there's at least one. Without a flag, it names none.
 - The bookings that have room as they start all fit on the disk together.
 
 **Checked on every change:** that a new booking fits beside the overdue backups, that no link is moved
 from under its bookings, that only an engineer changes the network, and the quotas. A cut to a link
 or a disk is refused by such a check too, which is proved to let no overbooking through. The server
-library lets a request make only one change to the bookings.
+library lets a request about a transfer save only one change, so it can't confirm two copies in turn.
 
 **Only tested,** mostly against a model of a lab with two disks, a choice of routes and a changing
 network:

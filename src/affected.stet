@@ -85,6 +85,7 @@ pub proof fn every_flag_has_a_cause(state: State, booking: Booking, now: Moment)
 
   site = booking.reserved.transfer.destination
   if every row in state.bookings.entries() { not blocks(row.1, booking.reserved, now) } {
+    // The disk would then hold just what was booked on it, which fits.
     prove every second in 0..booking.reserved.completion() {
       space_held(state, site, now.seconds(), second) == space_held(state, site, 0, second)
     }

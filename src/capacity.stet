@@ -73,17 +73,7 @@ pub proof fn room_on_each_link(state: State, reserved: Reservation) {
   prove every link: Text, second: Int {
     totals.speed_on(reserved, link, second)
       == if reserved.route.has(link) { total_at(reserved.steps, second) } else { 0 }
-  } by {
-    counted_once(reserved.route, link, total_at(reserved.steps, second))
   }
-}
-
-proof fn counted_once(route: [Text], link: Text, speed: Int) {
-  require every hop in 0..route.size { not route[..hop].has(route[hop]) }
-  claim route.sum(name => if name == link { speed } else { 0 })
-    == if route.has(link) { speed } else { 0 }
-
-  if route.size > 0 { counted_once(route[..route.size - 1], link, speed) }
 }
 
 // The disk has room for the hold, even if no overdue backup is ever confirmed.
