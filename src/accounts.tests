@@ -1,4 +1,5 @@
-import server/scenarios { anonymous }
+import json
+import server/scenarios { Reply, TestClient, anonymous }
 import ./scene { accept_invitation, add_member, signed_in, member_id, put_link, with_server }
 
 test "only an invitation's code lets someone join, and only once" with scenarios {
@@ -42,5 +43,27 @@ test "changing a password takes the old one, and ends the old sessions" with sce
       ada.put("/password", `{"old_password":"ada long password","password":"a new password"}`)
     expect changed.status() == 200 and ada.get("/links").status() == 401
     expect anonymous().post("/login", `{"name":"ada","password":"a new password"}`).status() == 200
+  })
+}
+
+fn give_role(by: TestClient, id: Str, role: Role) -> Reply {
+  by.put("/members/{id}/role", json.object().put("role", role.name).finish())
+}
+
+fn add_engineer(name: Str) -> TestClient {
+  engineer = add_member(name)
+  expect give_role(signed_in("ada"), member_id(name), :engineer).status() == 204
+  engineer
+}
+
+fn invite_bo(by: TestClient) -> Reply { by.post("/members", `{"name":"bo"}`) }
+
+test "a removed engineer can't come back by a code that they kept" with scenarios {
+  with_server(() => {
+    (ada, eve) = (signed_in("ada"), add_engineer("eve"))
+    invited = invite_bo(eve)
+    expect give_role(eve, invited.text_at("id"), :engineer).status() == 204
+    expect ada.delete("/members/{member_id("eve")}").status() == 204
+    expect accept_invitation("bo", invited.text_at("code")).status() == 403
   })
 }
