@@ -67,3 +67,53 @@ test "a removed engineer can't come back by a code that they kept" with scenario
     expect accept_invitation("bo", invited.text_at("code")).status() == 403
   })
 }
+
+type Inviter = ada | eve
+
+// What may happen while Bo has yet to join. Ada is the admin, and Eve starts as an engineer.
+type Event = invites(Inviter) | role_for_bo(Role) | role_for_eve(Role) | bo_removed | eve_removed
+type Events = List<Event> where it.size <= 8
+
+data Code { text: Text, made_by: Inviter, account: Text, is_withdrawn: Bool = false }
+
+// Returns each code that was handed out. The server may refuse an event.
+fn play(events: [Event]) -> List<Code> {
+  (ada, eve) = (signed_in("ada"), add_engineer("eve"))
+  eve_id = member_id("eve")
+  var codes = List<Code>()
+  for event in events {
+    bo_id = codes.last()?.account else "nobody"
+    match event {
+      :invites(made_by) => {
+        reply = invite_bo(if made_by is :ada { ada } else { eve })
+        if reply.status() != 201 { continue }
+        for edit code in codes { code.is_withdrawn = true }
+        codes.push(Code { text: reply.text_at("code"), made_by, account: reply.text_at("id") })
+      }
+      :role_for_bo(role) => _ = give_role(ada, bo_id, role)
+      :role_for_eve(role) => _ = give_role(ada, eve_id, role)
+      :bo_removed => if ada.delete("/members/{bo_id}").status() == 204 {
+        for edit code in codes { code.is_withdrawn = true }
+      }
+      :eve_removed => _ = ada.delete("/members/{eve_id}")
+    }
+  }
+
+  codes
+}
+
+// Returns none for someone who isn't a member.
+fn role_of(name: Str) -> Role? {
+  listed = json.decode<MembersReply>(signed_in("ada").get("/members").body).members
+  Role.from_name((try listed.first_where(member => member.name == name)).role)
+}
+
+test "a code works exactly while it stands and its maker may invite" (events: Events)
+    with scenarios {
+  with_server(() => {
+    for code in play([Event.invites(each(Inviter.all))] + events) {
+      is_good = not code.is_withdrawn and role_of(code.made_by.name) is some(:engineer | :admin)
+      expect accept_invitation("bo", code.text).status() == if is_good { 204 } else { 403 }
+    }
+  })
+}
