@@ -38,7 +38,9 @@
 - Canceling during a transfer frees its space at once, so whoever cancels deletes the partial files.
 - A link or a disk can't be cut below its bookings, moved or removed while they need it. A new backup
   speed applies only to later bookings.
-- An invitation's code works once, within a week. A removed member's bookings stay.
+- An invitation's code works once, within a week, and only while whoever made it is an engineer or
+  an admin.
+- A removed member's bookings stay.
 - Names of sites and links are 1 to 64 lower-case letters, digits, `-` or `_`.
 - Sizes go up to a petabyte, speeds to a terabyte a second, and times to the end of the year 9999.
 - A lab may have 200 links, 200 disks and 2,000 open bookings, which may have 200,000 steps between

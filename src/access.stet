@@ -2,6 +2,7 @@
 // booking.
 import server/saved_state { Tx }
 import ./booking { Booking }
+import ./state { Invitee }
 
 // `rank` is the number that's stored with a member. A role includes those below it.
 pub table Role | rank: Int {
@@ -11,6 +12,11 @@ pub table Role | rank: Int {
 }
 
 pub fn is_engineer(rank: Int) -> Bool { rank >= Role.engineer.rank }
+
+// Whoever invited someone has seen the code, so it mustn't outlast their own right to be here.
+pub fn may_join(tx: Tx, invitee: Invitee) -> Bool {
+  tx.members.get(invitee.invited_by) is some(inviter) and is_engineer(inviter.role)
+}
 
 pub fn may_cancel(tx: Tx, booking: Booking) -> Bool {
   // The route and the rule both call this, so only this claim would notice a slip in it.

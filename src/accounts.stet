@@ -1,14 +1,16 @@
 // Members. Nobody joins by themselves, since any member can book the lab's capacity and release
 // its disks. An engineer invites them with a code, and they choose their own password.
+import error
 import json { Json }
 import server/account
 import server/auth
 import server/http { Anyone, NoLimit, Request, Response, SignedIn, Staff }
 import server/members
 import server/password_reset
+import server/saved_state { Draft }
 import server/verbs { Verbs }
 import ./access { Role }
-import ./state { database }
+import ./state { database, Invitee }
 
 pub fn add_routes(edit router: http.Router<Text>) {
   router.write("POST /logout", log_out)
@@ -60,8 +62,9 @@ data Invitation is Json { name: Text }
 fn invite(engineer: Staff<Text>, request: Request, invitation: Invitation) -> Response {
   code = auth.new_token()
   permission = members.as_staff(engineer)
-  response = database.write(request, engineer, (_, tx) => {
+  response = database.write(request, engineer, (state, tx) => {
     member = password_reset.invite_by_hand(edit tx, invitation.name, code, permission, database)
+    state.invitees.put(member.id, Invitee { invited_by: tx.user_id })
     http.json_of(201, member_reply(member))
   })
 
@@ -72,7 +75,20 @@ data Joining is Json { code: Text, password: account.Password }
 
 // server/password_reset limits the rate of tries itself.
 fn join(_: Anyone<NoLimit>, request: Request, form: Joining) -> Response {
-  password_reset.finish(request, form.code, form.password, database, (_, _) => http.empty(204))
+  password_reset.finish(
+    request,
+    form.code,
+    form.password,
+    database,
+    (Draft { state, tx }, member) => {
+      if not (state.invitees.get(member.id) is some(invitee) and access.may_join(tx, invitee)) {
+        fail error.forbidden("the invitation has lapsed, so ask for another", code: "bad_code")
+      }
+
+      state.invitees.remove(member.id)
+      http.empty(204)
+    },
+  )
 }
 
 data RoleForm is Json { role: Role }
@@ -86,8 +102,9 @@ fn set_role(engineer: Staff<Text>, request: Request, id: Str, form: RoleForm) ->
 
 // The member's bookings stay, since their footage still needs its space.
 fn remove(engineer: Staff<Text>, request: Request, id: Str) -> Response {
-  database.write(request, engineer, (_, tx) => {
+  database.write(request, engineer, (state, tx) => {
     members.remove_account(edit tx, id, members.as_staff(engineer), database)
+    state.invitees.remove(id)
     http.empty(204)
   })
 }

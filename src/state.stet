@@ -29,10 +29,14 @@ pub BookingIndexes is store.Indexes<Text, Booking> {
   }
 }
 
+// A member who has yet to join. `invited_by` is the id of the member who was given their code.
+pub data Invitee { invited_by: Text }
+
 pub type State {
   pub links: store.Table<Text, Link> = store.Table(),         // by name
   pub disks: store.Table<Text, StagingDisk> = store.Table(),  // by site
   pub bookings: store.Table<Text, Booking, store.InMemory, BookingIndexes> = store.Table(),
+  pub invitees: store.Table<Text, Invitee> = store.Table(),  // by member's id
 }
 
 pub State is store.Tables
@@ -45,7 +49,7 @@ pub State is saved_state.Stored {
   // This needs a `proved require` of its own, or those in rules.stet wouldn't reach the routes.
   fn rules(before: State, after: State, edit tx: Tx) {
     // A new table won't compile until it's listed here.
-    State { links: _, disks: _, bookings } = after
+    State { links: _, disks: _, bookings, invitees: _ } = after
     rules.guard_links(before, after, edit tx)
     rules.guard_disks(before, after, edit tx)
     rules.guard_new_bookings(before, after, edit tx)
