@@ -117,3 +117,22 @@ test "a code works exactly while it stands and its maker may invite" (events: Ev
     }
   })
 }
+
+test "an engineer can't get a code to the account that the admin invited" with scenarios {
+  with_server(() => {
+    (ada, eve) = (signed_in("ada"), add_engineer("eve"))
+    invited = invite_bo(ada)
+    expect invite_bo(eve).status() == 409
+    expect give_role(ada, invited.text_at("id"), :admin).status() == 204
+    expect accept_invitation("bo", invited.text_at("code")).status() == 204
+  })
+}
+
+test "someone whom an engineer invited becomes an admin only after joining" with scenarios {
+  with_server(() => {
+    (ada, invited) = (signed_in("ada"), invite_bo(add_engineer("eve")))
+    expect give_role(ada, invited.text_at("id"), :admin).status() == 409
+    expect accept_invitation("bo", invited.text_at("code")).status() == 204
+    expect give_role(ada, invited.text_at("id"), :admin).status() == 204
+  })
+}
