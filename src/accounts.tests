@@ -136,3 +136,18 @@ test "someone whom an engineer invited becomes an admin only after joining" with
     expect give_role(ada, invited.text_at("id"), :admin).status() == 204
   })
 }
+
+test "no code opens an account that outranks its maker, or that someone else invited" (
+  events: Events,
+) with scenarios {
+  with_server(() => {
+    codes = play([Event.invites(each(Inviter.all))] + events)
+    for code in codes {
+      if accept_invitation("bo", code.text).status() != 204 { continue }
+      expect role_of("bo") is some(role)
+        and role_of(code.made_by.name) is some(makers)
+        and role.rank <= makers.rank
+      expect codes.all(other => other.account != code.account or other.made_by == code.made_by)
+    }
+  })
+}
