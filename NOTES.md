@@ -39,7 +39,8 @@
 - A link or a disk can't be cut below its bookings, moved or removed while they need it. A new backup
   speed applies only to later bookings.
 - An invitation's code works once, within a week, and only while whoever made it is an engineer or
-  an admin.
+  an admin. Only they can replace it. Anyone else has to remove that member and invite them afresh.
+- Until they join, a member can only be given a role that their inviter could give.
 - A removed member's bookings stay.
 - Names of sites and links are 1 to 64 lower-case letters, digits, `-` or `_`.
 - Sizes go up to a petabyte, speeds to a terabyte a second, and times to the end of the year 9999.

@@ -13,9 +13,11 @@ pub table Role | rank: Int {
 
 pub fn is_engineer(rank: Int) -> Bool { rank >= Role.engineer.rank }
 
-// Whoever invited someone has seen the code, so it mustn't outlast their own right to be here.
-pub fn may_join(tx: Tx, invitee: Invitee) -> Bool {
-  tx.members.get(invitee.invited_by) is some(inviter) and is_engineer(inviter.role)
+// Whoever invited someone has seen the code, and could use it. So it may only lead to a role that
+// they could still give.
+pub fn may_join_as(tx: Tx, invitee: Invitee, rank: Int) -> Bool {
+  inviter = tx.members.get(invitee.invited_by) else return false
+  is_engineer(inviter.role) and rank <= inviter.role
 }
 
 pub fn may_cancel(tx: Tx, booking: Booking) -> Bool {

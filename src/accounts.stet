@@ -7,10 +7,10 @@ import server/auth
 import server/http { Anyone, NoLimit, Request, Response, SignedIn, Staff }
 import server/members
 import server/password_reset
-import server/saved_state { Draft }
+import server/saved_state { Tx }
 import server/verbs { Verbs }
 import ./access { Role }
-import ./state { database, Invitee }
+import ./state { database, Invitee, State }
 
 pub fn add_routes(edit router: http.Router<Text>) {
   router.write("POST /logout", log_out)
@@ -75,20 +75,20 @@ data Joining is Json { code: Text, password: account.Password }
 
 // server/password_reset limits the rate of tries itself.
 fn join(_: Anyone<NoLimit>, request: Request, form: Joining) -> Response {
-  password_reset.finish(
-    request,
-    form.code,
-    form.password,
-    database,
-    (Draft { state, tx }, member) => {
-      if not (state.invitees.get(member.id) is some(invitee) and access.may_join(tx, invitee)) {
-        fail error.forbidden("the invitation has lapsed, so ask for another", code: "bad_code")
-      }
+  password_reset.finish(request, form.code, form.password, database, (draft, member) => {
+    close_invitation(edit draft.state, draft.tx, member)
+    http.empty(204)
+  })
+}
 
-      state.invitees.remove(member.id)
-      http.empty(204)
-    },
-  )
+fn close_invitation(edit state: State, tx: Tx, member: members.Member) {
+  may_join =
+    state.invitees.get(member.id) is some(invitee) and access.may_join_as(tx, invitee, member.role)
+  if not may_join {
+    fail error.forbidden("the invitation has lapsed, so ask for another", code: "bad_code")
+  }
+
+  state.invitees.remove(member.id)
 }
 
 data RoleForm is Json { role: Role }

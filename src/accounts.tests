@@ -151,3 +151,13 @@ test "no code opens an account that outranks its maker, or that someone else inv
     }
   })
 }
+
+test "a lost code can be replaced, even once its maker has left" with scenarios {
+  with_server(() => {
+    (ada, eve) = (signed_in("ada"), add_engineer("eve"))
+    id = invite_bo(eve).text_at("id")
+    expect invite_bo(eve).text_at("id") == id
+    for gone in [member_id("eve"), id] { expect ada.delete("/members/{gone}").status() == 204 }
+    expect accept_invitation("bo", invite_bo(ada).text_at("code")).status() == 204
+  })
+}

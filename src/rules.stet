@@ -237,3 +237,26 @@ pub fn guard_booking_quotas(before: State, after: State, edit tx: Tx) {
     message: "Too many bookings are open. Cancel some or confirm their copies first.",
   )
 }
+
+pub fn guard_invitees(before: State, after: State, edit tx: Tx) {
+  keeps_inviter = after.invitees.all_changes(before.invitees, (_, was, now) => {
+    was is none or now is none or was == now
+  })
+
+  tx.guard_rule(
+    "an invitation never changes hands",
+    keeps_inviter,
+    message: "Someone else has invited this name. Remove that member first.",
+  )
+
+  can_join = tx.members.new_roles().all(given => {
+    invitee = after.invitees.get(given.id) else return true
+    access.may_join_as(tx, invitee, given.role)
+  })
+
+  tx.guard_rule(
+    "an invitee gets only a role that their inviter could give",
+    can_join,
+    message: "Whoever invited them can't give this role. Wait until they say that they've joined.",
+  )
+}

@@ -2,7 +2,7 @@
 // rule were weakened or removed.
 import ./access { Role }
 import ./booking { BackupCopy, Transfer }
-import ./state { StagingDisk }
+import ./state { Invitee, StagingDisk }
 import ./timeline { Span }
 
 const fiber = Link { from: "set", to: "lab", capacity: 10 }
@@ -242,4 +242,12 @@ fn booking_with_steps(count: Int) -> Booking {
 test "open bookings have at most 200,000 steps, counted on each link" {
   expect has_quota_after(1, booking_with_steps(99_999))
   expect not has_quota_after(1, booking_with_steps(100_000))
+}
+
+test "an invitation never changes hands" {
+  var before = lab()
+  before.invitees.put("cy", Invitee { invited_by: "ann" })
+  broken =
+    broken_from(before, :admin, 0, state => state.invitees.put("cy", Invitee { invited_by: "bo" }))
+  expect broken is some(message) and message.starts_with("Someone else has invited")
 }

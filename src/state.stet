@@ -56,6 +56,7 @@ pub State is saved_state.Stored {
     rules.guard_confirmations(before, after, edit tx)
     rules.guard_closing(before, after, edit tx)
     rules.guard_booking_quotas(before, after, edit tx)
+    rules.guard_invitees(before, after, edit tx)
 
     is_kept = bookings.all_changes(
       before.bookings,
