@@ -55,6 +55,20 @@ test "the slower way to a site is taken if it's free when the next link is" {
   expect route_taken(links) == [1, 2]
 }
 
+test "spare links between the hubs don't hide the only way that's in time" {
+  var links: List<BookedLink> = [
+    link_of("set", "0", 10, [span_of(10, 500, 10)]),
+    link_of("set", "0", 5),
+    link_of("4", "lab", 10, [span_of(0, 10, 10)]),
+  ]
+  for hub in 0..4 {
+    for _ in 0..2 { links.push(link_of("{hub}", "{hub + 1}", 10)) }
+  }
+
+  expect plan_transfer(links, empty_disk, hundred_bytes_by(29)) == :too_late(30)
+  expect plan_transfer(links, empty_disk, hundred_bytes_by(30)) is :planned(_)
+}
+
 test "the search gets through a mesh that has billions of routes" {
   var links: List<BookedLink> = [link_of("set", "0", 10), link_of("13", "lab", 1)]
   for a in 0..14 {
