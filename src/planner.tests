@@ -134,6 +134,20 @@ fn random_ledger(edit rng: random.Rng, capacity: Int) -> Ledger {
   ledger
 }
 
+fn check_random_transfer(edit rng: random.Rng, links: [BookedLink]) {
+  disk = random_ledger(edit rng, 40)
+  job = Job { size: 1 + rng.below(42), ready: rng.below(20), backup_seconds: rng.below(6) }
+  wanted = Wanted { source: "set", destination: "lab", job, deadline: rng.below(70) }
+  routes = model_routes(links, ["set"])
+  earliest = routes.filter_map(route => model_finish(links, route, disk, job)).min()
+  match plan_transfer(links, disk, wanted) {
+    :planned(plan) => expect routes.has(plan.route) and plan.steps.last()?.until == earliest
+    :too_late(finish) => expect earliest == finish
+    :no_route => expect routes.is_empty()
+    :no_room => expect not routes.is_empty() and earliest is none
+  }
+}
+
 test "on small networks, the completion is the earliest there is" (seed: u32) {
   var rng = random.new(seed)
   sites = ["set", "hub", "roof", "lab"]
@@ -144,16 +158,27 @@ test "on small networks, the completion is the earliest there is" (seed: u32) {
       links.push(link_of(from, to, capacity, random_ledger(edit rng, capacity).booked))
     }
 
-    disk = random_ledger(edit rng, 40)
-    job = Job { size: 1 + rng.below(42), ready: rng.below(20), backup_seconds: rng.below(6) }
-    wanted = Wanted { source: "set", destination: "lab", job, deadline: rng.below(70) }
-    routes = model_routes(links, ["set"])
-    earliest = routes.filter_map(route => model_finish(links, route, disk, job)).min()
-    match plan_transfer(links, disk, wanted) {
-      :planned(plan) => expect routes.has(plan.route) and plan.steps.last()?.until == earliest
-      :too_late(finish) => expect earliest == finish
-      :no_route => expect routes.is_empty()
-      :no_room => expect not routes.is_empty() and earliest is none
+    check_random_transfer(edit rng, links)
+  }
+}
+
+// A link that's fully booked at some times, and idle at the rest.
+fn random_busy_link(edit rng: random.Rng, from: Str, to: Str) -> BookedLink {
+  capacity = 1 + rng.below(9)
+  booked = random_ledger(edit rng, capacity).booked.map(span => Span { ..span, amount: capacity })
+  link_of(from, to, capacity, booked)
+}
+
+test "with dozens of routes between two busy ends, the completion is the earliest" (seed: u32) {
+  var rng = random.new(seed)
+  for _ in 0..4 {
+    var links = List<BookedLink>()
+    for _ in 0..4 { links.push(random_busy_link(edit rng, "set", "0")) }
+    for hub in 0..2 {
+      for _ in 0..4 + rng.below(2) { links.push(link_of("{hub}", "{hub + 1}", 8 + rng.below(9))) }
     }
+
+    links.push(random_busy_link(edit rng, "2", "lab"))
+    check_random_transfer(edit rng, links)
   }
 }
