@@ -6,9 +6,16 @@ import ./units { ByteCount, end_of_time }
 pub data BookedLink { name: Text, from: Text, to: Text, ledger: Ledger }
 
 // The quickest way to a site needn't be the best way through it, since its free times may not match
-// the next link's. But a mesh has too many routes to try them all, so the search goes on from only
-// this many at each site. It still finds some route whenever there is one.
-const routes_per_site = 16
+// the next link's. But a mesh has too many routes to try them all, so once the search has done some
+// work, it goes on from only a few at each site. It still finds some route whenever there is one.
+// Work is counted in spans read, which take a few nanoseconds each.
+table routes_per_site(work: Size) -> Int {
+  0..=5_000_000 => Int.max_value()
+  else          => 16
+}
+
+// What it costs to try a route, besides reading its spans.
+const work_per_route = 200
 
 // A route from the source, as positions in the list of links.
 data Candidate {
@@ -31,7 +38,7 @@ pub fn quickest_route(
 ) -> List<Size>? {
   free = links.map(link => link.ledger.free())
   unlimited: List<Span> = [Span { from: 0, until: end_of_time, amount: Int.max_value() }]
-  var candidates = Heap<Candidate>(), visits = Map<Text, Int>()
+  var candidates = Heap<Candidate>(), visits = Map<Text, Int>(), work = 0
   candidates.push(
     Candidate { route: [], finish: 0, speeds_before_last_link: Frozen.of(unlimited) },
     is_better,
@@ -41,7 +48,7 @@ pub fn quickest_route(
     last = best.route.last()
     site: Str = if last is some(i) { links[i].to } else { source }
     if site == destination { return best.route }
-    if visits.get(site) == routes_per_site { continue }
+    if (visits.get(site) else 0) >= routes_per_site(work) { continue }
     visits.increment(site)
 
     speeds = match last {
@@ -51,6 +58,7 @@ pub fn quickest_route(
 
     for i, link in links {
       if link.from != site or best.route.any(used => links[used].from == link.to) { continue }
+      work += work_per_route + speeds.size + free[i].size + windows.size
       finish = finish_time(schedule.narrowest(speeds, free[i]), windows, size)
       candidates.push(
         Candidate { route: best.route + [i], finish, speeds_before_last_link: speeds },
