@@ -20,19 +20,26 @@ fn link_of(from: Str, to: Str, ledger: Ledger = Ledger { capacity: 10 }) -> Book
   BookedLink { name: "{from}-{to}", from, to, ledger }
 }
 
-// The slowest link comes last, so the search has to go through the whole mesh before it.
-fn mesh(busy: Ledger) -> List<BookedLink> {
-  var links: List<BookedLink> = [
-    link_of("set", "0", busy),
-    link_of("13", "lab", Ledger { capacity: 1 }),
-  ]
-  for a in 0..14 {
-    for b in 0..14 {
-      if a != b { links.push(link_of("{a}", "{b}")) }
+// Each has close to the quota of links.
+table Shape     | last_hub: Int | links_per_hop: Int {
+  mesh          | 13            | 1
+  chain         | 198           | 1
+  doubled_chain | 99            | 2
+  bundles       | 3             | 66
+}
+
+// The slowest link comes last, so the search has to go through all of the hubs before it.
+fn network(shape: Shape, busy: Ledger) -> List<BookedLink> {
+  var links: List<BookedLink> = [link_of("set", "0", busy)]
+  for a in 0..=shape.last_hub {
+    for b in 0..=shape.last_hub {
+      are_joined = if shape is :mesh { a != b } else { b == a + 1 }
+      if not are_joined { continue }
+      for _ in 0..shape.links_per_hop { links.push(link_of("{a}", "{b}")) }
     }
   }
 
-  links
+  links + [link_of("{shape.last_hub}", "lab", Ledger { capacity: 1 })]
 }
 
 fn cpu_nanos(work: fn()) -> Int {
@@ -59,8 +66,15 @@ fn plan(links: [BookedLink]) {
 
 fn main() -> u8 {
   pass = nanos_per_pass()
-  links = mesh(busy_ledger(200_000))
-  nanos = cpu_nanos(() => plan(links))
-  Console.print("{nanos / pass} passes, {nanos / 1_000_000} ms")
-  if nanos / pass > max_passes { 1 } else { 0 }
+  var are_quick = true
+  for shape in Shape.all {
+    for step_count in [0, 2_000, 20_000, 200_000] {
+      links = network(shape, busy_ledger(step_count))
+      nanos = cpu_nanos(() => plan(links))
+      Console.print("{shape}, {step_count} steps: {nanos / pass} passes, {nanos / 1_000_000} ms")
+      if nanos / pass > max_passes { are_quick = false }
+    }
+  }
+
+  if are_quick { 0 } else { 1 }
 }
