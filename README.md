@@ -101,7 +101,9 @@ library lets a request about a transfer save only one change, so it can't confir
 network:
 - That a plan is found when there is one, and that it's the earliest. On small networks it's compared
   with trying every route and start. The search leaves no route out until it has tried about 24,000,
-  or fewer on busy links. It then goes on from at most 16 to each site, and may miss the best.
+  or fewer on busy links. It then goes on from 16 to each site, and in the end from one, so it may
+  miss the best.
+- That planning takes under about a second at the quotas.
 - That a fair change to a link or a disk is accepted.
 - That each route hands those functions the right request, booking and time.
 - The rest of each reply, and which bookings are on which page of a list.

@@ -6,12 +6,13 @@ import ./units { ByteCount, end_of_time }
 pub data BookedLink { name: Text, from: Text, to: Text, ledger: Ledger }
 
 // The quickest way to a site needn't be the best way through it, since its free times may not match
-// the next link's. But a mesh has too many routes to try them all, so once the search has done some
-// work, it goes on from only a few at each site. It still finds some route whenever there is one.
-// Work is counted in spans read, which take a few nanoseconds each.
+// the next link's. But a mesh has too many routes to try them all while other writers wait. So the
+// more work the search has done, the fewer it goes on from at each site. Even one is enough to find
+// some route whenever there is one. Work is counted in spans read, at about 5 ns each.
 table routes_per_site(work: Size) -> Int {
-  0..=5_000_000 => Int.max_value()
-  else          => 16
+  0..=5_000_000          => Int.max_value()
+  5_000_001..=20_000_000 => 16
+  else                   => 1
 }
 
 // What it costs to try a route, besides reading its spans.

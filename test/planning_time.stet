@@ -42,10 +42,16 @@ fn network(shape: Shape, busy: Ledger) -> List<BookedLink> {
   links + [link_of("{shape.last_hub}", "lab", Ledger { capacity: 1 })]
 }
 
+// The best of three runs, since other work on the machine can slow one down.
 fn cpu_nanos(work: fn()) -> Int {
-  start = unix.Process.read_clock(:thread)
-  work()
-  unix.Process.read_clock(:thread) - start
+  var best = Int.max_value()
+  for _ in 0..3 {
+    start = unix.Process.read_clock(:thread)
+    work()
+    best = min(best, unix.Process.read_clock(:thread) - start)
+  }
+
+  best
 }
 
 fn nanos_per_pass() -> Int {
