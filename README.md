@@ -71,6 +71,7 @@ The proofs take the word of Stet's store for what its tables and indexes do.
 - Its route is made of stored links that lead from its source to its destination. That rests on a
   check of the search's answer on every call, as the search itself isn't proved.
 - It holds its whole size on that disk, from its first step until there's been time for two copies.
+  Its backups are due just then, and no later.
 - A new lab has nothing overbooked, and no change that's saved overbooks a disk at any second, or a
   link from now on. That counts each open booking as it was booked, since an overdue backup can
   still leave a disk short. It doesn't cover a clock that's set back to before a link was cut.

@@ -45,6 +45,7 @@ pub fn plan_transfer(links: [BookedLink], disk: Ledger, wanted: Wanted) -> Outco
   claim if result is :planned(plan) {
     plan.hold.amount == wanted.job.size
       and plan.hold.from == plan.steps[0].from
+      and plan.hold.until == plan.steps[plan.steps.size - 1].until + wanted.job.backup_seconds
       and every step in plan.steps {
         plan.hold.from <= step.from and step.until + wanted.job.backup_seconds <= plan.hold.until
       }

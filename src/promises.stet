@@ -18,13 +18,14 @@ pub fn is_in_time(reserved: Reservation, now: Moment) -> Bool {
     )
 }
 
-// The whole size is held from the start, until there's been time to make two copies of it.
+// The whole size is held from the start, until there's been time to make two copies of it. A
+// longer hold would hide an overdue backup.
 pub fn holds_footage(state: State, reserved: Reservation) -> Bool {
   Reservation { transfer, hold, .. } = reserved
   disk = state.disks.get(transfer.destination) else return false
   hold.amount == transfer.size
     and hold.from == reserved.start()
-    and hold.until - reserved.completion() >= (2 * transfer.size).ceil_div(disk.backup_speed)
+    and hold.until - reserved.completion() == (2 * transfer.size).ceil_div(disk.backup_speed)
 }
 
 // The route names stored links, which join up from the source to the destination.

@@ -9,7 +9,7 @@ const fiber = Link { from: "set", to: "lab", capacity: 10 }
 const raid = StagingDisk { capacity: 100, backup_speed: 20 }
 const by_bo = Act { member: "bo", at: Moment.epoch() }
 
-// A booking of Bo's over the fiber, at one speed. Its backups are due ten seconds after it ends.
+// A booking of Bo's over the fiber, at one speed. Its backups take a second for every 10 bytes.
 fn booking_of(from: Int, until: Int, speed: Int) -> Booking {
   size = speed * (until - from)
   (ready, deadline) = (Moment.from_seconds(from), Moment.from_seconds(until))
@@ -19,7 +19,7 @@ fn booking_of(from: Int, until: Int, speed: Int) -> Booking {
       transfer: Transfer { size, source: "set", destination: "lab", ready, deadline },
       route: ["fiber"],
       steps: [Span { from, until, amount: speed }],
-      hold: Span { from, until: until + 10, amount: size },
+      hold: Span { from, until: until + size.ceil_div(10), amount: size },
     },
   }
 }
@@ -109,7 +109,7 @@ test "a new booking keeps to its ready time and deadline" {
 test "a new booking holds space for its backups" {
   rule = "a new booking holds space for its backups"
   expect broken_by_slip(it => it.hold = span_of(40, 52, 20)) is none
-  for hold in [span_of(41, 52, 20), span_of(40, 51, 20), span_of(40, 52, 19)] {
+  for hold in [span_of(41, 52, 20), span_of(40, 51, 20), span_of(40, 53, 20), span_of(40, 52, 19)] {
     expect broken_by_slip(it => it.hold = hold) == rule
   }
 
@@ -133,10 +133,10 @@ test "a new booking overbooks no link" {
 }
 
 test "a new booking overbooks no disk" {
-  expect is_allowed(:crew, state => state.bookings.put("new", booking_of(29, 69, 1)))
-  expect broken_by(:crew, state => state.bookings.put("new", booking_of(29, 70, 1)))
+  expect is_allowed(:crew, state => state.bookings.put("new", booking_of(25, 65, 1)))
+  expect broken_by(:crew, state => state.bookings.put("new", booking_of(25, 66, 1)))
     == "a new booking overbooks no link or disk"
-  expect is_allowed(:crew, state => state.bookings.put("new", booking_of(30, 40, 10)))
+  expect is_allowed(:crew, state => state.bookings.put("new", booking_of(26, 36, 10)))
 }
 
 test "a booking is never removed or moved" {
