@@ -4,7 +4,8 @@ import json { Json }
 import random { Rng }
 import server/scenarios { Reply, TestClient, move_clock }
 import ./scene {
-  add_member, ask_for, at, moment_at, put_disk, put_link, set_clock, signed_in, with_server,
+  add_member, ask_for, at, member_id, moment_at, put_disk, put_link, set_clock, signed_in,
+  with_server,
 }
 
 data Link { from: Text, to: Text, speed: Int }
@@ -16,6 +17,7 @@ data Booking {
   id: Text,
   owner: Text,
   size: Int,
+  source: Text,
   destination: Text,
   route: List<Text>,
   steps: List<Step>,
@@ -23,23 +25,26 @@ data Booking {
   completion: Int,
   due: Int,
   copies: Set<Text> = Set(),
-  is_canceled: Bool = false,
+  canceled_by: Text? = none,
 }
 
 // The server's clock is kept halfway through the second `now`.
 data Lab {
+  member_ids: Map<Text, Text>,  // by name
   now: Int = 0,
   links: Map<Text, Link> = Map(),
   disks: Map<Text, Disk> = Map(),
   bookings: List<Booking> = [],
 }
 
-fn Booking.is_open(self) -> Bool { not @is_canceled and @copies.size < 2 }
+fn Booking.is_canceled(self) -> Bool { @canceled_by is not none }
+
+fn Booking.is_open(self) -> Bool { not @is_canceled() and @copies.size < 2 }
 
 fn Booking.is_overdue(self, now: Int) -> Bool { @is_open() and now >= @due }
 
 fn Booking.status(self, now: Int) -> Str {
-  if @is_canceled { return "canceled" }
+  if @is_canceled() { return "canceled" }
   if @copies.size == 2 { return "backed_up" }
   if now < @start { return "scheduled" }
   if now < @completion { return "transferring" }
@@ -47,7 +52,7 @@ fn Booking.status(self, now: Int) -> Str {
 }
 
 fn Lab.speed_used(self, link: Str, second: Int) -> Int {
-  @bookings.sum(booking => if booking.is_canceled or not booking.route.has(link) {
+  @bookings.sum(booking => if booking.is_canceled() or not booking.route.has(link) {
     0
   } else {
     booking.steps.sum(step => if step.from <= second < step.until { step.speed } else { 0 })
@@ -162,7 +167,19 @@ fn Lab.book(edit self, client: TestClient, owner: Str, wanted: Wanted) {
   expect steps.sum(step => step.speed * (step.until - step.from)) >= size
 
   (id, due) = (reply.text_at("id"), completion + @backup_seconds(wanted))
-  @bookings.push(Booking { id, owner, size, destination, route, steps, start, completion, due })
+  @bookings.push(Booking {
+    id,
+    owner,
+    size,
+    source,
+    destination,
+    route,
+    steps,
+    start,
+    completion,
+    due,
+  })
+
   for second in start..due {
     expect @speed_left(route, second) >= 0 and @space_left(destination, second) >= 0
   }
@@ -209,7 +226,7 @@ fn Lab.change_disk(edit self, engineer: TestClient, site: Str, changed: Disk?) {
 
 fn Lab.confirm(edit self, client: TestClient, position: Int, which: Str) {
   edit booking = @bookings[position]
-  is_there = not booking.is_canceled and @now >= booking.completion
+  is_there = not booking.is_canceled() and @now >= booking.completion
   reply = client.put("/transfers/{booking.id}/copies/{which}", "")
   expect reply.status() == if is_there { 200 } else { 409 }
   if is_there { booking.copies.add(which) }
@@ -221,9 +238,9 @@ fn Lab.cancel(edit self, client: TestClient, name: Str, position: Int) {
   status = client.post("/transfers/{booking.id}/cancel", "").status()
   if name != "ada" and name != booking.owner {
     expect status == 403
-  } else if booking.is_canceled or @now < booking.completion {
+  } else if booking.is_canceled() or @now < booking.completion {
     expect status == 200
-    booking.is_canceled = true
+    if not booking.is_canceled() { booking.canceled_by = name }
   } else {
     expect status == 409
   }
@@ -257,12 +274,16 @@ data Seen is Json {
   id: Text,
   status: Text,
   flagged: Bool,
+  booked_by: Text,
   size_bytes: Int,
+  source: Text,
+  destination: Text,
   start: Moment,
   completion: Moment,
   backups_due: Moment,
   first_copy: SeenAct?,
   second_copy: SeenAct?,
+  canceled: SeenAct?,
 }
 
 data SeenList is Json { transfers: List<Seen> }
@@ -273,6 +294,9 @@ fn listed(client: TestClient, show: Str) -> List<Seen> {
 
 fn Lab.check_summary(self, seen: Seen, booking: Booking) {
   expect seen.id == booking.id and seen.size_bytes == booking.size
+  expect seen.source == booking.source and seen.destination == booking.destination
+  expect seen.booked_by == @member_ids[booking.owner]
+  expect seen.canceled?.member == booking.canceled_by.map(name => @member_ids[name])
   expect seen.status == booking.status(@now)
   expect seen.flagged == not @short_seconds(booking).is_empty()
   expect [seen.start, seen.completion, seen.backups_due].map(second_of)
@@ -358,7 +382,8 @@ test "through a random day, the server gives every answer that the model does" (
   set_time_limit(2m)
   with_server(() => {
     (ada, bo) = (signed_in("ada"), add_member("bo"))
-    var rng = random.new(seed), lab = Lab {}
+    member_ids: Map<Text, Text> = Map.of_pairs([("ada", member_id("ada")), ("bo", member_id("bo"))])
+    var rng = random.new(seed), lab = Lab { member_ids }
     for (name, from, to) in network {
       lab.change_link(ada, name, Link { from, to, speed: 1 + rng.below(8) })
     }
