@@ -10,7 +10,19 @@
   estimate, and isn't shared out between bookings.
 - **What frees the disk if a transfer never took place?** Until its planned completion it can be
   canceled. After that the service has to assume that the footage is there, so only confirming both
-  copies frees the space. The owner may want an engineer's override, which the spec doesn't allow.
+  copies frees the space. That goes even for a flagged transfer whose crew held off. The owner may
+  want an engineer's override, which the spec doesn't allow.
+- **Should a flag stay once the shortage has cost a transfer some of its time?** Taken as no. It
+  clears as soon as there's room, even if the rest of the plan is then too short for the footage.
+- **Should each member have a quota, and should history expire?** Taken as no, since members are
+  invited. So one of them can take all of the open bookings, or fill the server's memory by booking
+  and canceling over and over.
+- **Can the machine's clock be trusted?** Taken as yes. If it's set back, footage that has arrived can
+  be canceled until a copy is confirmed, and a link that was cut since can be overbooked with no flag.
+  The alternative is to never let time go back, but then one wrong jump forward would be for good.
+- **Should only an admin invite?** Taken as no. But an engineer can use a code that they made, and that
+  account outlasts their own. So give a role only once its person says that they've joined, and look
+  through the members when an engineer leaves.
 
 ## What must always hold
 1. My reserved speeds, multiplied by their durations, cover all of my footage.
@@ -21,6 +33,7 @@
 5. Footage that has arrived keeps its disk space until someone confirms both copies, however late.
 6. If an overdue backup leaves no room for my footage, my booking is flagged.
 7. A booking that I was given is never lost or moved, and only I or an engineer can cancel it.
+8. An invitation's code gives no access that its maker couldn't give at the time that it's used.
 
 ## Other rules
 - Plans are in whole seconds. The ready time is rounded up, and is now if it has passed. The deadline

@@ -36,7 +36,7 @@ A second such transfer can't make the deadline, so it gets 409 and nothing is bo
 
 If there's no completion to offer, that field is null, and the error is `no_route`, `no_disk`,
 `too_large` or `no_room`. The last usually means that overdue backups hold the disk. To retry a
-request without booking twice, send an `Idempotency-Key` header.
+request without booking twice, send an `Idempotency-Key` header, which is remembered for a day.
 
 ## Routes
 
@@ -94,9 +94,10 @@ The proofs take the word of Stet's store for what its tables and indexes do.
 - The bookings that have room as they start all fit on the disk together.
 
 **Checked on every change:** that a new booking fits beside the overdue backups, that no link is moved
-from under its bookings, that only an engineer changes the network, and the quotas. A cut to a link
-or a disk is refused by such a check too, which is proved to let no overbooking through. The server
-library lets a request about a transfer save only one change, so it can't confirm two copies in turn.
+from under its bookings, that only an engineer changes the network, that an invitation stays with its
+maker and within their role, and the quotas. A cut to a link or a disk is refused by such a check
+too, which is proved to let no overbooking through. The server library lets a request about a
+transfer save only one change, so it can't confirm two copies in turn.
 
 **Only tested,** mostly against a model of a lab with two disks, a choice of routes and a changing
 network:
@@ -108,5 +109,6 @@ network:
 - That a fair change to a link or a disk is accepted.
 - That each route hands those functions the right request, booking and time.
 - The rest of each reply, and which bookings are on which page of a list.
+- That a code stops working when its maker is removed or demoted.
 - Signing in, simultaneous requests, and keeping bookings and confirmations through crashes and
   retries.
