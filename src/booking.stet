@@ -29,27 +29,35 @@ pub fn Reservation.completion(self) -> Second { @steps[@steps.size - 1].until }
 // Which member did something, and when.
 pub data Act { member: Text, at: Moment }
 
+pub type Reason = Text
+  where it.char_count() <= 200 and not it.is_blank(), "must be 1 to 200 characters, not all spaces"
+
+// Which engineer said that the footage never arrived and that none is on the disk, when and why.
+pub data Miss { member: Text, at: Moment, reason: Reason }
+
 pub data Booking {
   reserved: Reservation,
   first_copy: Act? = none,
   second_copy: Act? = none,
   canceled: Act? = none,
+  missed: Miss? = none,
 }
 
 pub type BackupCopy = first | second
 pub BackupCopy is Json
 
-pub type Status = scheduled | transferring | backing_up | overdue | backed_up | canceled
+pub type Status = scheduled | transferring | backing_up | overdue | backed_up | canceled | missed
 
 // An open booking is one that still has its disk space.
 pub fn Booking.is_open(self) -> Bool {
-  @canceled is none and (@first_copy is none or @second_copy is none)
+  @canceled is none and @missed is none and (@first_copy is none or @second_copy is none)
 }
 
 pub fn Booking.has_arrived(self, now: Moment) -> Bool { now.seconds() >= @reserved.completion() }
 
 pub fn Booking.status(self, now: Moment) -> Status {
   if @canceled is not none { return :canceled }
+  if @missed is not none { return :missed }
   if not @is_open() { return :backed_up }
   if now.seconds() >= @reserved.hold.until { return :overdue }
   if @has_arrived(now) { return :backing_up }
@@ -60,7 +68,7 @@ pub fn Booking.status(self, now: Moment) -> Status {
 // space is held for all time to come.
 pub fn Booking.held_space(self, now: Moment) -> Span? {
   // Until both copies are confirmed, all of the reserved space is held, and that hasn't run out.
-  claim if @canceled is none and (@first_copy is none or @second_copy is none) {
+  claim if @canceled is none and @missed is none and (@first_copy is none or @second_copy is none) {
     result is some(held)
       and held.amount == @reserved.hold.amount
       and held.from == @reserved.hold.from
@@ -73,17 +81,20 @@ pub fn Booking.held_space(self, now: Moment) -> Span? {
     result is none
   }
 
+  claim if @missed is not none { result is none }
+
   match @status(now) {
     :scheduled | :transferring | :backing_up => @reserved.hold
     :overdue => Span { ..@reserved.hold, until: end_of_time }
-    :backed_up | :canceled => none
+    :backed_up | :canceled | :missed => none
   }
 }
 
 // Returns false if there's no footage to have copied. A repeat keeps the first confirmation.
 pub fn Booking.confirm(edit self, which: BackupCopy, act: Act) -> Bool {
   // A copy can be confirmed from the planned completion on, and then it's the one that was named.
-  claim result == (@canceled is none and act.at.seconds() >= @reserved.completion())
+  claim result
+    == (@canceled is none and @missed is none and act.at.seconds() >= @reserved.completion())
   claim if result {
     if which is :first { @first_copy is not none } else { @second_copy is not none }
   }
@@ -95,7 +106,7 @@ pub fn Booking.confirm(edit self, which: BackupCopy, act: Act) -> Bool {
     @first_copy == old @first_copy
   }
 
-  if @canceled is not none or not @has_arrived(act.at) { return false }
+  if @canceled is not none or @missed is not none or not @has_arrived(act.at) { return false }
   match which {
     :first => if @first_copy is none { @first_copy = act }
     :second => if @second_copy is none { @second_copy = act }
@@ -104,12 +115,13 @@ pub fn Booking.confirm(edit self, which: BackupCopy, act: Act) -> Bool {
   true
 }
 
-// Returns false if the footage has arrived. A confirmed copy shows that it has, even if the clock
-// has been set back since.
+// Returns false if the booking is missed, or the footage has arrived. A confirmed copy shows that
+// it has, even if the clock has been set back since.
 pub fn Booking.cancel(edit self, act: Act) -> Bool {
   // It can be canceled until it arrives, and true means that it has been.
   claim result == (@canceled is not none)
   claim if act.at.seconds() < @reserved.completion()
+      and @missed is none
       and @first_copy is none
       and @second_copy is none {
     result
@@ -119,6 +131,7 @@ pub fn Booking.cancel(edit self, act: Act) -> Bool {
   claim if act.at.seconds() >= @reserved.completion() { self == old self }
 
   if @canceled is not none { return true }
+  if @missed is not none { return false }
   if @has_arrived(act.at) or @first_copy is not none or @second_copy is not none { return false }
   @canceled = act
   true

@@ -191,6 +191,37 @@ fn is_complete(booking: Booking, now: Moment) -> Bool {
   now >= Moment.from_seconds(booking.reserved.completion())
 }
 
+pub fn guard_misses(before: State, after: State, edit tx: Tx) {
+  bookings = after.bookings
+
+  are_kept = bookings.all_old_rows(before.bookings, was => was.missed is none)
+  kept_misses = tx.keeps_rule("a missed booking never changes", are_kept)
+  proved require kept_misses
+
+  have_no_copy =
+    bookings.all_changes(before.bookings, (_, _, now) => now?.missed is none or copies(now) == 0)
+  kept_no_copy = tx.keeps_rule("a missed booking has no confirmed copy", have_no_copy)
+  proved require kept_no_copy
+
+  may_mark = bookings.all_changes(before.bookings, (_, _, changed) => {
+    booking = changed else return true
+    booking.missed is none
+      or (access.may_mark_missed(tx) and is_complete(booking, tx.now) and booking.canceled is none)
+  })
+
+  kept_may_mark =
+    tx.keeps_rule("only an engineer marks a booking missed, once it should have arrived", may_mark)
+  proved require kept_may_mark
+
+  are_signed = bookings.all_changes(before.bookings, (_, _, now) => {
+    miss = now?.missed else return true
+    miss.member == tx.user_id and miss.at == tx.now
+  })
+
+  kept_signed = tx.keeps_rule("a missed booking says who marked it, and when", are_signed)
+  proved require kept_signed
+}
+
 pub fn guard_closing(before: State, after: State, edit tx: Tx) {
   bookings = after.bookings
 

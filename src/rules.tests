@@ -1,7 +1,7 @@
 // These tests break each rule on purpose. The routes never do, so nothing else would notice if a
 // rule were weakened or removed.
 import ./access { Role }
-import ./booking { BackupCopy, Transfer }
+import ./booking { BackupCopy, Miss, Transfer }
 import ./state { Invitee, StagingDisk }
 import ./timeline { Span }
 
@@ -220,6 +220,62 @@ test "a confirmation says who made it, and when" {
     == "a confirmation says who made it, and when"
 }
 
+fn miss_at(second: Int) -> Miss {
+  Miss { member: "bo", at: Moment.from_seconds(second), reason: "the shoot ran late" }
+}
+
+fn set_missed(edit state: State, miss: Miss?) {
+  expect state.bookings.update("first", booking => { booking.missed = miss })
+}
+
+test "only an engineer marks a booking missed, once it should have arrived" {
+  rule = "only an engineer marks a booking missed, once it should have arrived"
+  expect is_allowed(:engineer, now: 20, state => set_missed(edit state, miss_at(20)))
+  expect broken_by(:crew, now: 20, state => set_missed(edit state, miss_at(20))) == rule
+  expect broken_by(:admin, now: 19, state => set_missed(edit state, miss_at(19))) == rule
+
+  var before = lab()
+  mark_canceled(edit before, "first")
+  expect broken_from(before, :admin, 20, state => set_missed(edit state, miss_at(20))) == rule
+}
+
+test "a missed booking has no confirmed copy, whichever came first" {
+  which = each(BackupCopy.all)
+  var copied = lab(), missed = lab()
+  set_copy(edit copied, "first", which, by_bo_at(20))
+  expect broken_from(copied, :admin, 20, state => set_missed(edit state, miss_at(20)))
+    == "a missed booking has no confirmed copy"
+
+  set_missed(edit missed, miss_at(20))
+  expect broken_from(
+    missed,
+    :admin,
+    20,
+    state => set_copy(edit state, "first", which, by_bo_at(20)),
+  ) == "a missed booking never changes"
+}
+
+test "who marked a booking missed, when and why, never changes" {
+  var before = lab()
+  miss = miss_at(20)
+  set_missed(edit before, miss)
+  replacement = each(
+    none,
+    some(Miss { ..miss, member: "ann" }),
+    some(miss_at(21)),
+    some(Miss { ..miss, reason: "the link was down" }),
+  )
+
+  expect broken_from(before, :admin, 21, state => set_missed(edit state, replacement))
+    == "a missed booking never changes"
+}
+
+test "a missed booking says who marked it, and when" {
+  miss = each(miss_at(20), Miss { ..miss_at(21), member: "ann" })
+  expect broken_by(:engineer, now: 21, state => set_missed(edit state, miss))
+    == "a missed booking says who marked it, and when"
+}
+
 // Returns whether a lab may take another booking when it has these, besides the one in `lab()`.
 fn has_quota_after(count: Int, booking: Booking) -> Bool {
   var state = lab()
@@ -242,6 +298,11 @@ fn booking_with_steps(count: Int) -> Booking {
 test "open bookings have at most 200,000 steps, counted on each link" {
   expect has_quota_after(1, booking_with_steps(99_999))
   expect not has_quota_after(1, booking_with_steps(100_000))
+}
+
+test "missed bookings count toward neither quota" {
+  expect has_quota_after(1_999, Booking { ..booking_of(0, 1, 1), missed: miss_at(1) })
+  expect has_quota_after(1, Booking { ..booking_with_steps(100_000), missed: miss_at(1) })
 }
 
 test "an invitation never changes hands" {

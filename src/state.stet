@@ -54,6 +54,7 @@ pub State is saved_state.Stored {
     rules.guard_disks(before, after, edit tx)
     rules.guard_new_bookings(before, after, edit tx)
     rules.guard_confirmations(before, after, edit tx)
+    rules.guard_misses(before, after, edit tx)
     rules.guard_closing(before, after, edit tx)
     rules.guard_booking_quotas(before, after, edit tx)
     rules.guard_invitees(before, after, edit tx)

@@ -6,6 +6,7 @@ import ./timeline { total_at }
 
 pub spec fn is_closed(booking: Booking) -> Bool {
   booking.canceled is not none
+    or booking.missed is not none
     or (booking.first_copy is not none and booking.second_copy is not none)
 }
 
