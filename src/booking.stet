@@ -136,3 +136,33 @@ pub fn Booking.cancel(edit self, act: Act) -> Bool {
   @canceled = act
   true
 }
+
+pub type MissRefusal = canceled | arrived | too_early
+
+// Returns why it can't be marked, if it can't. A repeat keeps the first record.
+pub fn Booking.mark_missed(edit self, miss: Miss) -> MissRefusal? {
+  // It can be marked from the planned completion on, unless it's canceled or has a confirmed copy.
+  claim if old @missed is none {
+    (result is none)
+      == (miss.at.seconds() >= @reserved.completion()
+        and @canceled is none
+        and @first_copy is none
+        and @second_copy is none)
+  }
+
+  claim if old @missed is not none { result is none }
+
+  // Only the first mark changes anything, and it's kept as it was given.
+  claim if result is none and old @missed is none {
+    self == Booking { ..old self, missed: miss }
+  } else {
+    self == old self
+  }
+
+  if @missed is not none { return none }
+  if @canceled is not none { return :canceled }
+  if @first_copy is not none or @second_copy is not none { return :arrived }
+  if not @has_arrived(miss.at) { return :too_early }
+  @missed = miss
+  none
+}

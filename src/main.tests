@@ -3,7 +3,7 @@ import json { Json }
 import random
 import server/access_test { Customer }
 import server/request_search
-import server/scenarios { TestClient }
+import server/scenarios { TestClient, wait }
 import ./scene {
   add_member, ask_for, at, member_id, open_lab, put_disk, put_link, set_clock, signed_in,
   with_server,
@@ -21,12 +21,18 @@ fn set_up_lab(name: Str) -> Customer {
   _ = add_member("{name}2").put("/password", unchanged)
   _ = ada.put("/members/{member_id("{name}2")}/role", `{"role":"engineer"}`)
   _ = ask_for(crew, 600, "set", name, at(0), at(9000))
+
+  // These start at once, so that there's a missed booking and another that could be.
+  ids = List.filled_by(2, _ => ask_for(crew, 10, "set", name, at(-9000), at(9000)).text_at("id"))
+  wait(4s)
+  _ = ada.post("/transfers/{ids[0]}/missed", `{"reason":"the shoot ran late"}`)
   Customer {
     people: [ada, crew],
     refused: [
       (crew, "PUT DELETE /links/*"),
       (crew, "PUT DELETE /disks/*"),
       (crew, "POST PUT DELETE /members/*"),
+      (crew, "POST /transfers/:id/missed"),
     ],
   }
 }

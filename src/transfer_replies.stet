@@ -3,7 +3,7 @@ import format { Flat }
 import json { Json }
 import time { Timestamp }
 import ./affected { are_current, blocks, lacks_room }
-import ./booking { Act, Booking, Status }
+import ./booking { Act, Booking, Miss, Status }
 import ./flags { Outlook }
 import ./state { State }
 import ./units { Second }
@@ -27,6 +27,7 @@ pub data Summary is Json {
   first_copy: Act?,
   second_copy: Act?,
   canceled: Act?,
+  missed: Miss?,
 }
 
 pub data Details is Json {
@@ -65,6 +66,7 @@ pub fn summary(
     first_copy: booking.first_copy,
     second_copy: booking.second_copy,
     canceled: booking.canceled,
+    missed: booking.missed,
   }
 }
 

@@ -2,10 +2,10 @@
 import error
 import json { Json }
 import time { Timestamp }
-import server/http { Request, Response, SignedIn }
+import server/http { Request, Response, SignedIn, Staff }
 import server/verbs { Verbs }
 import ./access
-import ./booking { Act, BackupCopy, Booking, Reservation, Transfer }
+import ./booking { Act, BackupCopy, Booking, Miss, MissRefusal, Reason, Reservation, Transfer }
 import ./capacity
 import ./planner
 import ./promises
@@ -20,6 +20,7 @@ pub fn add_routes(edit router: http.Router<Text>) {
   router.read("GET /transfers/:id", show)
   router.write("PUT /transfers/:id/copies/:which", confirm_copy)
   router.write("POST /transfers/:id/cancel", cancel)
+  router.write("POST /transfers/:id/missed", mark_missed)
 }
 
 data TransferForm is Json {
@@ -155,8 +156,12 @@ fn cancel(caller: SignedIn<Text>, request: Request, id: Str) -> Response {
     }
 
     if not booking.cancel(Act { member: tx.user_id, at: tx.now }) {
+      if booking.missed is not none {
+        fail error.conflict("the transfer has been marked as missed", code: "missed")
+      }
+
       fail error.conflict(
-        "the footage has arrived, so confirm both copies instead",
+        "the footage has arrived, so confirm both copies instead. An engineer can mark a transfer that never arrived as missed",
         code: "arrived",
       )
     }
@@ -164,4 +169,28 @@ fn cancel(caller: SignedIn<Text>, request: Request, id: Str) -> Response {
     state.bookings.put(id, booking)
     http.json_of(200, details(state, id, booking, tx.now))
   })
+}
+
+data MissForm is Json { reason: Reason }
+
+fn mark_missed(engineer: Staff<Text>, request: Request, id: Str, form: MissForm) -> Response {
+  database.write(request, engineer, (state, tx) => {
+    // The rule is about the role that they have as the change is saved.
+    if not access.may_mark_missed(tx) { fail error.forbidden() }
+
+    var booking = error.found(state.bookings.get(id))
+    miss = Miss { member: tx.user_id, at: tx.now, reason: form.reason }
+    if booking.mark_missed(miss) is some(refusal) { fail conflict_for(refusal) }
+
+    state.bookings.put(id, booking)
+    http.json_of(200, details(state, id, booking, tx.now))
+  })
+}
+
+fn conflict_for(refusal: MissRefusal) -> error.Error {
+  match refusal {
+    :canceled => error.conflict("the booking is canceled", code: "canceled")
+    :arrived => error.conflict("a copy is confirmed, so the footage has arrived", code: "arrived")
+    :too_early => error.conflict("it isn't due yet, so cancel it instead", code: "too_early")
+  }
 }
