@@ -1,5 +1,6 @@
 // Tests of marking a transfer that never arrived as missed.
 import json
+import tasks
 import server/scenarios { Reply, TestClient, power_loss, start }
 import ./scene {
   add_member, at, member_id, moment_at, open_lab, put_disk, request_transfer, set_clock, signed_in,
@@ -173,5 +174,49 @@ test "a missed booking stays as it was first marked, even after a restart or if 
       expect conflict(lab.cancel(lab.a)) == "missed"
       expect lab.show(lab.a).text_at("status") == "missed"
     }
+  })
+}
+
+test "whatever fails, a mark and a confirmation that come at once never both succeed"
+    with scenarios {
+  with_lab(lab => {
+    set_clock(45)  // Nothing more falls due, so only a write can change what's shown.
+    replies = simulate(() => tasks.map_index(2, i => {
+      if i == 0 { mark(lab.engineer, lab.a) } else { lab.confirm(lab.a, "first") }
+    }))
+
+    seen = lab.show(lab.a)
+    (is_missed, has_copy) = (seen.contains("missed"), seen.contains("first_copy"))
+    expect not (is_missed and has_copy)
+    if replies[0].end is :status(200) { expect seen.body == replies[0].body }
+    if replies[0].end is :status(409) or replies[1].end is :status(200) { expect has_copy }
+    if replies[1].end is :status(409) { expect is_missed }
+    expect lab.listed("flagged").is_empty() == is_missed
+  })
+}
+
+test "two engineers who mark a booking at once are shown the same record" with scenarios {
+  with_lab(lab => {
+    set_clock(25)
+    clients = [lab.engineer, lab.admin]
+    replies = simulate(only: [], () => tasks.map_index(2, i => mark(clients[i], lab.a, "take {i}")))
+    for reply in replies {
+      expect reply.status() == 200 and reply.body == lab.show(lab.a).body
+    }
+  })
+}
+
+test "an engineer who is demoted while marking a booking is either in time or refused"
+    with scenarios {
+  with_lab(lab => {
+    role_path = "/members/{member_id("eve")}/role"
+    set_clock(25)
+    replies = simulate(only: [], () => tasks.map_index(2, i => {
+      if i == 0 { lab.admin.put(role_path, `{"role":"crew"}`) } else { mark(lab.engineer, lab.a) }
+    }))
+
+    expect replies[0].status() == 204
+    is_missed = lab.show(lab.a).text_at("status") == "missed"
+    expect replies[1].status() == if is_missed { 200 } else { 403 }
   })
 }

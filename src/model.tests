@@ -11,6 +11,7 @@ import ./scene {
 data Link { from: Text, to: Text, speed: Int }
 data Disk { capacity: Int, backup_speed: Int }
 data Step { from: Int, until: Int, speed: Int }
+data Miss { second: Int, reason: Text }
 
 // Times are in seconds, as scene.tests counts them.
 data Booking {
@@ -26,6 +27,7 @@ data Booking {
   due: Int,
   copies: Set<Text> = Set(),
   canceled_by: Text? = none,
+  miss: Miss? = none,
 }
 
 // The server's clock is kept halfway through the second `now`.
@@ -39,12 +41,15 @@ data Lab {
 
 fn Booking.is_canceled(self) -> Bool { @canceled_by is not none }
 
-fn Booking.is_open(self) -> Bool { not @is_canceled() and @copies.size < 2 }
+fn Booking.is_missed(self) -> Bool { @miss is not none }
+
+fn Booking.is_open(self) -> Bool { not @is_canceled() and not @is_missed() and @copies.size < 2 }
 
 fn Booking.is_overdue(self, now: Int) -> Bool { @is_open() and now >= @due }
 
 fn Booking.status(self, now: Int) -> Str {
   if @is_canceled() { return "canceled" }
+  if @is_missed() { return "missed" }
   if @copies.size == 2 { return "backed_up" }
   if now < @start { return "scheduled" }
   if now < @completion { return "transferring" }
@@ -226,7 +231,7 @@ fn Lab.change_disk(edit self, engineer: TestClient, site: Str, changed: Disk?) {
 
 fn Lab.confirm(edit self, client: TestClient, position: Int, which: Str) {
   edit booking = @bookings[position]
-  is_there = not booking.is_canceled() and @now >= booking.completion
+  is_there = not booking.is_canceled() and not booking.is_missed() and @now >= booking.completion
   reply = client.put("/transfers/{booking.id}/copies/{which}", "")
   expect reply.status() == if is_there { 200 } else { 409 }
   if is_there { booking.copies.add(which) }
@@ -235,7 +240,8 @@ fn Lab.confirm(edit self, client: TestClient, position: Int, which: Str) {
 // Ada is the only engineer.
 fn Lab.cancel(edit self, client: TestClient, name: Str, position: Int) {
   edit booking = @bookings[position]
-  status = client.post("/transfers/{booking.id}/cancel", "").status()
+  reply = client.post("/transfers/{booking.id}/cancel", "")
+  status = reply.status()
   if name != "ada" and name != booking.owner {
     expect status == 403
   } else if booking.is_canceled() or @now < booking.completion {
@@ -243,6 +249,27 @@ fn Lab.cancel(edit self, client: TestClient, name: Str, position: Int) {
     if not booking.is_canceled() { booking.canceled_by = name }
   } else {
     expect status == 409
+    expect reply.text_at("error") == if booking.is_missed() { "missed" } else { "arrived" }
+  }
+}
+
+fn Booking.miss_refusal(self, now: Int) -> Str? {
+  if @is_canceled() { return "canceled" }
+  if @copies.size > 0 { return "arrived" }
+  if now < @completion { "too_early" } else { none }
+}
+
+fn Lab.mark_missed(edit self, client: TestClient, name: Str, position: Int, reason: Str) {
+  edit booking = @bookings[position]
+  form = json.object().put("reason", reason).finish()
+  reply = client.post("/transfers/{booking.id}/missed", form)
+  if name != "ada" {
+    expect reply.status() == 403
+  } else if booking.miss_refusal(@now) is some(error) {
+    expect reply.status() == 409 and reply.text_at("error") == error
+  } else {
+    expect reply.status() == 200
+    if not booking.is_missed() { booking.miss = Miss { second: @now, reason } }
   }
 }
 
@@ -269,6 +296,7 @@ fn Lab.blocked_by(self, booking: Booking) -> List<Text> {
 fn ids_of(bookings: [Booking]) -> List<Text> { bookings.map(booking => booking.id) }
 
 data SeenAct { member: Text }
+data SeenMiss { member: Text, at: Moment, reason: Text }
 
 data Seen is Json {
   id: Text,
@@ -284,6 +312,7 @@ data Seen is Json {
   first_copy: SeenAct?,
   second_copy: SeenAct?,
   canceled: SeenAct?,
+  missed: SeenMiss?,
 }
 
 data SeenList is Json { transfers: List<Seen> }
@@ -297,6 +326,8 @@ fn Lab.check_summary(self, seen: Seen, booking: Booking) {
   expect seen.source == booking.source and seen.destination == booking.destination
   expect seen.booked_by == @member_ids[booking.owner]
   expect seen.canceled?.member == booking.canceled_by.map(name => @member_ids[name])
+  expect seen.missed.map(miss => (miss.member, second_of(miss.at), miss.reason))
+    == booking.miss.map(miss => (@member_ids["ada"], miss.second, miss.reason))
   expect seen.status == booking.status(@now)
   expect seen.flagged == not @short_seconds(booking).is_empty()
   expect [seen.start, seen.completion, seen.backups_due].map(second_of)
@@ -345,7 +376,7 @@ fn random_disk(edit rng: Rng) -> Disk {
 fn Lab.take_random_step(edit self, edit rng: Rng, ada: TestClient, bo: TestClient) {
   (name, client) = if rng.below(2) == 0 { ("ada", ada) } else { ("bo", bo) }
   site = pick(edit rng, ["lab", "vault"])
-  match rng.below(20) {
+  match rng.below(24) {
     0..=3 if not @bookings.is_empty() => {
       position = rng.below(@bookings.size)
       for _ in 0..2 {
@@ -363,6 +394,9 @@ fn Lab.take_random_step(edit self, edit rng: Rng, ada: TestClient, bo: TestClien
       })
     }
     9..=10 => @change_disk(ada, site, if rng.below(5) == 0 { none } else { random_disk(edit rng) })
+    11..=14 if not @bookings.is_empty() => {
+      @mark_missed(client, name, rng.below(@bookings.size), "reason {rng.below(1000)}")
+    }
     else => {
       (source, ready) = (pick(edit rng, ["set", "set", "truck"]), @now - 3 + rng.below(25))
       (size, deadline) = (1 + rng.below(35), ready + 1 + rng.below(60))
@@ -390,7 +424,7 @@ test "through a random day, the server gives every answer that the model does" (
 
     for site in ["lab", "vault"] { lab.change_disk(ada, site, random_disk(edit rng)) }
     for _ in 0..6 {
-      for _ in 0..7 {
+      for _ in 0..9 {
         lab.set_time(lab.now + rng.below(4))
         lab.take_random_step(edit rng, ada, bo)
       }
