@@ -2,6 +2,7 @@
 import json
 import tasks
 import server/scenarios { Reply, TestClient, power_loss, start }
+import ./main
 import ./scene {
   add_member, at, member_id, moment_at, open_lab, put_disk, request_transfer, set_clock, signed_in,
   with_server,
@@ -45,7 +46,7 @@ fn conflict(reply: Reply) -> Text {
   reply.text_at("error")
 }
 
-fn check_missing_a_frees_disk(lab: Lab, engineer_id: Str) {
+fn check_missing_a_frees_disk(lab: Lab) {
   set_clock(25)
   overdue = lab.show(lab.a)
   expect overdue.text_at("status") == "overdue" and not overdue.contains("missed")
@@ -56,7 +57,7 @@ fn check_missing_a_frees_disk(lab: Lab, engineer_id: Str) {
   marked = mark(lab.engineer, lab.a)
   expect marked.status() == 200 and marked.text_at("status") == "missed"
   expect marked.json_at("steps") == overdue.json_at("steps")
-  expect marked.text_at("missed.member") == engineer_id
+  expect marked.text_at("missed.member") == member_id("eve")
   expect json.decode<Moment>(marked.json_at("missed.at")).seconds() == moment_at(25).seconds()
   expect marked.text_at("missed.reason") == "cards never left the set"
   expect lab.show(lab.a).body == marked.body
@@ -71,7 +72,7 @@ fn check_missing_a_frees_disk(lab: Lab, engineer_id: Str) {
 
 test "marking a booking missed frees its space, and clears the flags that it caused"
     with scenarios {
-  with_lab(lab => check_missing_a_frees_disk(lab, member_id("eve")))
+  with_lab(check_missing_a_frees_disk)
 }
 
 test "a missed booking loses its flag, is only in the history, and frees no other's space"
@@ -218,5 +219,31 @@ test "an engineer who is demoted while marking a booking is either in time or re
     expect replies[0].status() == 204
     is_missed = lab.show(lab.a).text_at("status") == "missed"
     expect replies[1].status() == if is_missed { 200 } else { 403 }
+  })
+}
+
+// The last release that had no missed bookings wrote this data, and gave these replies, as Bo
+// booked A and B. The zeros that padded its journal are left out.
+const old_state_0: [u8] = embed "../test/before_missed/state.0"
+const old_state_1: [u8] = embed "../test/before_missed/state.1"
+const old_state_end: [u8] = embed "../test/before_missed/state.end"
+const old_replies: Str = embed "../test/before_missed/replies.txt"
+
+test "bookings from before any could be missed are shown as they were, and can be marked"
+    with scenarios {
+  // A scene can't check a password that was hashed outside it, so Eve is a new admin.
+  settings = ["ADMIN_NAME=eve", "ADMIN_PASSWORD=eve long password"]
+  files = [
+    ("data/state.0", old_state_0),
+    ("data/state.1", old_state_1),
+    ("data/state.end", old_state_end),
+  ]
+  scenarios.run(main.main, settings: settings, files: files, () => {
+    eve = signed_in("eve")
+    replies = old_replies.lines()
+    ids = replies.map(reply => json.parse(reply).at("id").text())
+    lab = Lab { admin: eve, engineer: eve, crew: eve, a: ids[0], b: ids[1] }
+    for i, id in ids { expect lab.show(id).body == replies[i] }
+    check_missing_a_frees_disk(lab)
   })
 }
