@@ -2,12 +2,13 @@
 // saved. A rule with a message is a refusal, which the caller gets as a 409. The others only fail
 // if a route has a bug, and a `proved require` proves that none has.
 import server/saved_state { Tx }
-import ./access
+import ./access { Role }
 import ./booking { Act, Booking, Reservation }
 import ./capacity { all_fits, disk_fits, has_no_negative_amounts, link_fits }
 import ./promises
 import ./state { Link, State }
 import ./timeline { Ledger }
+import ./totals { space_of }
 import ./usage
 
 pub fn guard_links(before: State, after: State, edit tx: Tx) {
@@ -241,6 +242,18 @@ pub fn guard_closing(before: State, after: State, edit tx: Tx) {
   kept_may_cancel =
     tx.keeps_rule("only its owner or an engineer cancels a booking, before it arrives", may_cancel)
   proved require kept_may_cancel
+
+  // Whatever else may close a booking, there are just two ways to lose its space once it's
+  // complete.
+  proved require every id: Text, site: Text, second: Int {
+    if before.bookings.row(id) is some(was) and is_complete(was, tx.now) {
+      bookings.row(id) is some(now)
+        and (space_of(now, site, tx.now.seconds(), second)
+            == space_of(was, site, tx.now.seconds(), second)
+          or copies(now) == 2
+          or (now.missed?.member == tx.user_id and tx.role > Role.crew.rank))
+    }
+  }
 }
 
 fn fits_links(state: State, reserved: Reservation) -> Bool {

@@ -47,6 +47,14 @@ pub fn summary(
   now: Moment,
 ) -> Summary {
   claim result.id == id
+  claim result.missed == booking.missed
+  claim if booking.canceled is none { (result.status is :missed) == (booking.missed is not none) }
+
+  // A crew wipes the camera cards when they see this.
+  claim if result.status is :backed_up {
+    booking.first_copy is not none and booking.second_copy is not none
+  }
+
   claim if are_current(outlooks, state, now) { result.flagged == lacks_room(state, booking, now) }
 
   reserved = booking.reserved
