@@ -20,12 +20,6 @@ pub fn may_join_as(tx: Tx, invitee: Invitee, rank: Int) -> Bool {
   is_engineer(inviter.role) and rank <= inviter.role
 }
 
-pub fn may_mark_missed(tx: Tx) -> Bool {
-  claim result == (tx.role > Role.crew.rank)
-
-  is_engineer(tx.role)
-}
-
 pub fn may_cancel(tx: Tx, booking: Booking) -> Bool {
   // The route and the rule both call this, so only this claim would notice a slip in it.
   claim result == (tx.user_id == booking.reserved.owner or tx.role > Role.crew.rank)

@@ -207,7 +207,7 @@ pub fn guard_misses(before: State, after: State, edit tx: Tx) {
   may_mark = bookings.all_changes(before.bookings, (_, _, changed) => {
     booking = changed else return true
     booking.missed is none
-      or (access.may_mark_missed(tx) and is_complete(booking, tx.now) and booking.canceled is none)
+      or (access.is_engineer(tx.role) and is_complete(booking, tx.now) and booking.canceled is none)
   })
 
   kept_may_mark =

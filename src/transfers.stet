@@ -175,9 +175,6 @@ data MissForm is Json { reason: Reason }
 
 fn mark_missed(engineer: Staff<Text>, request: Request, id: Str, form: MissForm) -> Response {
   database.write(request, engineer, (state, tx) => {
-    // The rule is about the role that they have as the change is saved.
-    if not access.may_mark_missed(tx) { fail error.forbidden() }
-
     var booking = error.found(state.bookings.get(id))
     miss = Miss { member: tx.user_id, at: tx.now, reason: form.reason }
     if booking.mark_missed(miss) is some(refusal) { fail conflict_for(refusal) }
