@@ -1,5 +1,6 @@
 // Runs the built server at its quotas: 200 links in a mesh, and 2,000 open bookings. The last is of
-// nearly a petabyte, and has to fit between all of the others.
+// nearly a petabyte, and has to fit between all of the others. It's only within the quota because
+// another has been marked missed.
 import exec
 import json { Json }
 import settings
@@ -64,6 +65,13 @@ fn book(api: web.Client, size: Int, destination: Str, ready: Moment) -> Plan {
   )
 }
 
+fn mark_missed(api: web.Client, plan: Plan) {
+  while Clock.now() < plan.steps[plan.steps.size - 1].until { _ = Timer.sleep(100ms) }
+  form = json.object().put("reason", "🎬".repeat(200)).finish()
+  marked = api.post_json<Plan>("/transfers/{plan.id}/missed", form)
+  if marked != plan { panic("a missed booking lost its plan") }
+}
+
 fn main() {
   url = settings.url("URL") else panic("URL isn't set")
   var api = web.Client { site: web.site(url) }, server = start()
@@ -71,7 +79,9 @@ fn main() {
   api.auth = web.bearer_from_secret(copy api.post_json<Session>("/login", login).token, url)
   describe_lab(api)
 
+  held_off = book(api, 1, "hub0", Clock.now())
   for i in 0..1_999 { _ = book(api, 10 * gigabyte, "hub0", year_2100 + 2s * i) }
+  mark_missed(api, held_off)
   size = petabyte - 1000 * gigabyte
   plan = book(api, size, "lab", year_2100)
   if plan.steps.size != 1_999 { panic("the plan doesn't use every gap") }
