@@ -38,6 +38,28 @@ If there's no completion to offer, that field is null, and the error is `no_rout
 `too_large` or `no_room`. The last usually means that overdue backups hold the disk. To retry a
 request without booking twice, send an `Idempotency-Key` header, which is remembered for a day.
 
+## If you held off, or ran late
+
+Keep the camera cards, and **never confirm a copy that doesn't exist.** Two confirmations show the
+booking as `backed_up`, and after even one it can't be marked missed.
+
+- **Before the planned completion,** delete any partial files, cancel the booking and book again.
+- **From then on,** it can't be canceled. Delete any partial files, ask an engineer to mark it missed,
+  and then book again. Until it's marked, it holds its space, and can flag or block other bookings.
+- **If the footage did arrive, only late,** it isn't missed. Make both copies and confirm them.
+
+By marking it, the engineer says that the footage didn't arrive and that none is left on the disk:
+
+    api POST /transfers/$ID/missed '{"reason":"cards never left the set"}'
+
+The reason is 1 to 200 characters, and not all spaces. The booking's `status` becomes `missed`, and it
+gains a field `missed`, with `member`, `at` and `reason`. Its space is free at once, and it's listed
+only under `history`. That can't be undone: marking it again keeps the first record, confirming a copy
+gets 409 `not_arrived`, and canceling gets 409 `missed`.
+
+Marking gets 409 with the first of these that applies: `canceled`, `arrived` if either copy is
+confirmed, or `too_early` before the planned completion.
+
 ## Routes
 
 Members are `crew`, `engineer` or `admin`, and each role includes those before it.
@@ -48,7 +70,8 @@ Members are `crew`, `engineer` or `admin`, and each role includes those before i
 | `GET /transfers/:id` | crew | Shows the plan. If it's `flagged`, `blocked_by` has the overdue bookings |
 | `GET /transfers` | crew | Lists them. `show` is `open` (the default), `overdue`, `flagged` or `history`. `limit` is up to 200, and `from` is the last page's `next` |
 | `PUT /transfers/:id/copies/first`, `…/second` | crew | Confirms a backup copy |
-| `POST /transfers/:id/cancel` | its owner, engineer | Cancels a transfer that hasn't arrived |
+| `POST /transfers/:id/cancel` | its owner, engineer | Cancels a transfer before its planned completion |
+| `POST /transfers/:id/missed` | engineer | Takes a `reason`, and closes a transfer that never arrived |
 | `GET /links`, `/disks`, `/members` | crew | Lists them |
 | `PUT`, `DELETE /links/:name` | engineer | Describes or removes a one-way link |
 | `PUT`, `DELETE /disks/:site` | engineer | Describes or removes a site's staging disk |
@@ -58,8 +81,11 @@ Members are `crew`, `engineer` or `admin`, and each role includes those before i
 | `POST /login`, `GET /healthz` | anyone | Returns a token, or says whether the service is up |
 | `POST /logout`, `PUT /password` | crew | Ends the session, or takes `old_password` and `password` |
 
-A booking's `status` is `scheduled`, `transferring`, `backing_up`, `overdue`, `backed_up` or
-`canceled`. NOTES.md has the open questions, the finer rules and the limits.
+A booking's `status` is `scheduled`, `transferring`, `backing_up`, `overdue`, `backed_up`,
+`canceled` or `missed`. NOTES.md has the finer rules and the limits.
+
+The service trusts the machine's clock. If that's set back, footage that has arrived can be canceled
+until a copy is confirmed, and a link that was cut since can be overbooked with no flag.
 
 ## What's proved, and what isn't
 
@@ -79,14 +105,20 @@ The proofs take the word of Stet's store for what its tables and indexes do.
   Only they or an engineer can cancel it, and only before its planned completion.
 - A copy can't be confirmed before that completion, or once the booking is canceled. A change
   confirms one copy at most. A confirmation says who made it and when, and stays.
+- From its planned completion on, a booking keeps its disk space until both copies are confirmed or
+  an engineer marks it missed. It can't be marked before then, or once it's canceled.
+- A booking with a confirmed copy is never missed, and a missed one never has a confirmed copy.
+- A missed booking says who marked it and when. Neither those nor its reason ever change.
 
 **Proved of the functions that the routes call,** for any stored rows:
 - A plan is for the size, sites and times in the request. It fits on the disk even if no overdue
   backup is ever confirmed.
 - The planner and the flags count every open booking once, and an overdue backup's space as held for
-  all time to come. A booking is open until it's canceled or both copies are confirmed.
-- A copy can be confirmed from the planned completion on, unless the booking is canceled. One with no
-  confirmed copy can be canceled until then.
+  all time to come. A booking is open until it's canceled or missed, or both copies are confirmed.
+- A copy can be confirmed from the planned completion on, unless the booking is canceled or missed. An
+  open one with no confirmed copy can be canceled until then, and marked missed from then on.
+- A booking is shown with its `missed` record exactly if it has one, and as `backed_up` only if both
+  copies are confirmed.
 - A booking is shown as `flagged`, alone or in a list, exactly if it's open and its disk is over
   capacity at some second of its transfer.
 - Its `blocked_by` then names exactly the overdue bookings on that disk that were due before its
@@ -107,8 +139,10 @@ network:
   miss the best.
 - That planning takes under about a second at the quotas.
 - That a fair change to a link or a disk is accepted.
-- That each route hands those functions the right request, booking and time.
-- The rest of each reply, and which bookings are on which page of a list.
+- That each route hands those functions the right request, booking, reason and time.
+- The rest of each reply, including which refusal it gives, and which bookings are on which page of a
+  list.
+- That data from before bookings could be missed still opens, and shows them as it did.
 - That a code stops working when its maker is removed or demoted.
-- Signing in, simultaneous requests, and keeping bookings and confirmations through crashes and
-  retries.
+- Signing in, simultaneous requests, and keeping bookings, confirmations and missed marks through
+  crashes and retries.
