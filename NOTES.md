@@ -1,7 +1,8 @@
 # Notes
 
 ## Open questions
-None.
+- If a moved booking hasn't started, and its disk has no room at its earliest speeds, may it wait for
+  room? Today it does, as a new booking would, and the request is refused only if that's too late.
 
 ## What must always hold
 1. My reserved speeds, multiplied by their durations, cover all of my footage.
@@ -12,10 +13,13 @@ None.
 5. From its planned completion on, my booking keeps its disk space until both copies are confirmed or
    an engineer marks it missed, however late.
 6. If an overdue backup leaves no room for my footage, my booking is flagged.
-7. A booking that I was given is never lost or moved, and only I or an engineer can cancel it.
+7. A booking that I was given is never lost, and only I or an engineer can cancel it. It's moved only
+   if I made it flexible, and only for a new booking with an earlier deadline. What was planned before
+   that moment never changes, and every other rule holds however often it's moved.
 8. An invitation's code gives no access that its maker couldn't give at the time that it's used.
 9. A booking with a confirmed copy is never missed, and a missed one never has a confirmed copy.
 10. Who marked a booking missed, when and why, is kept and never changes.
+11. Making room overbooks no link or disk and flags nobody, and a refused request moves nothing.
 
 ## Other rules
 - Each destination has its own staging disk. Sites along the way store nothing.
@@ -26,7 +30,14 @@ None.
 - Plans are in whole seconds. The ready time is rounded up, and is now if it has passed. The deadline
   is rounded down. A plan's last second may have more room than the footage needs.
 - A transfer finishes as early as it can, so it takes all the speed that's left, and pauses when
-  there's none. A later request can't displace it, however urgent.
+  there's none. Unless it's flexible, a later request can't displace it, however urgent.
+- To say which booking gives way, deadlines are compared as they were sent, and aren't rounded.
+- Room on a disk is checked one move at a time, beside the new holds of the bookings that have been
+  moved and the old holds of the rest. Giving way never frees disk space for the request itself.
+- A booking with a confirmed copy is never moved, even if the clock has been set back. Nor is any
+  room made while such a clock leaves a link overbooked.
+- A request whose moves would pass a quota gets the quota's refusal, and not `too_late`. If the new
+  plans alone pass it, that's the answer even if a later move would have missed its deadline.
 - A transfer keeps to one route. Of those found to finish together, the one with fewest links wins.
 - A backup is overdue from `backups_due`. Its space then counts as taken for all time to come, so it
   blocks and flags even bookings that are weeks away.
