@@ -72,7 +72,7 @@ pub fn guard_disks(before: State, after: State, edit tx: Tx) {
   tx.guard_rule(
     "a disk keeps room for its bookings",
     has_room,
-    message: "Bookings need this space. Cancel them or confirm their copies first.",
+    message: "Bookings need this space. Cancel them, confirm their copies or mark them missed first.",
   )
 
   proof capacity.overdue_holds_only_add(before, tx.now.seconds())
@@ -278,7 +278,7 @@ pub fn guard_booking_quotas(before: State, after: State, edit tx: Tx) {
   tx.guard_rule(
     "the quota of open bookings",
     open.size <= 2_000 and link_steps <= 200_000,
-    message: "Too many bookings are open. Cancel some or confirm their copies first.",
+    message: "Too many bookings are open. Cancel some, confirm their copies or mark them missed first.",
   )
 }
 

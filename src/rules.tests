@@ -305,6 +305,16 @@ test "missed bookings count toward neither quota" {
   expect has_quota_after(1, Booking { ..booking_with_steps(100_000), missed: miss_at(1) })
 }
 
+test "a refusal for want of space or quota says that bookings can be marked missed" {
+  expect broken_by(:engineer, state => state.disks.remove("lab"))
+    == "Bookings need this space. Cancel them, confirm their copies or mark them missed first."
+
+  var full = lab()
+  for i in 0..1_999 { full.bookings.put("{i}", booking_of(0, 1, 1)) }
+  expect broken_from(full, :crew, 0, state => state.bookings.put("new", booking_of(90, 91, 1)))
+    == "Too many bookings are open. Cancel some, confirm their copies or mark them missed first."
+}
+
 test "an invitation never changes hands" {
   var before = lab()
   before.invitees.put("cy", Invitee { invited_by: "ann" })
