@@ -98,12 +98,7 @@ fn speeds_along(links: [BookedLink], route: [Size]) -> List<Span> {
     every speed in result { fits(speed, links[i].ledger) }
   }
 
-  var speeds = links[route[0]].ledger.free()
-  for hop in 1..route.size {
-    speeds = schedule.narrowest(speeds, links[route[hop]].ledger.free())
-  }
-
-  speeds
+  schedule.narrowest_of(route.map(i => links[i].ledger.free()))
 }
 
 // Steps that each fit by themselves also fit together, since no two share a second.

@@ -18,11 +18,30 @@ table routes_per_site(work: Size) -> Int {
 // What it costs to try a route, besides reading its spans.
 const work_per_route = 200
 
+// The speeds that are free on a route are the narrowest of these two lists. A quiet link only
+// changes `few`, so that a busy link's spans aren't copied again at every hop after it.
+data Speeds { many: Frozen<List<Span>>, few: Frozen<List<Span>> }
+
+fn unlimited() -> Frozen<List<Span>> {
+  Frozen.of([Span { from: 0, until: end_of_time, amount: Int.max_value() }])
+}
+
+// The work that's counted depends on the exact speeds, so the lists are only left apart once more
+// work can make no difference to the search.
+fn Speeds.through(self, free: [Span], work: Size) -> Speeds {
+  few = schedule.narrowest(@few, free)
+  if routes_per_site(work) == 1 and @many.size > 32 * few.size {
+    return Speeds { many: @many, few: Frozen.of(few) }
+  }
+
+  Speeds { many: Frozen.of(schedule.narrowest(@many, few)), few: unlimited() }
+}
+
 // A route from the source, as positions in the list of links.
 data Candidate {
   route: List<Size>,
   finish: Int,  // when the footage would reach its last site, which more links can only delay
-  speeds_before_last_link: Frozen<List<Span>>,  // shared with its siblings, to save memory
+  speeds_before_last_link: Speeds,  // shared with its siblings, to save memory
 }
 
 fn is_better(a: Candidate, b: Candidate) -> Bool {
@@ -38,12 +57,9 @@ pub fn quickest_route(
   size: ByteCount,
 ) -> List<Size>? {
   free = links.map(link => link.ledger.free())
-  unlimited: List<Span> = [Span { from: 0, until: end_of_time, amount: Int.max_value() }]
+  at_source = Speeds { many: unlimited(), few: unlimited() }
   var candidates = Heap<Candidate>(), visits = Map<Text, Int>(), work = 0
-  candidates.push(
-    Candidate { route: [], finish: 0, speeds_before_last_link: Frozen.of(unlimited) },
-    is_better,
-  )
+  candidates.push(Candidate { route: [], finish: 0, speeds_before_last_link: at_source }, is_better)
 
   while candidates.pop(is_better) is some(best) {
     last = best.route.last()
@@ -53,14 +69,14 @@ pub fn quickest_route(
     visits.increment(site)
 
     speeds = match last {
-      some(i) => Frozen.of(schedule.narrowest(best.speeds_before_last_link, free[i]))
+      some(i) => best.speeds_before_last_link.through(free[i], work)
       none => best.speeds_before_last_link
     }
 
     for i, link in links {
       if link.from != site or best.route.any(used => links[used].from == link.to) { continue }
-      work += work_per_route + speeds.size + free[i].size + windows.size
-      finish = finish_time(schedule.narrowest(speeds, free[i]), windows, size)
+      work += work_per_route + speeds.many.size + free[i].size + windows.size
+      finish = finish_time(speeds.many, schedule.narrowest(speeds.few, free[i]), windows, size)
       candidates.push(
         Candidate { route: best.route + [i], finish, speeds_before_last_link: speeds },
         is_better,
@@ -71,8 +87,32 @@ pub fn quickest_route(
   none
 }
 
-// A route that can never finish ranks after all those that can.
-fn finish_time(speeds: [Span], windows: [Span], size: ByteCount) -> Int {
-  steps = schedule.earliest_steps(speeds, windows, size) else return Int.max_value()
-  steps[steps.size - 1].until
+// A route that can never finish ranks after all those that can. This agrees with
+// `schedule.earliest_steps`, but builds no lists, and reads only as far as the finish.
+fn finish_time(first: [Span], second: [Span], windows: [Span], size: ByteCount) -> Int {
+  for window in windows {
+    var left: Int = size, i = first.partition_point(span => span.until <= window.from)
+    for limit in second[second.partition_point(span => span.until <= window.from)..] {
+      (start, end) = (max(limit.from, window.from), min(limit.until, window.until))
+      if start >= end { break }
+      while i < first.size and first[i].from < end {
+        span = first[i]
+        (from, until) = (max(span.from, start), min(span.until, end))
+        speed = min(span.amount, limit.amount)
+        if from < until and speed > 0 {
+          moved = speed.checked_mul(until - from)
+          if moved is some(bytes) and bytes < left {
+            left -= bytes
+          } else {
+            return from + left.ceil_div(speed)
+          }
+        }
+
+        if span.until > end { break }
+        i += 1
+      }
+    }
+  }
+
+  Int.max_value()
 }

@@ -75,6 +75,33 @@ pub fn narrowest(first: [Span], second: [Span]) -> List<Span> {
   speeds
 }
 
+// The speeds that are free on a route, given those of each of its links.
+pub fn narrowest_of(links: [List<Span>]) -> List<Span> {
+  require links.size > 0
+  decreases links.size
+  claim if every free in links { is_in_order(free) } { is_in_order(result) }
+  claim every ledger: Ledger {
+    if any free in links {
+      every span in free { fits(span, ledger) }
+    } {
+      every span in result { fits(span, ledger) }
+    }
+  }
+
+  if links.size == 1 { return links[0] }
+
+  // Each part gets about half of the spans, so a busy link's aren't copied once for every hop.
+  half = links.sum(free => free.size) / 2
+  var middle = 1, spans: Int = links[0].size
+  while middle < links.size - 1 and spans + links[middle].size <= half {
+    spans += links[middle].size
+    middle += 1
+  }
+
+  // allow(deep-input): it goes no deeper than a route is long, and a lab has at most 200 links.
+  narrowest(narrowest_of(links[..middle]), narrowest_of(links[middle..]))
+}
+
 // Adds a span, or lengthens the last one if the new one just continues it.
 fn push_joined(edit spans: List<Span>, span: Span) {
   if spans.last() is some(last) and last.until == span.from and last.amount == span.amount {

@@ -8,7 +8,8 @@ import /src/schedule { Job }
 import /src/timeline { Ledger, Span }
 import /src/units { end_of_time }
 
-const max_passes = 1_000
+// A request that tries to make room is planned up to three times.
+const max_passes = 300
 
 // Bookings keep the gaps that were left for others, even once those are canceled.
 fn busy_ledger(step_count: Int) -> Ledger {

@@ -1,0 +1,38 @@
+import random
+
+// What's free of a ledger that has this many bookings, all over by the second 300.
+fn random_free(edit rng: random.Rng, bookings: Int) -> List<Span> {
+  var ledger = Ledger { capacity: 1 + rng.below(20) }
+  for _ in 0..bookings {
+    from = rng.below(290)
+    ledger.booked.push(Span { from, until: from + 1 + rng.below(9), amount: 1 + rng.below(5) })
+  }
+
+  ledger.free()
+}
+
+test "the search expects a route to finish just when its schedule would" (seed: u32) {
+  var rng = random.new(seed)
+  (first, second) = (random_free(edit rng, rng.below(80)), random_free(edit rng, rng.below(80)))
+  windows = random_free(edit rng, rng.below(40)).filter(_ => rng.below(2) == 0)
+  for size in [1, 1 + rng.below(50), 1 + rng.below(2_000), 1_000_000_000_000_000] {
+    steps = schedule.earliest_steps(schedule.narrowest(first, second), windows, size)
+    expect finish_time(first, second, windows, size)
+      == (steps.map(found => Int(found[found.size - 1].until)) else Int.max_value())
+  }
+}
+
+expect finish_time(unlimited(), unlimited(), unlimited(), 1_000_000_000_000_000) == 1
+
+test "a route's speeds are the same in whatever order its links are combined" (seed: u32) {
+  var rng = random.new(seed), plain: List<Span> = copy unlimited()[..]
+  var speeds = Speeds { many: unlimited(), few: unlimited() }
+  links = List.filled_by(2 + rng.below(8), _ => random_free(edit rng, [0, 1, 80][rng.below(3)]))
+  for free in links {
+    plain = schedule.narrowest(plain, free)
+    speeds = speeds.through(free, work: 30_000_000)
+  }
+
+  expect schedule.narrowest(speeds.many, speeds.few) == plain
+  expect schedule.narrowest_of(links) == plain
+}
