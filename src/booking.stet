@@ -10,6 +10,7 @@ pub data Transfer {
   destination: Name,
   ready: Moment,
   deadline: Moment,
+  flexible: Bool = false,  // Its owner agrees that it may be moved.
 }
 
 // What a member asked for and was given, which never changes. `route` has the names of links, and
@@ -41,6 +42,8 @@ pub data Booking {
   second_copy: Act? = none,
   canceled: Act? = none,
   missed: Miss? = none,
+  times_moved: Size = 0,
+  moved_for: Text? = none,  // the id of the booking that last moved it
 }
 
 pub type BackupCopy = first | second

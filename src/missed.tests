@@ -5,7 +5,7 @@ import server/scenarios { Reply, TestClient, power_loss, start }
 import ./main
 import ./scene {
   add_member, at, member_id, moment_at, open_lab, put_disk, request_transfer, set_clock, signed_in,
-  with_server,
+  with_flexible_fields, with_server,
 }
 
 // `a` and `b` are the ids of the crew's bookings, each of which fills the disk. A runs from 0 to
@@ -243,7 +243,7 @@ test "bookings from before any could be missed are shown as they were, and can b
     replies = old_replies.lines()
     ids = replies.map(reply => json.parse(reply).at("id").text())
     lab = Lab { admin: eve, engineer: eve, crew: eve, a: ids[0], b: ids[1] }
-    for i, id in ids { expect lab.show(id).body == replies[i] }
+    for i, id in ids { expect lab.show(id).body == with_flexible_fields(replies[i]) }
     check_missing_a_frees_disk(lab)
   })
 }

@@ -66,11 +66,21 @@ pub fn ask_for(
   destination: Str,
   ready: Str,
   deadline: Str,
+  flexible: Bool? = none,
 ) -> Reply {
-  form = json.object().put("size_bytes", size).put("source", source).put("destination", destination)
+  var form =
+    json.object().put("size_bytes", size).put("source", source).put("destination", destination)
+  if flexible is some(choice) { form = form.put("flexible", choice) }
   client.post("/transfers", form.put("ready", ready).put("deadline", deadline).finish())
 }
 
 pub fn request_transfer(client: TestClient, size: Int, ready: Int, deadline: Int = 9000) -> Reply {
   ask_for(client, size, "set", "lab", at(ready), at(deadline))
+}
+
+// A booking as it's shown today, given the reply of a release that had no flexible bookings.
+pub fn with_flexible_fields(old_reply: Str) -> Text {
+  old_reply
+    .replace(`,"start":`, `,"flexible":false,"start":`)
+    .replace(`,"route":`, `,"times_moved":0,"route":`)
 }

@@ -21,9 +21,12 @@ pub data Summary is Json {
   destination: Text,
   ready: Timestamp,
   deadline: Timestamp,
+  flexible: Bool,
   start: Timestamp,
   completion: Timestamp,
   backups_due: Timestamp,
+  times_moved: Int,
+  moved_for: Text?,
   first_copy: Act?,
   second_copy: Act?,
   canceled: Act?,
@@ -68,9 +71,12 @@ pub fn summary(
     destination: reserved.transfer.destination,
     ready: Timestamp.of(reserved.transfer.ready),
     deadline: Timestamp.of(reserved.transfer.deadline),
+    flexible: reserved.transfer.flexible,
     start: timestamp(reserved.start()),
     completion: timestamp(reserved.completion()),
     backups_due: timestamp(reserved.hold.until),
+    times_moved: booking.times_moved,
+    moved_for: booking.moved_for,
     first_copy: booking.first_copy,
     second_copy: booking.second_copy,
     canceled: booking.canceled,

@@ -29,11 +29,13 @@ data TransferForm is Json {
   destination: Name,
   ready: Timestamp,  // Unlike a Moment, this refuses a year that a reply couldn't show.
   deadline: Timestamp,
+  flexible: Bool = false,
 }
 
 // A Moment has only microseconds, so a finer ready time is rounded up and a finer deadline down.
 fn TransferForm.transfer(self) -> Transfer {
   claim (result.size, result.source, result.destination) == (@size_bytes, @source, @destination)
+  claim result.flexible == @flexible
   claim 0 <= result.ready.micros() * 1000 - nanos(@ready) < 1000
   claim 0 <= nanos(@deadline) - result.deadline.micros() * 1000 < 1000
 
@@ -44,6 +46,7 @@ fn TransferForm.transfer(self) -> Transfer {
     destination: @destination,
     ready,
     deadline: @deadline.moment(),
+    flexible: @flexible,
   }
 }
 
