@@ -13,8 +13,9 @@ pub data Transfer {
   flexible: Bool = false,  // Its owner agrees that it may be moved.
 }
 
-// What a member asked for and was given, which never changes. `route` has the names of links, and
-// `hold` is the space on the destination's disk, which ends when the backups are due.
+// What a member asked for and was given, which only changes if it gives way to another. `route` has
+// the names of links, and `hold` is the space on the destination's disk, which ends when the
+// backups are due.
 pub data Reservation {
   owner: Text,
   transfer: Transfer,

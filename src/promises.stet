@@ -1,7 +1,9 @@
 // What a reservation owes the member who asked for it. These are written in terms of what's saved,
 // and use none of the planner's code.
-import ./booking { Reservation }
+import ./booking { Booking, Reservation }
 import ./state { State }
+import ./timeline { Ledger, Span, total_at }
+import ./units { end_of_time }
 
 // Each step really moves something, and together they move all of the footage.
 pub fn covers_size(reserved: Reservation) -> Bool {
@@ -10,12 +12,16 @@ pub fn covers_size(reserved: Reservation) -> Bool {
 }
 
 // The start and the completion are the times that a member is shown, and no step is outside them.
-pub fn is_in_time(reserved: Reservation, now: Moment) -> Bool {
-  Moment.from_seconds(reserved.start()) >= max(reserved.transfer.ready, now)
+pub fn is_in_time(reserved: Reservation) -> Bool {
+  Moment.from_seconds(reserved.start()) >= reserved.transfer.ready
     and Moment.from_seconds(reserved.completion()) <= reserved.transfer.deadline
     and reserved.steps.all(
       step => reserved.start() <= step.from and step.until <= reserved.completion()
     )
+}
+
+pub fn is_to_come(reserved: Reservation, now: Moment) -> Bool {
+  Moment.from_seconds(reserved.start()) >= now
 }
 
 // The whole size is held from the start, until there's been time to make two copies of it. A
@@ -37,4 +43,41 @@ pub fn joins_sites(state: State, reserved: Reservation) -> Bool {
     and every hop in 1..route.size {
       state.links.get(route[hop - 1]) is some(link) and state.links.get(route[hop])?.from == link.to
     }
+}
+
+// Its owner agreed to a move, and a whole second of its plan is still to come.
+pub fn may_be_moved(booking: Booking, now: Moment) -> Bool {
+  booking.reserved.transfer.flexible
+    and booking.canceled is none
+    and booking.missed is none
+    and booking.first_copy is none
+    and booking.second_copy is none
+    and Moment.from_seconds(booking.reserved.completion()) >= now + 1s
+}
+
+// A move changes only the speeds that are still to come, and the times that follow from them.
+pub fn is_fair_move(was: Reservation, moved: Reservation, now: Moment) -> Bool {
+  moved.owner == was.owner
+    and moved.transfer == was.transfer
+    and moved.route == was.route
+    and moved.start() >= was.start()
+    and Moment.from_seconds(moved.completion()) >= now + 1s
+    and moved.hold.amount == moved.transfer.size
+    and moved.hold.from == moved.start()
+    and moved.hold.until - moved.completion() == was.hold.until - was.completion()
+    and keeps_past(was.steps, moved.steps, now)
+}
+
+// The speed is the same in every second that has begun.
+fn keeps_past(was: [Span], moved: [Span], now: Moment) -> Bool {
+  claim result == every second in 0..end_of_time {
+    second * 1_000_000 >= now.micros() or total_at(moved, second) == total_at(was, second)
+  }
+
+  difference = Ledger {
+    capacity: 0,
+    booked: was.map(step => Span { ..step, amount: -step.amount }) + moved,
+  }
+
+  difference.free().all(span => span.amount == 0 or Moment.from_seconds(span.from) >= now)
 }

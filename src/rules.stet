@@ -3,6 +3,7 @@
 // if a route has a bug, and a `proved require` proves that none has.
 import server/saved_state { Tx }
 import ./access { Role }
+import ./affected
 import ./booking { Act, Booking, Reservation }
 import ./capacity { all_fits, disk_fits, has_no_negative_amounts, link_fits }
 import ./promises
@@ -111,39 +112,105 @@ fn disk_keeps_bookings(before: State, after: State, site: Str, now: Moment) -> B
   ledger.capacity >= was.capacity or ledger.shortages().is_empty()
 }
 
-pub fn guard_new_bookings(before: State, after: State, edit tx: Tx) {
-  covers_size = all_new(before, after, reserved => promises.covers_size(reserved))
-  kept_covers_size = tx.keeps_rule("a new booking's speeds cover its size", covers_size)
+// These hold of a moved booking just as they do of a new one.
+pub fn guard_plans(before: State, after: State, edit tx: Tx) {
+  covers_size = all_plans(before, after, reserved => promises.covers_size(reserved))
+  kept_covers_size = tx.keeps_rule("a plan's speeds cover its size", covers_size)
   proved require kept_covers_size
 
-  is_in_time = all_new(before, after, reserved => promises.is_in_time(reserved, tx.now))
-  kept_in_time = tx.keeps_rule("a new booking keeps to its ready time and deadline", is_in_time)
+  is_in_time = all_plans(before, after, reserved => promises.is_in_time(reserved))
+  kept_in_time = tx.keeps_rule("a plan keeps to its ready time and deadline", is_in_time)
   proved require kept_in_time
 
-  holds_footage = all_new(before, after, reserved => promises.holds_footage(after, reserved))
+  joins_sites = all_plans(before, after, reserved => promises.joins_sites(after, reserved))
+  kept_joins_sites = tx.keeps_rule("a plan's route joins its two sites", joins_sites)
+  proved require kept_joins_sites
+
+  proved require if has_no_negative_amounts(before) { has_no_negative_amounts(after) }
+}
+
+// Whether the rule is true of each reservation that this change makes or moves.
+fn all_plans(before: State, after: State, rule: fn(Reservation) -> Bool) -> Bool {
+  after.bookings.all_new_values(before.bookings, booking => booking.reserved, rule)
+}
+
+pub fn guard_new_bookings(before: State, after: State, edit tx: Tx) {
+  is_to_come = all_new(before, after, booking => promises.is_to_come(booking.reserved, tx.now))
+  kept_to_come = tx.keeps_rule("a new booking doesn't start in the past", is_to_come)
+  proved require kept_to_come
+
+  holds_footage = all_new(before, after, booking => promises.holds_footage(after, booking.reserved))
   kept_holds_footage = tx.keeps_rule("a new booking holds space for its backups", holds_footage)
   proved require kept_holds_footage
 
-  joins_sites = all_new(before, after, reserved => promises.joins_sites(after, reserved))
-  kept_joins_sites = tx.keeps_rule("a new booking's route joins its two sites", joins_sites)
-  proved require kept_joins_sites
-
-  is_callers = all_new(before, after, reserved => reserved.owner == tx.user_id)
+  is_callers = all_new(before, after, booking => booking.reserved.owner == tx.user_id)
   kept_callers = tx.keeps_rule("a new booking belongs to whoever made it", is_callers)
   proved require kept_callers
 
-  proved require if has_no_negative_amounts(before) { has_no_negative_amounts(after) }
-
-  has_room = all_new(before, after, reserved => {
-    fits_links(after, reserved) and fits_disk(after, reserved, tx.now)
-  })
-
-  tx.guard_rule("a new booking overbooks no link or disk", has_room)
+  is_unmoved =
+    all_new(before, after, booking => booking.times_moved == 0 and booking.moved_for is none)
+  kept_unmoved = tx.keeps_rule("a new booking has never been moved", is_unmoved)
+  proved require kept_unmoved
 }
 
-// Whether the rule is true of each reservation that this change makes.
-fn all_new(before: State, after: State, rule: fn(Reservation) -> Bool) -> Bool {
-  after.bookings.all_new_values(before.bookings, booking => booking.reserved, rule)
+// Whether the rule is true of each booking that this change adds.
+fn all_new(before: State, after: State, rule: fn(Booking) -> Bool) -> Bool {
+  after.bookings.all_changes(before.bookings, (_, was, now) => {
+    booking = now else return true
+    was is not none or rule(booking)
+  })
+}
+
+// This is the one exception to the rule that a booking is never moved.
+pub fn guard_moves(before: State, after: State, edit tx: Tx) {
+  are_movable = all_moves(before, after, (was, _) => {
+    promises.may_be_moved(was, tx.now) and not affected.is_flagged(before, was, Map(), tx.now)
+  })
+
+  kept_movable = tx.keeps_rule(
+    "only a flexible booking that's yet to arrive, and has no flag, is moved",
+    are_movable,
+  )
+  proved require kept_movable
+
+  give_way = all_moves(before, after, (was, moved) => {
+    id = moved.moved_for else return false
+    urgent = after.bookings.get(id) else return false
+    not before.bookings.has(id)
+      and urgent.reserved.transfer.deadline < was.reserved.transfer.deadline
+  })
+
+  kept_give_way =
+    tx.keeps_rule("a booking is moved only for a new one with an earlier deadline", give_way)
+  proved require kept_give_way
+
+  are_fair = all_moves(
+    before,
+    after,
+    (was, moved) => promises.is_fair_move(was.reserved, moved.reserved, tx.now),
+  )
+  kept_fair = tx.keeps_rule("a move changes only what's still to come", are_fair)
+  proved require kept_fair
+
+  are_counted = all_moves(before, after, (was, moved) => moved.times_moved - 1 == was.times_moved)
+  kept_counted = tx.keeps_rule("every move is counted", are_counted)
+  proved require kept_counted
+
+  are_few = after.bookings.total_change(before.bookings, booking => booking.times_moved) <= 20
+  kept_few = tx.keeps_rule("a change moves 20 bookings at most", are_few)
+  proved require kept_few
+}
+
+// Whether the rule is true of each booking whose reservation or record of moves this change edits.
+fn all_moves(before: State, after: State, rule: fn(Booking, Booking) -> Bool) -> Bool {
+  after.bookings.all_changes(before.bookings, (_, old_row, new_row) => {
+    was = old_row else return true
+    now = new_row else return true
+    is_unmoved = now.reserved == was.reserved
+      and now.times_moved == was.times_moved
+      and now.moved_for == was.moved_for
+    is_unmoved or rule(was, now)
+  })
 }
 
 pub fn guard_confirmations(before: State, after: State, edit tx: Tx) {
@@ -256,11 +323,29 @@ pub fn guard_closing(before: State, after: State, edit tx: Tx) {
   }
 }
 
-fn fits_links(state: State, reserved: Reservation) -> Bool {
+pub fn guard_room(before: State, after: State, edit tx: Tx) {
+  var plans = List<Reservation>()
+  _ = all_plans(before, after, reserved => {
+    plans.push(reserved)
+    true
+  })
+
+  if plans.is_empty() { return }
+  has_room =
+    fit_links(after, plans, tx.now) and plans.all(reserved => fits_disk(after, reserved, tx.now))
+  tx.guard_rule("a plan overbooks no link or disk", has_room)
+}
+
+// A link may have been slowed since a moved booking's earlier steps, so the past is left out.
+fn fit_links(state: State, plans: [Reservation], now: Moment) -> Bool {
   links = usage.booked_links(state)
-  reserved.route.all(name => {
+  Set.of(plans.flat_map(reserved => reserved.route)).all(name => {
     link = links.get(name) else return false
-    not timeline.any_overlap(link.ledger.shortages(), reserved.steps)
+    shortages = link.ledger.shortages().filter(shortage => shortage.until > now.seconds())
+    plans.all(
+      reserved => not reserved.route.has(name)
+        or not timeline.any_overlap(shortages, reserved.steps)
+    )
   })
 }
 

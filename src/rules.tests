@@ -88,17 +88,17 @@ fn broken_by_slip(now: Int = 0, slip: fn(edit Reservation)) -> Text? {
 
 fn span_of(from: Int, until: Int, amount: Int) -> Span { Span { from, until, amount } }
 
-test "a new booking's speeds cover its size" {
-  rule = "a new booking's speeds cover its size"
+test "a plan's speeds cover its size" {
+  rule = "a plan's speeds cover its size"
   expect broken_by_slip(it => it.steps = [span_of(40, 41, 10), span_of(45, 50, 2)]) is none
   expect broken_by_slip(it => it.steps = [span_of(40, 41, 9), span_of(45, 50, 2)]) == rule
   expect broken_by_slip(it => it.steps = [span_of(40, 49, 3), span_of(49, 50, -1)]) == rule
 }
 
-test "a new booking keeps to its ready time and deadline" {
-  rule = "a new booking keeps to its ready time and deadline"
+test "a plan keeps to its ready time and deadline" {
+  rule = "a plan keeps to its ready time and deadline"
   expect broken_by_slip(now: 40, _ => {}) is none
-  expect broken_by_slip(now: 41, _ => {}) == rule
+  expect broken_by_slip(now: 41, _ => {}) == "a new booking doesn't start in the past"
   expect broken_by_slip(it => it.transfer.ready += 1us) == rule
   expect broken_by_slip(it => it.transfer.deadline -= 1us) == rule
   for stray in [span_of(39, 40, 1), span_of(50, 51, 1)] {
@@ -113,14 +113,19 @@ test "a new booking holds space for its backups" {
     expect broken_by_slip(it => it.hold = hold) == rule
   }
 
-  expect broken_by_slip(it => it.transfer.destination = "truck") == rule
+  broken = broken_by_slip(it => {
+    it.transfer.destination = "truck"
+    it.route = ["radio"]
+  })
+
+  expect broken == rule
 }
 
-test "a new booking's route joins its two sites" {
+test "a plan's route joins its two sites" {
   expect broken_by_slip(it => it.route = ["radio", "van"]) is none
   for route in ["", "radio", "van", "van radio", "radio fiber", "radio gone van"] {
     expect broken_by_slip(it => it.route = route.words().map(name => copy name))
-      == "a new booking's route joins its two sites"
+      == "a plan's route joins its two sites"
   }
 }
 
@@ -129,20 +134,148 @@ expect broken_by_slip(it => it.owner = "ann") == "a new booking belongs to whoev
 test "a new booking overbooks no link" {
   expect is_allowed(:crew, state => state.bookings.put("new", booking_of(19, 21, 4)))
   expect broken_by(:crew, state => state.bookings.put("new", booking_of(19, 21, 5)))
-    == "a new booking overbooks no link or disk"
+    == "a plan overbooks no link or disk"
 }
 
 test "a new booking overbooks no disk" {
   expect is_allowed(:crew, state => state.bookings.put("new", booking_of(25, 65, 1)))
   expect broken_by(:crew, state => state.bookings.put("new", booking_of(25, 66, 1)))
-    == "a new booking overbooks no link or disk"
+    == "a plan overbooks no link or disk"
   expect is_allowed(:crew, state => state.bookings.put("new", booking_of(26, 36, 10)))
 }
 
-test "a booking is never removed or moved" {
-  rule = "a booking is never removed or moved"
-  expect broken_by(:admin, state => state.bookings.remove("first")) == rule
-  expect broken_by(:admin, state => state.bookings.put("first", booking_of(11, 21, 6))) == rule
+test "a new booking has never been moved" {
+  fair = booking_of(40, 50, 2)
+  booking = each(Booking { ..fair, times_moved: 1 }, Booking { ..fair, moved_for: "first" })
+  expect broken_by(:crew, state => state.bookings.put("new", booking))
+    == "a new booking has never been moved"
+}
+
+const only_movable = "only a flexible booking that's yet to arrive, and has no flag, is moved"
+
+test "a booking is never removed, or moved unless it's flexible" {
+  expect broken_by(:admin, state => state.bookings.remove("first")) == "a booking is never removed"
+  expect broken_by(:admin, state => state.bookings.put("first", booking_of(11, 21, 6)))
+    == only_movable
+}
+
+fn edit_first(edit state: State, change: fn(edit Booking)) {
+  expect state.bookings.update("first", booking => change(edit booking))
+}
+
+// Ann's booking runs from 10 to 20, and may be moved until 100.
+fn flexible_lab() -> State {
+  var state = lab()
+  _ = state.bookings.update("first", it => {
+    it.reserved.transfer.flexible = true
+    it.reserved.transfer.ready = Moment.epoch()
+    it.reserved.transfer.deadline = Moment.from_seconds(100)
+  })
+
+  state
+}
+
+// Returns the rule that's broken when Ann's booking pauses from 15 to 17 for a new one, after this
+// slip.
+fn broken_by_move(before: State = flexible_lab(), now: Int = 15, slip: fn(edit Booking)) -> Text? {
+  broken_from(before, :crew, now, state => {
+    state.bookings.put("urgent", booking_of(max(now, 15), max(now, 15) + 2, 10))
+    edit_first(edit state, it => {
+      it.reserved.steps = [span_of(10, 15, 6), span_of(17, 22, 6)]
+      it.reserved.hold = span_of(10, 28, 60)
+      it.times_moved = 1
+      it.moved_for = "urgent"
+      slip(edit it)
+    })
+  })
+}
+
+test "only a flexible booking that's yet to arrive, and has no flag, is moved" {
+  expect broken_by_move(_ => {}) is none
+  expect broken_by_move(now: 20, _ => {}) == only_movable
+
+  var fixed = flexible_lab(), copied = flexible_lab(), flagged = flexible_lab()
+  edit_first(edit fixed, it => it.reserved.transfer.flexible = false)
+  set_copy(edit copied, "first", each(BackupCopy.all), by_bo_at(20))
+  flagged.bookings.put("overdue", booking_of(0, 5, 9))
+  for before in [fixed, copied, flagged] {
+    expect broken_by_move(before, _ => {}) == only_movable
+  }
+}
+
+test "a booking is moved only for a new one with an earlier deadline" {
+  rule = "a booking is moved only for a new one with an earlier deadline"
+  for id in [none, some("done"), some("first"), some("unknown")] {
+    expect broken_by_move(it => it.moved_for = id.map(text => copy text)) == rule
+  }
+
+  var before = flexible_lab()
+  edit_first(edit before, it => it.reserved.transfer.deadline = Moment.from_seconds(23))
+  tied = broken_from(before, :crew, 0, state => {
+    state.bookings.put("urgent", booking_of(22, 23, 1))
+    edit_first(edit state, it => it.moved_for = "urgent")
+  })
+
+  expect tied == rule
+}
+
+test "a move changes only what's still to come" {
+  rule = "a move changes only what's still to come"
+  var before = flexible_lab()
+  before.links.put("spare", fiber)
+  expect broken_by_move(before, it => it.reserved.route = ["spare"]) == rule
+  expect broken_by_move(it => it.reserved.owner = "bo") == rule
+  expect broken_by_move(it => it.reserved.transfer.deadline += 1s) == rule
+  expect broken_by_move(now: 16, _ => {}) == rule
+  for hold in [span_of(11, 28, 60), span_of(10, 27, 60), span_of(10, 29, 60), span_of(10, 28, 59)] {
+    expect broken_by_move(it => it.reserved.hold = hold) == rule
+  }
+
+  faster: List<Span> = [span_of(10, 14, 6), span_of(14, 15, 7), span_of(17, 22, 6)]
+  expect broken_by_move(now: 14, it => it.reserved.steps = faster) is none
+  expect broken_by_move(now: 15, it => it.reserved.steps = faster) == rule
+
+  sooner = broken_by_move(now: 0, it => {
+    it.reserved.steps[0].from = 9
+    it.reserved.hold.from = 9
+  })
+
+  expect sooner == rule
+}
+
+test "a moved booking's plan has to be as good as a new one's" {
+  expect broken_by_move(it => it.reserved.steps[1].amount = 5) == "a plan's speeds cover its size"
+  expect broken_by_move(it => it.reserved.steps[1].until = 101)
+    == "a plan keeps to its ready time and deadline"
+  expect broken_by_move(it => it.reserved.steps[1].from = 16) == "a plan overbooks no link or disk"
+
+  var crowded = flexible_lab(), slowed = flexible_lab()
+  crowded.bookings.put("next", booking_of(27, 32, 10))
+  expect broken_by_move(crowded, _ => {}) == "a plan overbooks no link or disk"
+
+  // What's past may no longer fit.
+  slowed.bookings.put("past", booking_of(14, 15, 5))
+  expect broken_by_move(slowed, _ => {}) is none
+}
+
+test "every move is counted" {
+  expect broken_by_move(it => it.times_moved = each(0, 2)) == "every move is counted"
+}
+
+test "a change moves 20 bookings at most" {
+  var before = lab(), booking = booking_of(50, 51, 1)
+  before.links.put("fiber", Link { ..fiber, capacity: 100 })
+  booking.reserved.transfer.flexible = true
+  count = each(20, 21)
+  for i in 0..count { before.bookings.put("{i}", booking) }
+  broken = broken_from(before, :crew, 0, state => {
+    state.bookings.put("urgent", booking_of(40, 41, 1))
+    for i in 0..count {
+      state.bookings.put("{i}", Booking { ..booking, times_moved: 1, moved_for: "urgent" })
+    }
+  })
+
+  expect broken == if count == 20 { none } else { some("a change moves 20 bookings at most") }
 }
 
 test "a closed booking never changes" {

@@ -52,18 +52,18 @@ pub State is saved_state.Stored {
     State { links: _, disks: _, bookings, invitees: _ } = after
     rules.guard_links(before, after, edit tx)
     rules.guard_disks(before, after, edit tx)
+    rules.guard_plans(before, after, edit tx)
     rules.guard_new_bookings(before, after, edit tx)
+    rules.guard_moves(before, after, edit tx)
+    rules.guard_room(before, after, edit tx)
     rules.guard_confirmations(before, after, edit tx)
     rules.guard_misses(before, after, edit tx)
     rules.guard_closing(before, after, edit tx)
     rules.guard_booking_quotas(before, after, edit tx)
     rules.guard_invitees(before, after, edit tx)
 
-    is_kept = bookings.all_changes(
-      before.bookings,
-      (_, was, now) => was is none or was?.reserved == now?.reserved,
-    )
-    kept_bookings = tx.keeps_rule("a booking is never removed or moved", is_kept)
+    is_kept = bookings.all_changes(before.bookings, (_, _, now) => now is not none)
+    kept_bookings = tx.keeps_rule("a booking is never removed", is_kept)
     proved require kept_bookings
   }
 }

@@ -99,7 +99,10 @@ const no_room = Refusal {
 fn reserve(state: State, transfer: Transfer, owner: Str, now: Moment) -> Reservation {
   claim if succeeds { result.owner == owner and result.transfer == transfer }
   claim if succeeds { promises.covers_size(result) }
-  claim if succeeds { promises.is_in_time(result, now) }
+  claim if succeeds {
+    promises.is_in_time(result) and promises.is_to_come(result, now)
+  }
+
   claim if succeeds { promises.holds_footage(state, result) }
   claim if succeeds { promises.joins_sites(state, result) }
   claim if succeeds { capacity.links_have_room(state, result) }
