@@ -102,6 +102,13 @@ pub fn narrowest_of(links: [List<Span>]) -> List<Span> {
   narrowest(narrowest_of(links[..middle]), narrowest_of(links[middle..]))
 }
 
+// Makes one step of those that meet at the same speed.
+pub fn joined(steps: [Span]) -> List<Span> {
+  var fewer = List<Span>()
+  for step in steps { push_joined(edit fewer, step) }
+  fewer
+}
+
 // Adds a span, or lengthens the last one if the new one just continues it.
 fn push_joined(edit spans: List<Span>, span: Span) {
   if spans.last() is some(last) and last.until == span.from and last.amount == span.amount {
