@@ -5,15 +5,11 @@ import time { Timestamp }
 import server/http { Request, Response, SignedIn, Staff }
 import server/verbs { Verbs }
 import ./access
-import ./booking { Act, BackupCopy, Booking, Miss, MissRefusal, Reason, Reservation, Transfer }
-import ./capacity
-import ./planner
-import ./promises
-import ./schedule { Job }
-import ./state { database, State }
-import ./transfer_replies { Details, details, timestamp }
-import ./units { ByteCount, Name, Second }
-import ./usage
+import ./booking { Act, BackupCopy, Booking, Miss, MissRefusal, Reason, Transfer }
+import ./reserving { Refusal, reserve }
+import ./state { database }
+import ./transfer_replies { Details, details }
+import ./units { ByteCount, Name }
 
 pub fn add_routes(edit router: http.Router<Text>) {
   router.write("POST /transfers", book)
@@ -75,65 +71,6 @@ fn book(caller: SignedIn<Text>, request: Request, form: TransferForm) -> Respons
     state.bookings.insert(id, booking)
     http.json_of(201, details(state, id, booking, tx.now))
   })
-}
-
-// The server's usual error, with the earliest completion if one was found.
-data Refusal { error: Text, message: Text, earliest_completion: Timestamp? = none }
-Refusal is Json { writes_null = true }
-
-const no_disk = Refusal { error: "no_disk", message: "the destination has no staging disk" }
-const too_large = Refusal { error: "too_large", message: "the footage is larger than the disk" }
-
-const no_route = Refusal {
-  error: "no_route",
-  message: "no links lead from the source to the destination",
-}
-
-const too_late = Refusal { error: "too_late", message: "no plan was found that meets the deadline" }
-
-const no_room = Refusal {
-  error: "no_room",
-  message: "overdue backups hold the disk space, or the work would outlast the year 9999",
-}
-
-fn reserve(state: State, transfer: Transfer, owner: Str, now: Moment) -> Reservation {
-  claim if succeeds { result.owner == owner and result.transfer == transfer }
-  claim if succeeds { promises.covers_size(result) }
-  claim if succeeds {
-    promises.is_in_time(result) and promises.is_to_come(result, now)
-  }
-
-  claim if succeeds { promises.holds_footage(state, result) }
-  claim if succeeds { promises.joins_sites(state, result) }
-  claim if succeeds { capacity.links_have_room(state, result) }
-  claim if succeeds { capacity.disk_has_room(state, result, now.seconds()) }
-
-  Transfer { size, source, destination, .. } = transfer
-  disk = state.disks.get(destination) else fail no_disk
-  if size > disk.capacity { fail too_large }
-
-  // Plans are in whole seconds, so the ready time is rounded up and the deadline down.
-  ready = Second.of(max(transfer.ready, now).round_up(1s).seconds()) else fail no_room
-  job = Job { size, ready, backup_seconds: disk.backup_seconds(size) }
-  wanted = planner.Wanted { source, destination, job, deadline: transfer.deadline.seconds() }
-
-  links = usage.booked_links(state).values()
-  prove every link in links { usage.is_stored(state, link) }
-  prove every j in 0..links.size {
-    every i in 0..j { links[i].name != links[j].name }
-  }
-
-  match planner.plan_transfer(links, usage.disk_ledger(state, destination, now), wanted) {
-    :planned(plan) => {
-      route = plan.route.map(i => links[i].name)
-      reserved = Reservation { owner, transfer, route, steps: plan.steps, hold: plan.hold }
-      proof capacity.room_on_each_link(state, reserved)
-      reserved
-    }
-    :too_late(finish) => fail Refusal { ..too_late, earliest_completion: timestamp(finish) }
-    :no_route => fail no_route
-    :no_room => fail no_room
-  }
 }
 
 fn show(_: SignedIn<Text>, request: Request, id: Str) -> Details {
