@@ -59,6 +59,18 @@ pub fn Booking.is_open(self) -> Bool {
 
 pub fn Booking.has_arrived(self, now: Moment) -> Bool { now.seconds() >= @reserved.completion() }
 
+// Whether it may be moved for a request with this deadline, from this second on, unless it's
+// flagged. A confirmed copy shows that the footage has arrived, even if the clock has been set back
+// since.
+pub fn Booking.can_give_way(self, deadline: Moment, from: Int) -> Bool {
+  @is_open()
+    and @first_copy is none
+    and @second_copy is none
+    and @reserved.transfer.flexible
+    and @reserved.completion() > from
+    and @reserved.transfer.deadline > deadline
+}
+
 pub fn Booking.status(self, now: Moment) -> Status {
   if @canceled is not none { return :canceled }
   if @missed is not none { return :missed }

@@ -1,10 +1,10 @@
 // Tests of flexible bookings, which give way to footage that has an earlier deadline.
 import json { Json }
-import server/scenarios { Reply, TestClient }
+import server/scenarios { Reply, TestClient, move_clock, power_loss, start }
 import ./main
 import ./scene {
-  add_member, ask_for, at, open_lab, put_disk, request_transfer, signed_in, with_flexible_fields,
-  with_server,
+  add_member, ask_for, at, open_lab, moment_at, put_disk, put_link, request_transfer, set_clock,
+  signed_in, with_flexible_fields, with_server,
 }
 
 // Bo books the footage that can wait, and Cy the footage that can't.
@@ -44,6 +44,42 @@ fn expect_too_late(reply: Reply, earliest: Int) {
   expect reply.text_at("earliest_completion") == at(earliest)
 }
 
+data SeenStep { from: Moment, until: Moment, bytes_per_second: Int }
+data Seen is Json { steps: List<SeenStep>, backups_due: Moment }
+
+fn second_of(moment: Moment) -> Int { (moment - moment_at(0)).seconds() }
+
+// As in "0-10 10-20@6, due 64". A step is at 10 bytes a second unless it says otherwise.
+fn Lab.plan(self, id: Str) -> Text {
+  seen = json.decode<Seen>(@show(id).body)
+  steps = seen.steps.map(step => {
+    speed: Text = if step.bytes_per_second == 10 { "" } else { "@{step.bytes_per_second}" }
+    "{second_of(step.from)}-{second_of(step.until)}{speed}"
+  })
+
+  "{steps.join(" ")}, due {second_of(seen.backups_due)}"
+}
+
+// Returns the new booking's id.
+fn expect_moved(reply: Reply, moved: List<Text>) -> Text {
+  expect reply.status() == 201 and reply.json_at("moved") == json.encode(moved)
+  reply.text_at("id")
+}
+
+fn Lab.expect_moves(self, id: Str, times: Int, last_for: Str) {
+  expect @show(id).int_at("times_moved") == times and @show(id).text_at("moved_for") == last_for
+}
+
+// Returns U's id.
+fn Lab.expect_a_gives_way(self, a: Str, reply: Reply) -> Text {
+  u = expect_moved(reply, [a])
+  expect @plan(u).starts_with("10-20,") and @plan(a) == "0-10 20-40, due 70"
+  @expect_moves(a, 1, u)
+  u
+}
+
+fn Lab.history(self) -> Text { @cy.get("/transfers?show=history").body }
+
 test "a booking shows whether it's flexible, alone and in a list" with scenarios {
   with_lab(lab => {
     choice = each(none, some(false), some(true))
@@ -73,6 +109,154 @@ test "a booking that isn't flexible doesn't give way" with scenarios {
     before = lab.show(a).body
     expect_too_late(lab.ask_for_u(), 40)
     expect lab.show(a).body == before
+  })
+}
+
+test "a flexible booking gives way to an earlier deadline, and then to another" with scenarios {
+  with_lab(lab => {
+    a = lab.book_a()
+    expect lab.plan(a) == "0-30, due 60"
+    keyed = lab.cy.with_header("idempotency-key", "u")
+    first = request_transfer(keyed, 100, ready: 10, deadline: 25)
+    u = lab.expect_a_gives_way(a, first)
+    expect request_transfer(keyed, 100, ready: 10, deadline: 25).body == first.body
+    lab.expect_moves(a, 1, u)
+
+    v = expect_moved(request_transfer(lab.cy, 50, ready: 20, deadline: 30), [a])
+    expect lab.plan(v) == "20-25, due 30" and lab.plan(a) == "0-10 25-45, due 75"
+    lab.expect_moves(a, 2, v)
+    listed = lab.cy.get("/transfers")
+    expect listed.int_at("transfers.0.times_moved") == 2
+      and listed.text_at("transfers.0.moved_for") == v
+  })
+}
+
+test "a request that already fits moves nothing" with scenarios {
+  with_lab(lab => {
+    a = lab.book_a()
+    before = lab.show(a).body
+    expect lab.plan(expect_moved(lab.ask_for_u(deadline: 40), [])) == "30-40, due 50"
+    expect lab.show(a).body == before
+  })
+}
+
+test "a booking that's under way keeps its past and its time for backups, and follows its new plan"
+    with scenarios {
+  with_lab(lab => {
+    a = lab.book_a()
+    expect put_disk(lab.admin, "lab", 1000, 100).status() == 200
+    set_clock(11)
+    move_clock(500ms)  // This rounds up to 12, however long the request takes to arrive.
+    u = expect_moved(lab.ask_for_u(), [a])
+    expect lab.plan(u) == "12-22, due 24" and lab.plan(a) == "0-12 22-40, due 70"
+
+    set_clock(13)
+    expect lab.cy.post("/transfers/{u}/cancel", "").status() == 200
+    power_loss()
+    start([])
+    expect lab.plan(a) == "0-12 22-40, due 70"
+    lab.expect_moves(a, 1, u)
+
+    set_clock(35)
+    expect lab.show(a).text_at("status") == "transferring"
+    expect lab.bo.put("/transfers/{a}/copies/first", "").text_at("error") == "not_arrived"
+    expect lab.admin.post("/transfers/{a}/missed", `{"reason":"late"}`).text_at("error")
+      == "too_early"
+    for (second, status) in [(69, "backing_up"), (70, "overdue")] {
+      set_clock(second)
+      expect lab.show(a).text_at("status") == status
+    }
+  })
+}
+
+test "a booking gives way only if it can still meet its deadline" with scenarios {
+  with_lab(lab => {
+    _ = lab.book_a(deadline: 39)
+    before = lab.history()
+    expect_too_late(lab.ask_for_u(deadline: each(15, 25)), 40)
+    expect lab.history() == before
+  })
+}
+
+test "a moved booking may finish at its deadline" with scenarios {
+  with_lab(lab => {
+    a = lab.book_a(deadline: 40)
+    _ = lab.expect_a_gives_way(a, lab.ask_for_u())
+  })
+}
+
+test "a booking gives way only if the disk has room until its new backups are due" with scenarios {
+  with_lab(disk: 400, lab => {
+    a = lab.book_a()
+    b = id_of(request_transfer(lab.bo, 300, ready: 60, deadline: 200))
+    expect lab.plan(b) == "60-90, due 120"
+    before = lab.history()
+    expect_too_late(lab.ask_for_u(), 40)
+    expect lab.history() == before
+
+    expect lab.bo.post("/transfers/{b}/cancel", "").status() == 200
+    _ = lab.expect_a_gives_way(a, lab.ask_for_u())
+  })
+}
+
+test "bookings take their turns in order of deadline, and one that still fits keeps its plan"
+    with scenarios {
+  with_lab(lab => {
+    (a, b, c) = (lab.book_a(), lab.book_flexible(100, 0, 60), lab.book_flexible(100, 70, 200))
+    expect lab.plan(b) == "30-40, due 50" and lab.plan(c) == "70-80, due 90"
+    (b_before, c_before) = (lab.show(b).body, lab.show(c).body)
+    if each(true, false) {
+      u = expect_moved(lab.ask_for_u(size: 250, deadline: 35), [b, a])
+      expect lab.plan(u) == "10-35, due 60"
+      expect lab.plan(b) == "35-45, due 55" and lab.plan(a) == "0-10 45-65, due 95"
+    } else {
+      u = expect_moved(lab.ask_for_u(size: 200, deadline: 35), [a])
+      expect lab.plan(u) == "10-30, due 50"
+      expect lab.show(b).body == b_before and lab.plan(a) == "0-10 40-60, due 90"
+    }
+
+    expect lab.show(c).body == c_before
+  })
+}
+
+test "a moved booking slows down beside a request that needs only part of the link" with scenarios {
+  with_lab(lab => {
+    expect put_link(lab.admin, "radio", "truck", "set", 4).status() == 200
+    a = lab.book_a()
+    u = expect_moved(ask_for(lab.cy, 40, "truck", "lab", at(10), at(25)), [a])
+    expect lab.plan(u) == "10-20@4, due 24" and lab.plan(a) == "0-10 10-20@6 20-34, due 64"
+  })
+}
+
+test "a flagged booking isn't moved" with scenarios {
+  with_lab(disk: 400, lab => {
+    expect put_link(lab.admin, "tunnel", "lab", "vault", 10).status() == 200
+    expect put_disk(lab.admin, "vault", 1000, 20).status() == 200
+    x = id_of(request_transfer(lab.bo, 200, ready: -100))
+    a = lab.book_a()
+    expect lab.plan(x) == "-100--80, due -60"
+
+    set_clock(-50)
+    expect lab.show(x).text_at("status") == "overdue" and lab.show(a).json_at("flagged") == "true"
+    expect_too_late(ask_for(lab.cy, 100, "set", "vault", at(10), at(25)), 40)
+    expect lab.admin.post("/transfers/{x}/missed", `{"reason":"late"}`).status() == 200
+    _ = lab.expect_a_gives_way(a, ask_for(lab.cy, 100, "set", "vault", at(10), at(25)))
+  })
+}
+
+test "a request moves 20 bookings at most" with scenarios {
+  with_lab(lab => {
+    ids = List.filled_by(each(20, 21), _ => lab.book_flexible(10, 0, 100))
+    before = lab.history()
+    reply = request_transfer(lab.cy, 10, ready: 0, deadline: 1)
+    if ids.size == 21 {
+      expect_too_late(reply, 22)
+      expect lab.history() == before
+      return
+    }
+
+    expect lab.plan(expect_moved(reply, ids)) == "0-1, due 2"
+    for i, id in ids { expect lab.plan(id) == "{i + 1}-{i + 2}, due {i + 3}" }
   })
 }
 

@@ -30,7 +30,15 @@ const no_room = Refusal {
   message: "overdue backups hold the disk space, or the work would outlast the year 9999",
 }
 
-pub fn reserve(state: State, transfer: Transfer, owner: Str, now: Moment) -> Reservation {
+// Only the bookings in `counted` take up speed, though all of those in `state` take up space.
+pub fn reserve(
+  state: State,
+  counted: State,
+  transfer: Transfer,
+  owner: Str,
+  now: Moment,
+) -> Reservation {
+  proved require identical(counted.links, state.links)
   claim if succeeds { result.owner == owner and result.transfer == transfer }
   claim if succeeds { promises.covers_size(result) }
   claim if succeeds {
@@ -39,7 +47,7 @@ pub fn reserve(state: State, transfer: Transfer, owner: Str, now: Moment) -> Res
 
   claim if succeeds { promises.holds_footage(state, result) }
   claim if succeeds { promises.joins_sites(state, result) }
-  claim if succeeds { capacity.links_have_room(state, result) }
+  claim if succeeds { capacity.links_have_room(counted, result) }
   claim if succeeds { capacity.disk_has_room(state, result, now.seconds()) }
 
   Transfer { size, source, destination, .. } = transfer
@@ -51,7 +59,7 @@ pub fn reserve(state: State, transfer: Transfer, owner: Str, now: Moment) -> Res
   job = Job { size, ready, backup_seconds: disk.backup_seconds(size) }
   wanted = planner.Wanted { source, destination, job, deadline: transfer.deadline.seconds() }
 
-  links = usage.booked_links(state).values()
+  links = usage.booked_links(counted).values()
   prove every link in links { usage.is_stored(state, link) }
   prove every j in 0..links.size {
     every i in 0..j { links[i].name != links[j].name }
@@ -61,7 +69,7 @@ pub fn reserve(state: State, transfer: Transfer, owner: Str, now: Moment) -> Res
     :planned(plan) => {
       route = plan.route.map(i => links[i].name)
       reserved = Reservation { owner, transfer, route, steps: plan.steps, hold: plan.hold }
-      proof capacity.room_on_each_link(state, reserved)
+      proof capacity.room_on_each_link(counted, reserved)
       reserved
     }
     :too_late(finish) => fail Refusal { ..too_late, earliest_completion: timestamp(finish) }

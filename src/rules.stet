@@ -7,6 +7,7 @@ import ./affected
 import ./booking { Act, Booking, Reservation }
 import ./capacity { all_fits, disk_fits, has_no_negative_amounts, link_fits }
 import ./promises
+import ./quotas
 import ./state { Link, State }
 import ./timeline { Ledger }
 import ./totals { space_of }
@@ -354,17 +355,9 @@ fn fits_disk(state: State, reserved: Reservation, now: Moment) -> Bool {
   not timeline.any_overlap(disk.shortages(), [reserved.hold])
 }
 
-// Planning reads every open booking's steps on each of its links, while other writers wait. These
-// quotas keep that short.
 pub fn guard_booking_quotas(before: State, after: State, edit tx: Tx) {
   if after.bookings.size() <= before.bookings.size() { return }
-  open = after.bookings.all_by(it => it.open_by_start).values()
-  link_steps = open.sum(booking => booking.reserved.steps.size * booking.reserved.route.size)
-  tx.guard_rule(
-    "the quota of open bookings",
-    open.size <= 2_000 and link_steps <= 200_000,
-    message: "Too many bookings are open. Cancel some, confirm their copies or mark them missed first.",
-  )
+  tx.guard_rule("the quota of open bookings", quotas.are_kept(after), message: quotas.refusal)
 }
 
 pub fn guard_invitees(before: State, after: State, edit tx: Tx) {

@@ -1,12 +1,14 @@
 // The routes for booking transfers and following them.
 import error
+import format { Flat }
 import json { Json }
 import time { Timestamp }
 import server/http { Request, Response, SignedIn, Staff }
 import server/verbs { Verbs }
 import ./access
 import ./booking { Act, BackupCopy, Booking, Miss, MissRefusal, Reason, Transfer }
-import ./reserving { Refusal, reserve }
+import ./making_room
+import ./reserving { Refusal }
 import ./state { database }
 import ./transfer_replies { Details, details }
 import ./units { ByteCount, Name }
@@ -48,6 +50,8 @@ fn TransferForm.transfer(self) -> Transfer {
 
 spec fn nanos(time: Timestamp) -> Int { time.to_parts().0 * 1_000_000_000 + time.to_parts().1 }
 
+data Booked is Json { details: Flat<Details>, moved: List<Text> }
+
 // Planning and saving are one change, so two callers can't be given the same capacity.
 fn book(caller: SignedIn<Text>, request: Request, form: TransferForm) -> Response {
   transfer = form.transfer()
@@ -63,13 +67,13 @@ fn book(caller: SignedIn<Text>, request: Request, form: TransferForm) -> Respons
   )
 
   database.write(request, caller, (state, tx) => {
-    reserved = reserve(state, transfer, tx.user_id, tx.now) catch Refusal(refusal) {
+    id = tx.new_id()
+    moved = making_room.book(edit state, id, transfer, tx.user_id, tx.now) catch Refusal(refusal) {
       return http.json(409, json.encode(refusal))
     }
 
-    (id, booking) = (tx.new_id(), Booking { reserved })
-    state.bookings.insert(id, booking)
-    http.json_of(201, details(state, id, booking, tx.now))
+    booking = state.bookings.get(id) else panic("it has just been booked")
+    http.json_of(201, Booked { details: Flat(details(state, id, booking, tx.now)), moved })
   })
 }
 

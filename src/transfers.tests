@@ -21,7 +21,7 @@ test "a transfer's speed steps around an earlier booking on a shared link" with 
     }
 
     expect second.text_at("completion") == at(24) and second.text_at("backups_due") == at(28)
-    expect ada.get("/transfers/{first.text_at("id")}").body == first.body
+    expect ada.get("/transfers/{first.text_at("id")}").body == first.body.replace(`,"moved":[]`, "")
   })
 }
 

@@ -19,7 +19,7 @@ spec fn are_rows_where(rows: [(Text, Booking)], state: State, test: fn(Booking) 
     })
 }
 
-fn open_bookings(state: State) -> List<(Text, Booking)> {
+pub fn open_bookings(state: State) -> List<(Text, Booking)> {
   claim are_rows_where(result, state, booking => not is_closed(booking))
 
   // The map is how a proof knows that no booking comes twice.
