@@ -169,6 +169,41 @@ test "a booking that's under way keeps its past and its time for backups, and fo
   })
 }
 
+test "a request that's too late even so is offered the completion that making room would give"
+    with scenarios {
+  with_lab(lab => {
+    a = lab.book_a()
+    before = lab.history()
+    expect_too_late(lab.ask_for_u(deadline: 15), 20)
+    expect lab.history() == before
+    _ = lab.expect_a_gives_way(a, lab.ask_for_u(deadline: 20))
+  })
+}
+
+test "a completion isn't offered if, with that deadline, a booking in its way wouldn't be movable"
+    with scenarios {
+  with_lab(lab => {
+    _ = lab.book_flexible(20, ready: 10, deadline: 20)
+    expect_too_late(lab.ask_for_u(deadline: 15), 22)
+  })
+}
+
+test "a completion before the deadline is offered, if asking for it would get room made"
+    with scenarios {
+  with_lab(lab => {
+    // B has the fiber from 10 to 12, and then C until 30. A has the spare link, and no time to
+    // lose.
+    b = lab.book_flexible(20, ready: 10, deadline: 25)
+    c = lab.book_flexible(180, ready: 12, deadline: 100)
+    expect put_link(lab.admin, "spare", "set", "lab", 10).status() == 200
+    _ = lab.book_a(deadline: 30)
+
+    // With B's deadline, the quickest way is through A. With an earlier one, it's through B.
+    expect_too_late(lab.ask_for_u(deadline: 25), 20)
+    _ = expect_moved(lab.ask_for_u(deadline: 20), [b, c])
+  })
+}
+
 test "a booking gives way only if it can still meet its deadline" with scenarios {
   with_lab(lab => {
     _ = lab.book_a(deadline: 39)

@@ -1,5 +1,6 @@
 // Books a transfer. If it would be too late, flexible bookings with later deadlines give way to it.
 import error
+import time { Timestamp }
 import ./affected
 import ./booking { Booking, Reservation, Transfer }
 import ./moving { next_second }
@@ -9,6 +10,7 @@ import ./reserving { Refusal, reserve }
 import ./state { State }
 import ./timeline { Span }
 import ./traffic { Traffic }
+import ./transfer_replies { timestamp }
 import ./usage
 
 const max_moves = 20
@@ -16,14 +18,25 @@ const max_moves = 20
 // Returns the ids of the bookings that were moved, in the order of their turns.
 pub fn book(edit state: State, id: Str, transfer: Transfer, owner: Str, now: Moment) -> List<Text> {
   reserved = reserve(state, state, transfer, owner, now) catch Refusal(refusal) {
-    if refusal.earliest_completion is none { fail refusal }
+    usual = refusal.earliest_completion else fail refusal
     match take make_room(state, id, transfer, owner, now) {
       :made(after, moved) => {
         state = after
         return moved
       }
       :over_quota => fail error.conflict("{quotas.refusal}")
-      :too_late => fail refusal
+      :too_late(offer) => {
+        is_better = offer is some(time)
+          and time.moment() < usual.moment()
+          and would_make_room(
+            state,
+            id,
+            Transfer { ..transfer, deadline: time.moment() },
+            owner,
+            now,
+          )
+        fail Refusal { ..refusal, earliest_completion: if is_better { offer } else { usual } }
+      }
     }
   }
 
@@ -32,17 +45,27 @@ pub fn book(edit state: State, id: Str, transfer: Transfer, owner: Str, now: Mom
 }
 
 // `made` has the lab as it would then be, so an attempt that's given up changes nothing.
-type Attempt = made(after: State, moved: List<Text>) | over_quota | too_late
+// `too_late` has the request's completion if the movable bookings were all out of its way.
+type Attempt = made(after: State, moved: List<Text>) | over_quota | too_late(Timestamp?)
+
+// Another deadline changes which bookings are movable, so only trying it shows whether it would do.
+fn would_make_room(state: State, id: Str, transfer: Transfer, owner: Str, now: Moment) -> Bool {
+  make_room(state, id, transfer, owner, now) is :made(_, _)
+}
 
 fn make_room(state: State, id: Str, transfer: Transfer, owner: Str, now: Moment) -> Attempt {
   movable = movable_bookings(state, transfer.deadline, now)
-  if movable.is_empty() { return :too_late }
+  if movable.is_empty() { return :too_late(none) }
 
   var fixed = copy state
 
   // allow(lost-edit): this copy is only planned against.
   for (other, _) in movable { fixed.bookings.remove(other) }
-  reserved = reserve(state, fixed, transfer, owner, now) catch _ { return :too_late }
+  reserved = reserve(state, fixed, transfer, owner, now) catch refusal {
+    return :too_late(refusal.earliest_completion)
+  }
+
+  offer = timestamp(reserved.completion())
 
   // Steps are copied for each link of their route, so too many have to be refused before that.
   var new_steps = quotas.link_steps(reserved)
@@ -58,10 +81,12 @@ fn make_room(state: State, id: Str, transfer: Transfer, owner: Str, now: Moment)
     if moved.has(other) { panic("a booking that was moved still doesn't fit") }
 
     // Its links can only have gone if the clock has been set back.
-    if moved.size == max_moves or not promises.joins_sites(state, was.reserved) { return :too_late }
+    if moved.size == max_moves or not promises.joins_sites(state, was.reserved) {
+      return :too_late(offer)
+    }
 
     speeds = traffic.speeds_for(position, was.reserved.route)
-    plan = give_way(edit after, other, speeds, id, now) else return :too_late
+    plan = give_way(edit after, other, speeds, id, now) else return :too_late(offer)
     new_steps += quotas.link_steps(plan)
     if new_steps > quotas.max_link_steps { return :over_quota }
 
@@ -71,7 +96,7 @@ fn make_room(state: State, id: Str, transfer: Transfer, owner: Str, now: Moment)
 
   if not links_fit(after, now) {
     if links_fit(state, now) { panic("the moves overbook a link") }
-    return :too_late
+    return :too_late(offer)
   }
 
   if quotas.are_kept(after) { :made(after, moved) } else { :over_quota }
