@@ -1,5 +1,6 @@
 // Runs random days on the real server, beside a model that predicts each answer. The model is
-// written from SPEC.md and NOTES.md, works a second at a time, and calls none of the server's code.
+// written from SPEC.md, README.md and NOTES.md, works a second at a time, and calls none of the
+// server's code.
 import json { Json }
 import random { Rng }
 import server/scenarios { Reply, TestClient, move_clock }
@@ -25,6 +26,9 @@ data Booking {
   start: Int,
   completion: Int,
   due: Int,
+  deadline: Int,
+  flexible: Bool,
+  moved_for: List<Text> = [],  // for each time that it was moved
   copies: Set<Text> = Set(),
   canceled_by: Text? = none,
   miss: Miss? = none,
@@ -60,7 +64,7 @@ fn Lab.speed_used(self, link: Str, second: Int) -> Int {
   @bookings.sum(booking => if booking.is_canceled() or not booking.route.has(link) {
     0
   } else {
-    booking.steps.sum(step => if step.from <= second < step.until { step.speed } else { 0 })
+    speed_in(booking.steps, second)
   })
 }
 
@@ -96,40 +100,178 @@ fn Lab.routes(self, visited: [Text], destination: Str) -> List<List<Text>> {
   routes
 }
 
-data Wanted { size: Int, source: Text, destination: Text, ready: Int, deadline: Int }
+data Wanted {
+  size: Int,
+  source: Text,
+  destination: Text,
+  ready: Int,
+  deadline: Int,
+  flexible: Bool,
+}
 
 fn Lab.backup_seconds(self, wanted: Wanted) -> Int {
   (2 * wanted.size).ceil_div(@disks[wanted.destination].backup_speed)
 }
 
-// Tries each start in turn.
-fn Lab.earliest_completion(self, wanted: Wanted, route: [Text]) -> Int? {
+// Adds one second to the steps.
+fn add_second(edit steps: List<Step>, second: Int, speed: Int) {
+  if speed == 0 { return }
+  if steps.last() is some(last) and last.until == second and last.speed == speed {
+    steps[steps.size - 1].until += 1
+  } else {
+    steps.push(Step { from: second, until: second + 1, speed })
+  }
+}
+
+fn speed_in(steps: [Step], second: Int) -> Int {
+  steps.sum(step => if step.from <= second < step.until { step.speed } else { 0 })
+}
+
+fn bytes_in(steps: [Step]) -> Int { steps.sum(step => step.speed * (step.until - step.from)) }
+
+// Sends the rest of the footage after the steps in `past`. Tries each second to go on from, in
+// turn.
+fn Lab.earliest_steps(
+  self,
+  wanted: Wanted,
+  route: [Text],
+  backup_seconds: Int,
+  past: [Step] = [],
+) -> List<Step>? {
   first = max(wanted.ready, @now + 1)
-  for start in first..=max(first, @all_clear()) {
-    if @space_left(wanted.destination, start) < wanted.size { continue }
-    var moved = 0, end = start
-    while moved < wanted.size {
-      moved += @speed_left(route, end)
+  for from in first..=max(first, @all_clear()) {
+    if @space_left(wanted.destination, from) < wanted.size { continue }
+    var steps = copy past, end = from
+    while bytes_in(steps) < wanted.size {
+      add_second(edit steps, end, @speed_left(route, end))
       end += 1
     }
 
-    has_space = every second in start..end + @backup_seconds(wanted) {
+    has_space = every second in steps[0].from..end + backup_seconds {
       @space_left(wanted.destination, second) >= wanted.size
     }
 
-    if has_space { return end }
+    if has_space { return steps }
   }
 
   none
 }
 
-// Why the request should be refused, given the completions that its routes allow.
-fn Lab.refusal(self, wanted: Wanted, earliest: Int?) -> Str? {
+fn Booking.set_steps(edit self, take steps: List<Step>, backup_seconds: Int) {
+  (@start, @completion) = (steps[0].from, steps[steps.size - 1].until)
+  @due = @completion + backup_seconds
+  @steps = steps
+}
+
+// The booking that would finish first, whatever its deadline. Which route wins a tie can decide
+// whether room is made, so this breaks it as the server does.
+fn Lab.usual_plan(self, wanted: Wanted) -> Booking? {
+  Wanted { size, source, destination, deadline, flexible, .. } = wanted
+  if not @disks.has(destination) { return none }
+  plans = @routes([source], destination).filter_map(route => {
+    steps = try @earliest_steps(wanted, route, @backup_seconds(wanted))
+    var booking = Booking {
+      id: "",
+      owner: "",
+      size,
+      source,
+      destination,
+      route,
+      steps: [],
+      start: 0,
+      completion: 0,
+      due: 0,
+      deadline,
+      flexible,
+    }
+
+    booking.set_steps(steps, @backup_seconds(wanted))
+    some(booking)
+  })
+
+  plans.sorted_by(plan => (plan.completion, plan.route.size, plan.route[..])).first()
+}
+
+// Their positions, in order of deadline and then of booking.
+fn Lab.movable(self, deadline: Int) -> List<Size> {
+  var positions = List<Size>()
+  for i, booking in @bookings {
+    is_movable = booking.is_open()
+      and booking.flexible
+      and @short_seconds(booking).is_empty()
+      and booking.completion > @now + 1
+      and booking.deadline > deadline
+    if is_movable { positions.push(i) }
+  }
+
+  positions.sorted_by(i => @bookings[i].deadline)
+}
+
+// The lab as if the movable bookings had no speed reserved from now on.
+fn Lab.cleared_for(self, wanted: Wanted) -> Lab {
+  var lab = copy self
+  for i in @movable(wanted.deadline) {
+    var past = List<Step>()
+    for second in @bookings[i].start..=@now {
+      add_second(edit past, second, speed_in(@bookings[i].steps, second))
+    }
+
+    lab.bookings[i].steps = past
+  }
+
+  lab
+}
+
+// The bookings as they'd be, with the new one last, and the positions of those that were moved.
+data Outcome { bookings: List<Booking>, moved: List<Size> }
+
+fn Lab.outcome(self, wanted: Wanted) -> Outcome? {
+  usual = try @usual_plan(wanted)
+  if usual.completion <= wanted.deadline {
+    return Outcome { bookings: @bookings + [usual], moved: [] }
+  }
+
+  var lab = @cleared_for(wanted), moved = List<Size>()
+  urgent = try lab.usual_plan(wanted)
+  if urgent.completion > wanted.deadline { return none }
+  lab.bookings.push(urgent)
+  for i in @movable(wanted.deadline) {
+    was = @bookings[i]
+    still_fits = every second in @now + 1..was.completion {
+      speed_in(was.steps, second) <= lab.speed_left(was.route, second)
+    }
+
+    if still_fits {
+      lab.bookings[i].steps = was.steps
+      continue
+    }
+
+    Booking { size, source, destination, deadline, .. } = was
+    rest = Wanted { size, source, destination, ready: was.start, deadline, flexible: true }
+    lab.bookings[i].size = 0  // Its old space isn't in its own way.
+    steps = try lab.earliest_steps(rest, was.route, was.due - was.completion, lab.bookings[i].steps)
+    lab.bookings[i].size = size
+    lab.bookings[i].set_steps(steps, was.due - was.completion)
+    if lab.bookings[i].completion > deadline { return none }
+    moved.push(i)
+  }
+
+  if moved.size > 20 { none } else { Outcome { bookings: lab.bookings, moved } }
+}
+
+fn Lab.earliest_completion(self, wanted: Wanted) -> Int? {
+  usual = try @usual_plan(wanted)
+  cleared = try @cleared_for(wanted).usual_plan(wanted)
+  would_be_booked = @outcome(Wanted { ..wanted, deadline: cleared.completion }) is not none
+  if would_be_booked { cleared.completion } else { usual.completion }
+}
+
+// Why a request is refused, given the completion that it's offered.
+fn Lab.refusal(self, wanted: Wanted, earliest: Int?) -> Str {
   disk = @disks.get(wanted.destination) else return "no_disk"
   if wanted.size > disk.capacity { return "too_large" }
   if @routes([wanted.source], wanted.destination).is_empty() { return "no_route" }
-  completion = earliest else return "no_room"
-  if completion > wanted.deadline { "too_late" } else { none }
+  if earliest is none { "no_room" } else { "too_late" }
 }
 
 data SeenStep { from: Moment, until: Moment, bytes_per_second: Int }
@@ -148,14 +290,12 @@ fn plan_in(reply: Reply) -> (List<Text>, List<Step>) {
   (plan.route, steps)
 }
 
-// Several plans may finish together, so the model checks the server's plan and then adopts it.
 fn Lab.book(edit self, client: TestClient, owner: Str, wanted: Wanted) {
-  Wanted { size, source, destination, ready, deadline } = wanted
-  routes = if @disks.has(destination) { @routes([source], destination) } else { [] }
-  earliest = routes.filter_map(route => @earliest_completion(wanted, route)).min()
-  reply = ask_for(client, size, source, destination, at(ready), at(deadline))
-  if @refusal(wanted, earliest) is some(error) {
-    expect reply.status() == 409 and reply.text_at("error") == error
+  Wanted { size, source, destination, ready, deadline, flexible } = wanted
+  reply = ask_for(client, size, source, destination, at(ready), at(deadline), flexible)
+  outcome = @outcome(wanted) else {
+    earliest = @earliest_completion(wanted)
+    expect reply.status() == 409 and reply.text_at("error") == @refusal(wanted, earliest)
     expect reply.json_at("earliest_completion") == match earliest {
       some(second) => "\"{at(second)}\""
       none => "null"
@@ -166,27 +306,33 @@ fn Lab.book(edit self, client: TestClient, owner: Str, wanted: Wanted) {
 
   expect reply.status() == 201 and reply.json_at("flagged") == "false"
   expect reply.text_at("ready") == at(ready) and reply.text_at("deadline") == at(deadline)
-  (route, steps) = plan_in(reply)
+  expect reply.json_at("moved") == json.encode(outcome.moved.map(i => @bookings[i].id))
+
+  // A new plan may be split into more steps than the model's, so their speeds are compared.
+  (id, (route, steps)) = (reply.text_at("id"), plan_in(reply))
+  planned = outcome.bookings[@bookings.size]
   (start, completion) = (steps[0].from, steps[steps.size - 1].until)
-  expect routes.has(route) and start >= ready and start > @now and earliest == completion
-  expect steps.sum(step => step.speed * (step.until - step.from)) >= size
+  expect route == planned.route
+    and start >= ready
+    and start > @now
+    and completion == planned.completion
+  expect bytes_in(steps) >= size
+  for second in min(start, planned.start)..completion {
+    expect speed_in(steps, second) == speed_in(planned.steps, second)
+  }
 
-  (id, due) = (reply.text_at("id"), completion + @backup_seconds(wanted))
-  @bookings.push(Booking {
-    id,
-    owner,
-    size,
-    source,
-    destination,
-    route,
-    steps,
-    start,
-    completion,
-    due,
-  })
+  unflagged = ids_of(@bookings.filter(booking => @short_seconds(booking).is_empty()))
+  @bookings = outcome.bookings[..@bookings.size] + [Booking { ..planned, id, owner, steps }]
+  for i in outcome.moved { @bookings[i].moved_for.push(id) }
+  for booking in outcome.moved.map(i => @bookings[i]) + [planned] {
+    for second in max(booking.start, @now + 1)..booking.due {
+      expect @speed_left(booking.route, second) >= 0
+        and @space_left(booking.destination, second) >= 0
+    }
+  }
 
-  for second in start..due {
-    expect @speed_left(route, second) >= 0 and @space_left(destination, second) >= 0
+  for booking in @bookings {
+    if unflagged.has(booking.id) { expect @short_seconds(booking).is_empty() }
   }
 }
 
@@ -309,6 +455,9 @@ data Seen is Json {
   start: Moment,
   completion: Moment,
   backups_due: Moment,
+  flexible: Bool,
+  times_moved: Int,
+  moved_for: Text?,
   first_copy: SeenAct?,
   second_copy: SeenAct?,
   canceled: SeenAct?,
@@ -328,6 +477,8 @@ fn Lab.check_summary(self, seen: Seen, booking: Booking) {
   expect seen.canceled?.member == booking.canceled_by.map(name => @member_ids[name])
   expect seen.missed.map(miss => (miss.member, second_of(miss.at), miss.reason))
     == booking.miss.map(miss => (@member_ids["ada"], miss.second, miss.reason))
+  expect seen.flexible == booking.flexible
+  expect seen.times_moved == booking.moved_for.size and seen.moved_for == booking.moved_for.last()
   expect seen.status == booking.status(@now)
   expect seen.flagged == not @short_seconds(booking).is_empty()
   expect [seen.start, seen.completion, seen.backups_due].map(second_of)
@@ -400,7 +551,8 @@ fn Lab.take_random_step(edit self, edit rng: Rng, ada: TestClient, bo: TestClien
     else => {
       (source, ready) = (pick(edit rng, ["set", "set", "truck"]), @now - 3 + rng.below(25))
       (size, deadline) = (1 + rng.below(35), ready + 1 + rng.below(60))
-      @book(client, name, Wanted { size, source, destination: site, ready, deadline })
+      flexible = rng.below(2) == 0
+      @book(client, name, Wanted { size, source, destination: site, ready, deadline, flexible })
     }
   }
 }
@@ -430,6 +582,63 @@ test "through a random day, the server gives every answer that the model does" (
       }
 
       lab.set_time(lab.now + rng.below(4))
+      lab.check_bookings(bo)
+    }
+  })
+}
+
+// Long transfers that can wait, and short ones that can't.
+fn random_request(edit rng: Rng, now: Int) -> Wanted {
+  (source, destination) =
+    (pick(edit rng, ["set", "set", "truck"]), pick(edit rng, ["lab", "vault"]))
+  ready = now - 2 + rng.below(16)
+  if rng.below(2) == 0 {
+    Wanted {
+      size: 10 + rng.below(40),
+      source,
+      destination,
+      ready,
+      deadline: ready + 15 + 5 * rng.below(20),
+      flexible: rng.below(8) > 0,
+    }
+  } else {
+    Wanted {
+      size: 1 + rng.below(20),
+      source,
+      destination,
+      ready,
+      deadline: ready + 1 + rng.below(12),
+      flexible: rng.below(2) == 0,
+    }
+  }
+}
+
+test "through a busy night, the server makes room just as the model does" (seed: u32)
+    with scenarios {
+  set_time_limit(2m)
+  with_server(() => {
+    (ada, bo) = (signed_in("ada"), add_member("bo"))
+    member_ids: Map<Text, Text> = Map.of_pairs([("ada", member_id("ada")), ("bo", member_id("bo"))])
+    var rng = random.new(seed), lab = Lab { member_ids }
+    for (name, from, to) in network {
+      lab.change_link(ada, name, Link { from, to, speed: 1 + rng.below(5) })
+    }
+
+    for site in ["lab", "vault"] {
+      lab.change_disk(ada, site, Disk {
+        capacity: 60 + rng.below(150),
+        backup_speed: 5 + rng.below(20),
+      })
+    }
+
+    for _ in 0..4 {
+      for _ in 0..8 {
+        lab.set_time(lab.now + rng.below(3))
+        lab.book(bo, "bo", random_request(edit rng, lab.now))
+        if rng.below(3) == 0 { lab.take_random_step(edit rng, ada, bo) }
+      }
+
+      lab.set_time(lab.now)
       lab.check_bookings(bo)
     }
   })
