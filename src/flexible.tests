@@ -1,5 +1,6 @@
 // Tests of flexible bookings, which give way to footage that has an earlier deadline.
 import json { Json }
+import tasks
 import server/scenarios { Reply, TestClient, move_clock, power_loss, start }
 import ./main
 import ./scene {
@@ -292,6 +293,108 @@ test "a request moves 20 bookings at most" with scenarios {
 
     expect lab.plan(expect_moved(reply, ids)) == "0-1, due 2"
     for i, id in ids { expect lab.plan(id) == "{i + 1}-{i + 2}, due {i + 3}" }
+  })
+}
+
+test "a booking isn't moved in its last second, or for a deadline that's no earlier"
+    with scenarios {
+  with_lab(lab => {
+    a = lab.book_flexible(300, ready: 0, deadline: 41)
+    expect_too_late(lab.ask_for_u(size: 120, deadline: 41), 42)
+
+    set_clock(28)
+    move_clock(500ms)
+    expect lab.plan(expect_moved(lab.ask_for_u(size: 10, deadline: 30), [a])) == "29-30, due 31"
+    set_clock(30)
+    move_clock(500ms)
+    expect_too_late(lab.ask_for_u(size: 10, deadline: 31), 32)
+    expect lab.plan(a) == "0-29 30-31, due 61"
+  })
+}
+
+test "a booking can be moved after its link is slowed below a speed that it has had"
+    with scenarios {
+  with_lab(lab => {
+    expect put_link(lab.admin, "radio", "truck", "set", 4).status() == 200
+    slow = id_of(ask_for(lab.cy, 400, "truck", "lab", at(5), at(200)))
+    a = lab.book_flexible(170, ready: 0, deadline: 100)
+    expect lab.cy.post("/transfers/{slow}/cancel", "").status() == 200
+    set_clock(6)
+    expect put_link(lab.admin, "fiber", "set", "lab", 6).status() == 200
+    _ = expect_moved(lab.ask_for_u(size: 60), [a])
+    expect lab.plan(a) == "0-5 5-10@6 20-35@6, due 52"
+  })
+}
+
+test "footage that has a confirmed copy isn't moved, even if the clock goes back" with scenarios {
+  with_lab(lab => {
+    a = lab.book_a()
+    set_clock(31)
+    expect lab.bo.put("/transfers/{a}/copies/{each("first", "second")}", "").status() == 200
+    set_clock(-100)
+    expect_too_late(lab.ask_for_u(), 40)
+  })
+}
+
+test "if the clock goes back, a booking isn't moved along a link that has changed since"
+    with scenarios {
+  with_lab(lab => {
+    expect put_link(lab.admin, "radio", "truck", "set", 10).status() == 200
+    _ = id_of(ask_for(lab.bo, 300, "truck", "lab", at(0), at(100), flexible: true))
+    set_clock(31)
+    if each(true, false) {
+      expect lab.admin.delete("/links/radio").status() == 204
+    } else {
+      expect put_link(lab.admin, "radio", "van", "set", 10).status() == 200
+    }
+
+    set_clock(-100)
+    expect_too_late(lab.ask_for_u(), 40)
+  })
+}
+
+test "no room is made while a clock that went back leaves a link overbooked" with scenarios {
+  with_lab(lab => {
+    expect put_link(lab.admin, "radio", "truck", "lab", 10).status() == 200
+    _ = (lab.book_a(), id_of(ask_for(lab.bo, 10, "truck", "lab", at(0), at(100))))
+    set_clock(2)
+    expect put_link(lab.admin, "radio", "truck", "lab", 5).status() == 200
+    set_clock(-100)
+    expect_too_late(lab.ask_for_u(), 40)
+  })
+}
+
+fn Lab.ask_with_key(self, key: Int) -> Reply {
+  client = @cy.with_header("idempotency-key", "key-{key}")
+  request_transfer(client, 50, ready: 10 + 5 * key, deadline: 15 + 5 * key)
+}
+
+test "whatever fails, requests that come at once are each saved with their moves, or not at all"
+    with scenarios {
+  with_lab(lab => {
+    a = lab.book_a()
+    replies = simulate(() => tasks.map_index(2, key => lab.ask_with_key(key)))
+    booked = lab.cy.get("/transfers").int_at("transfers.size") - 1
+    expect booked >= replies.count(reply => reply.end is :status(201))
+    expect lab.show(a).int_at("times_moved") == booked
+    expect lab.show(a).text_at("completion") == at(30 + 5 * booked)
+
+    for key in 0..2 { _ = expect_moved(lab.ask_with_key(key), [a]) }
+    expect lab.plan(a) == "0-10 20-40, due 70" and lab.show(a).int_at("times_moved") == 2
+  })
+}
+
+test "a booking that's canceled as it's asked to give way is either moved first or left alone"
+    with scenarios {
+  with_lab(lab => {
+    a = lab.book_a()
+    replies = simulate(only: [], () => tasks.map_index(2, i => {
+      if i == 0 { lab.ask_for_u() } else { lab.bo.post("/transfers/{a}/cancel", "") }
+    }))
+
+    expect lab.plan(id_of(replies[0])) == "10-20, due 30"
+    expect lab.show(a).body == replies[1].body and replies[1].text_at("status") == "canceled"
+    expect replies[1].int_at("times_moved") == replies[0].int_at("moved.size")
   })
 }
 
