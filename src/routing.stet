@@ -19,8 +19,13 @@ table routes_per_site(work: Size) -> Int {
 const work_per_route = 200
 
 // The speeds that are free on a route are the narrowest of these two lists. A quiet link only
-// changes `few`, so that a busy link's spans aren't copied again at every hop after it.
-data Speeds { many: Frozen<List<Span>>, few: Frozen<List<Span>> }
+// changes `few`, so that a busy link's spans aren't copied again at every hop after it. No speed is
+// above `peak`.
+data Speeds {
+  many: Frozen<List<Span>> = unlimited(),
+  few: Frozen<List<Span>> = unlimited(),
+  peak: Int = Int.max_value(),
+}
 
 fn unlimited() -> Frozen<List<Span>> {
   Frozen.of([Span { from: 0, until: end_of_time, amount: Int.max_value() }])
@@ -29,12 +34,15 @@ fn unlimited() -> Frozen<List<Span>> {
 // The work that's counted depends on the exact speeds, so the lists are only left apart once more
 // work can make no difference to the search.
 fn Speeds.through(self, free: [Span], work: Size) -> Speeds {
+  if free.all(span => span.amount >= @peak) { return self }
   few = schedule.narrowest(@few, free)
   if routes_per_site(work) == 1 and @many.size > 32 * few.size {
-    return Speeds { many: @many, few: Frozen.of(few) }
+    return Speeds { ..self, few: Frozen.of(few) }
   }
 
-  Speeds { many: Frozen.of(schedule.narrowest(@many, few)), few: unlimited() }
+  many = schedule.narrowest(@many, few)
+  peak = many.max_by(span => span.amount)?.amount else 0
+  Speeds { many: Frozen.of(many), peak }
 }
 
 // A route from the source, as positions in the list of links.
@@ -57,9 +65,8 @@ pub fn quickest_route(
   size: ByteCount,
 ) -> List<Size>? {
   free = links.map(link => link.ledger.free())
-  at_source = Speeds { many: unlimited(), few: unlimited() }
   var candidates = Heap<Candidate>(), visits = Map<Text, Int>(), work = 0
-  candidates.push(Candidate { route: [], finish: 0, speeds_before_last_link: at_source }, is_better)
+  candidates.push(Candidate { route: [], finish: 0, speeds_before_last_link: Speeds {} }, is_better)
 
   while candidates.pop(is_better) is some(best) {
     last = best.route.last()

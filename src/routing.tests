@@ -26,7 +26,7 @@ expect finish_time(unlimited(), unlimited(), unlimited(), 1_000_000_000_000_000)
 
 test "a route's speeds are the same in whatever order its links are combined" (seed: u32) {
   var rng = random.new(seed), plain: List<Span> = copy unlimited()[..]
-  var speeds = Speeds { many: unlimited(), few: unlimited() }
+  var speeds = Speeds {}
   links = List.filled_by(2 + rng.below(8), _ => random_free(edit rng, [0, 1, 80][rng.below(3)]))
   for free in links {
     plain = schedule.narrowest(plain, free)

@@ -3,40 +3,14 @@
 // another has been marked missed.
 import exec
 import json { Json }
-import settings
 import unix
 import web
+import ./client { Step, add_disk, add_link, log_in, start, year_2100 }
 
-data Session is Json { token: Text }
-data Step { from: Moment, until: Moment, bytes_per_second: Int }
 data Plan is Json { id: Text, route: List<Text>, steps: List<Step> }
 
 const gigabyte = 1_000_000_000
 const petabyte = 1_000_000 * gigabyte
-const year_2100 = Moment.from_seconds(4_102_444_800)
-const password = "a long password"
-
-// Starts the server, and waits until it says that it's ready.
-fn start() -> exec.Child {
-  program = settings.program("PROGRAM") else panic("PROGRAM isn't set")
-  options = exec.Start {
-    output: :pipe,
-    env: [
-      exec.Variable { name: "ADMIN_NAME", value: "ada" },
-      exec.Variable { name: "ADMIN_PASSWORD", value: password },
-    ],
-    overrides: exec.any_environment(),
-  }
-
-  :started(server) = exec.start(program, options) else panic("the server didn't start")
-  if Exec.stream(server, :output)?.next() is none { panic("the server didn't start") }
-  server
-}
-
-fn add_link(api: web.Client, from: Str, to: Str, speed: Int) {
-  form = json.object().put("from", from).put("to", to).put("bytes_per_second", speed)
-  _ = api.request("/links/{from}-{to}", web.Request { method: "PUT", body: :json(form.finish()) })
-}
 
 // The slowest link comes last, so the search has to go through the whole mesh before it.
 fn describe_lab(api: web.Client) {
@@ -49,11 +23,7 @@ fn describe_lab(api: web.Client) {
 
   add_link(api, "hub13", "lab", gigabyte)
 
-  disk =
-    json.object().put("capacity_bytes", petabyte).put("backup_bytes_per_second", gigabyte).finish()
-  for site in ["hub0", "lab"] {
-    _ = api.request("/disks/{site}", web.Request { method: "PUT", body: :json(disk) })
-  }
+  for site in ["hub0", "lab"] { add_disk(api, site, petabyte, gigabyte) }
 }
 
 fn book(api: web.Client, size: Int, destination: Str, ready: Moment) -> Plan {
@@ -73,10 +43,8 @@ fn mark_missed(api: web.Client, plan: Plan) {
 }
 
 fn main() {
-  url = settings.url("URL") else panic("URL isn't set")
-  var api = web.Client { site: web.site(url) }, server = start()
-  login = json.object().put("name", "ada").put("password", password).finish()
-  api.auth = web.bearer_from_secret(copy api.post_json<Session>("/login", login).token, url)
+  var server = start()
+  api = log_in()
   describe_lab(api)
 
   held_off = book(api, 1, "hub0", Clock.now())
