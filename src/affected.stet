@@ -91,3 +91,12 @@ pub proof fn every_flag_has_a_cause(state: State, booking: Booking, now: Moment)
     }
   }
 }
+
+// Every booking that has a flag after a change had one before it.
+pub spec fn flags_nobody(before: State, after: State, now: Moment) -> Bool {
+  every id: Text {
+    if after.bookings.row(id) is some(booking) and lacks_room(after, booking, now) {
+      before.bookings.row(id) is some(was) and lacks_room(before, was, now)
+    }
+  }
+}

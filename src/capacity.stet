@@ -1,5 +1,6 @@
 // What it means that no link or disk is overbooked. rules.stet proves it of every change.
 import ./booking { Booking, Reservation }
+import ./promises
 import ./state { State }
 import ./timeline { total_at }
 import ./totals { disk_capacity, link_capacity, space_held, speed_booked }
@@ -82,4 +83,21 @@ pub spec fn disk_has_room(state: State, reserved: Reservation, now: Int) -> Bool
   every second in reserved.hold.from..reserved.hold.until {
     space_held(state, site, now, second) + reserved.hold.amount <= disk_capacity(state, site)
   }
+}
+
+// The change leaves no disk overbooked that wasn't.
+pub spec fn keeps_disks_fitting(before: State, after: State) -> Bool {
+  not has_no_negative_amounts(before)
+    or (has_no_negative_amounts(after)
+      and every site: Text { not disk_fits(before, site) or disk_fits(after, site) })
+}
+
+// Only stored links have any of a plan's speed.
+pub proof fn uses_stored_links(state: State, reserved: Reservation) {
+  require promises.joins_sites(state, reserved)
+  claim every name: Text, second: Int {
+    state.links.row(name) is not none or totals.speed_on(reserved, name, second) == 0
+  }
+
+  prove every hop in 0..reserved.route.size { state.links.row(reserved.route[hop]) is not none }
 }

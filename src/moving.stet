@@ -3,7 +3,7 @@
 import ./booking { Reservation }
 import ./promises
 import ./schedule { Job, bytes_moved }
-import ./timeline { Ledger, Span }
+import ./timeline { Ledger, Span, is_in_order, total_at }
 import ./units { ByteCount, Second }
 
 // Plans are in whole seconds, so this is the first that one can still use.
@@ -13,6 +13,12 @@ pub fn next_second(now: Moment) -> Int { now.round_up(1s).seconds() }
 // it can't have room and meet its deadline.
 pub fn replan(was: Reservation, speeds: [Span], disk: Ledger, now: Moment) -> Reservation? {
   require next_second(now) < was.completion()
+  proved require is_in_order(speeds)
+  claim if result is some(moved) { promises.is_good_move(was, moved, now) }
+  claim was.hold.until >= was.completion()
+  claim if result is some(moved) {
+    every second in moved.hold.from..moved.hold.until { moved.hold.amount <= disk.free_at(second) }
+  }
 
   if not is_sound(was) { panic("a stored plan is broken") }
   size = was.transfer.size
@@ -28,7 +34,23 @@ pub fn replan(was: Reservation, speeds: [Span], disk: Ledger, now: Moment) -> Re
   completion = rest[rest.size - 1].until
   if completion > was.transfer.deadline.seconds() { return none }
 
+  prove every step in rest { resume <= step.from and step.amount > 0 }
+  prove every step in rest { rest[0].from <= step.from and step.until <= completion }
+  prove every step in past { was.start() <= step.from and step.amount > 0 }
+  prove if was.start() < resume {
+    past.size > 0 and past[0].from == was.start()
+  } else {
+    past.size == 0
+  }
+
+  prove every second in 0..resume { total_at(rest, second) == 0 }
+  prove bytes_moved(past + rest) >= size
   steps = schedule.joined(past + rest)
+  prove every step in steps {
+    step.amount > 0 and steps[0].from <= step.from and step.until <= completion
+  }
+
+  prove every second in 0..resume { total_at(steps, second) == total_at(was.steps, second) }
   hold = Span { from: steps[0].from, until: completion + backup_seconds, amount: size }
   Reservation { ..was, steps, hold }
 }
@@ -42,6 +64,19 @@ fn is_sound(reserved: Reservation) -> Bool {
 
 // The steps, or the parts of them, that come before this second.
 fn steps_before(steps: [Span], second: Second) -> List<Span> {
+  claim every at: Int {
+    total_at(result, at) == if at < second { total_at(steps, at) } else { 0 }
+  }
+
+  claim every part in result {
+    part.until <= second
+      and any step in steps { step.from == part.from and step.amount == part.amount }
+  }
+
+  claim if steps.size > 0 and steps[0].from < second {
+    result.size > 0 and result[0].from == steps[0].from
+  }
+
   var past = List<Span>()
   for step in steps {
     if step.from < second { past.push(Span { ..step, until: min(step.until, second) }) }
@@ -52,6 +87,11 @@ fn steps_before(steps: [Span], second: Second) -> List<Span> {
 
 // Footage that has begun to arrive stays on the disk, so it can't wait for a later window.
 fn continuing(windows: [Span], start: Second, resume: Second) -> List<Span> {
+  claim every window in result {
+    window.from == resume
+      and any each in windows { each.from <= start and each.until == window.until }
+  }
+
   window = windows.first_where(each => each.from <= start and resume < each.until) else return []
   [Span { ..window, from: resume }]
 }

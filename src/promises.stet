@@ -6,7 +6,14 @@ import ./timeline { Ledger, Span, total_at }
 import ./units { end_of_time }
 
 // Each step really moves something, and together they move all of the footage.
+pub spec fn is_covered(reserved: Reservation) -> Bool {
+  (every step in reserved.steps { step.amount > 0 })
+    and reserved.steps.sum(step => step.amount * (step.until - step.from)) >= reserved.transfer.size
+}
+
 pub fn covers_size(reserved: Reservation) -> Bool {
+  claim result == is_covered(reserved)
+
   reserved.steps.all(step => step.amount > 0)
     and reserved.steps.sum(step => step.amount * (step.until - step.from)) >= reserved.transfer.size
 }
@@ -55,7 +62,7 @@ pub fn may_be_moved(booking: Booking, now: Moment) -> Bool {
     and Moment.from_seconds(booking.reserved.completion()) >= now + 1s
 }
 
-// A move changes only the speeds that are still to come, and the times that follow from them.
+// A move changes only the steps, and the times that follow from them.
 pub fn is_fair_move(was: Reservation, moved: Reservation, now: Moment) -> Bool {
   moved.owner == was.owner
     and moved.transfer == was.transfer
@@ -65,19 +72,35 @@ pub fn is_fair_move(was: Reservation, moved: Reservation, now: Moment) -> Bool {
     and moved.hold.amount == moved.transfer.size
     and moved.hold.from == moved.start()
     and moved.hold.until - moved.completion() == was.hold.until - was.completion()
-    and keeps_past(was.steps, moved.steps, now)
 }
 
 // The speed is the same in every second that has begun.
-fn keeps_past(was: [Span], moved: [Span], now: Moment) -> Bool {
-  claim result == every second in 0..end_of_time {
+pub spec fn has_same_past(was: [Span], moved: [Span], now: Moment) -> Bool {
+  every second in 0..end_of_time {
     second * 1_000_000 >= now.micros() or total_at(moved, second) == total_at(was, second)
   }
+}
+
+pub fn keeps_past(was: [Span], moved: [Span], now: Moment) -> Bool {
+  claim result == has_same_past(was, moved, now)
 
   difference = Ledger {
     capacity: 0,
     booked: was.map(step => Span { ..step, amount: -step.amount }) + moved,
   }
 
-  difference.free().all(span => span.amount == 0 or Moment.from_seconds(span.from) >= now)
+  spans = difference.free()
+  prove every span in spans {
+    span.amount == total_at(was, span.from) - total_at(moved, span.from)
+  }
+
+  spans.all(span => span.amount == 0 or Moment.from_seconds(span.from) >= now)
+}
+
+// All that a move owes the booking's owner, for the claims on the code that makes one.
+pub spec fn is_good_move(was: Reservation, moved: Reservation, now: Moment) -> Bool {
+  is_covered(moved)
+    and is_in_time(moved)
+    and is_fair_move(was, moved, now)
+    and has_same_past(was.steps, moved.steps, now)
 }

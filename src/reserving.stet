@@ -40,7 +40,7 @@ pub fn reserve(
 ) -> Reservation {
   proved require identical(counted.links, state.links)
   claim if succeeds { result.owner == owner and result.transfer == transfer }
-  claim if succeeds { promises.covers_size(result) }
+  claim if succeeds { promises.is_covered(result) }
   claim if succeeds {
     promises.is_in_time(result) and promises.is_to_come(result, now)
   }

@@ -185,11 +185,11 @@ pub fn guard_moves(before: State, after: State, edit tx: Tx) {
     tx.keeps_rule("a booking is moved only for a new one with an earlier deadline", give_way)
   proved require kept_give_way
 
-  are_fair = all_moves(
-    before,
-    after,
-    (was, moved) => promises.is_fair_move(was.reserved, moved.reserved, tx.now),
-  )
+  are_fair = all_moves(before, after, (was, moved) => {
+    promises.is_fair_move(was.reserved, moved.reserved, tx.now)
+      and promises.keeps_past(was.reserved.steps, moved.reserved.steps, tx.now)
+  })
+
   kept_fair = tx.keeps_rule("a move changes only what's still to come", are_fair)
   proved require kept_fair
 
@@ -197,7 +197,7 @@ pub fn guard_moves(before: State, after: State, edit tx: Tx) {
   kept_counted = tx.keeps_rule("every move is counted", are_counted)
   proved require kept_counted
 
-  are_few = after.bookings.total_change(before.bookings, booking => booking.times_moved) <= 20
+  are_few = after.bookings.total_change(before.bookings, moves_of) <= 20
   kept_few = tx.keeps_rule("a change moves 20 bookings at most", are_few)
   proved require kept_few
 }
@@ -233,7 +233,7 @@ pub fn guard_confirmations(before: State, after: State, edit tx: Tx) {
   kept_arrived = tx.keeps_rule("only footage that has arrived is confirmed", have_arrived)
   proved require kept_arrived
 
-  is_one = bookings.total_change(before.bookings, booking => copies(booking)) <= 1
+  is_one = bookings.total_change(before.bookings, copies_of) <= 1
   kept_one = tx.keeps_rule("a change confirms one copy at most", is_one)
   proved require kept_one
 
@@ -248,6 +248,11 @@ pub fn guard_confirmations(before: State, after: State, edit tx: Tx) {
   kept_signed = tx.keeps_rule("a confirmation says who made it, and when", are_signed)
   proved require kept_signed
 }
+
+// A claim about one of these totals only counts if it names the same function as the rule.
+pub fn moves_of(booking: Booking) -> Int { booking.times_moved }
+
+pub fn copies_of(booking: Booking) -> Int { copies(booking) }
 
 // How many of its copies are confirmed.
 fn copies(booking: Booking?) -> Int {

@@ -104,6 +104,18 @@ pub fn narrowest_of(links: [List<Span>]) -> List<Span> {
 
 // Makes one step of those that meet at the same speed.
 pub fn joined(steps: [Span]) -> List<Span> {
+  claim bytes_moved(result) == bytes_moved(steps)
+  claim every second: Int { total_at(result, second) == total_at(steps, second) }
+  claim (result.size > 0) == (steps.size > 0)
+  claim if steps.size > 0 {
+    result[0].from == steps[0].from and result[result.size - 1].until == steps[steps.size - 1].until
+  }
+
+  claim every step in result {
+    (any first in steps { first.from == step.from and first.amount == step.amount })
+      and any last in steps { last.until == step.until }
+  }
+
   var fewer = List<Span>()
   for step in steps { push_joined(edit fewer, step) }
   fewer

@@ -1,10 +1,10 @@
 // The speeds on each link while room is being made. The movable bookings take turns, and each
-// counts only what can't be moved and those whose turn came before. This only proposes, so it has
-// no claims.
+// counts only what can't be moved and those whose turn came before. This only proposes, and
+// making_room.stet checks that no link ends up overbooked.
 import ./booking { Reservation }
 import ./routing { BookedLink }
 import ./schedule
-import ./timeline { Span }
+import ./timeline { Span, is_in_order }
 import ./units { Second, end_of_time }
 
 // A rise or a fall in what's booked. Turn 0 is for what can't be moved.
@@ -78,15 +78,24 @@ fn Lane.turns_that_fit(self, turns: Size) -> Size {
 
 // What's free on the route when the booking at this position has its turn.
 pub fn Traffic.speeds_for(self, position: Size, route: [Text]) -> List<Span> {
+  claim is_in_order(result)
+
   schedule.narrowest_of(route.map(name => @lanes[name].free_in(position + 1)))
 }
 
 fn Lane.free_in(self, turn: Size) -> List<Span> {
+  claim is_in_order(result)
+
   var free = List<Span>(), from: Second = 0, amount = @capacity
   for change in @changes {
+    invariant is_in_order(free) and every span in free { span.until <= from }
+
     if change.turn >= turn { continue }
-    if from < change.at and amount > 0 { free.push(Span { from, until: change.at, amount }) }
-    from = change.at
+    if from < change.at {
+      if amount > 0 { free.push(Span { from, until: change.at, amount }) }
+      from = change.at
+    }
+
     amount -= change.delta
   }
 
