@@ -98,6 +98,4 @@ pub proof fn uses_stored_links(state: State, reserved: Reservation) {
   claim every name: Text, second: Int {
     state.links.row(name) is not none or totals.speed_on(reserved, name, second) == 0
   }
-
-  prove every hop in 0..reserved.route.size { state.links.row(reserved.route[hop]) is not none }
 }

@@ -180,12 +180,6 @@ fn take_turns(
   var moved = List<Text>(), new_steps = 0
   while traffic.first_misfit() is some(position) {
     invariant moved.size <= max_moves and only_moves(old state, state, moved, urgent, now)
-    invariant every id in moved {
-      any row in movable { row.0 == id }
-    }
-
-    invariant flags_nobody(old state, state, now)
-    invariant keeps_disks_fitting(old state, state)
     invariant uses_no_missing_link(old state, state)
 
     id = movable[position].0

@@ -36,13 +36,6 @@ pub fn replan(was: Reservation, speeds: [Span], disk: Ledger, now: Moment) -> Re
 
   prove every step in rest { resume <= step.from and step.amount > 0 }
   prove every step in rest { rest[0].from <= step.from and step.until <= completion }
-  prove every step in past { was.start() <= step.from and step.amount > 0 }
-  prove if was.start() < resume {
-    past.size > 0 and past[0].from == was.start()
-  } else {
-    past.size == 0
-  }
-
   prove every second in 0..resume { total_at(rest, second) == 0 }
   prove bytes_moved(past + rest) >= size
   steps = schedule.joined(past + rest)

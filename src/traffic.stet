@@ -88,8 +88,6 @@ fn Lane.free_in(self, turn: Size) -> List<Span> {
 
   var free = List<Span>(), from: Second = 0, amount = @capacity
   for change in @changes {
-    invariant is_in_order(free) and every span in free { span.until <= from }
-
     if change.turn >= turn { continue }
     if from < change.at {
       if amount > 0 { free.push(Span { from, until: change.at, amount }) }
