@@ -36,8 +36,10 @@
   moved and the old holds of the rest. Giving way never frees disk space for the request itself.
 - A booking with a confirmed copy is never moved, even if the clock has been set back. Nor is any
   room made while such a clock leaves a link overbooked.
-- A request whose moves would pass a quota gets the quota's refusal, and not `too_late`. If the new
-  plans alone pass it, that's the answer even if a later move would have missed its deadline.
+- A request whose moves would pass a quota gets the quota's refusal, and not `too_late`. If its own plan
+  or the moved ones alone pass it, that's the answer even if a later move would have failed.
+- A moved plan's steps are joined where they meet at the same speed, even in its past. A plan that has
+  never been moved can still have two such steps. A moved plan may finish sooner than it did.
 - A transfer keeps to one route. Of those found to finish together, the one with fewest links wins.
 - A backup is overdue from `backups_due`. Its space then counts as taken for all time to come, so it
   blocks and flags even bookings that are weeks away.

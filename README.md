@@ -38,6 +38,49 @@ If there's no completion to offer, that field is null, and the error is `no_rout
 `too_large` or `no_room`. The last usually means that overdue backups hold the disk. To retry a
 request without booking twice, send an `Idempotency-Key` header, which is remembered for a day.
 
+## Footage that can wait
+
+Book it with `"flexible":true`. It's planned as usual, but you agree that it may be moved for footage
+with an earlier deadline. Here the camera originals take the whole link from 20:00, and the proxies
+are needed by 20:15:
+
+    api POST /transfers '{"size_bytes":2000000000000,"source":"set","destination":"lab",
+      "ready":"2040-05-02T20:00:00Z","deadline":"2040-05-04T08:00:00Z","flexible":true}'
+    api POST /transfers '{"size_bytes":60000000000,"source":"set","destination":"lab",
+      "ready":"2040-05-02T20:10:00Z","deadline":"2040-05-02T20:15:00Z"}'
+
+The proxies get 201, and run from 20:10 to 20:11. That reply's `moved` has the originals' id, and
+`GET /transfers/:id` now shows them with:
+
+    "flexible": true, "times_moved": 1, "moved_for": "…the proxies' id…",
+    "completion": "2040-05-02T20:34:20Z", "backups_due": "2040-05-02T23:21:00Z",
+    "steps": [{"from": "2040-05-02T20:00:00Z", "until": "2040-05-02T20:10:00Z", …},
+              {"from": "2040-05-02T20:11:00Z", "until": "2040-05-02T20:34:20Z", …}]
+
+**Whoever sends flexible footage has to keep reading its plan,** until its completion. Nobody is sent
+a message when it's moved, and that can happen while it's being sent, from the next second on. Sending
+at the old speeds would take the link from the footage that it gave way to.
+
+A request that already fits moves nothing. Any other that would get `too_late` tries to make room.
+Below, "now" is rounded up to a whole second.
+
+1. A booking is movable if it's open, flexible and not flagged, completes after now, and has a later
+   deadline than the request.
+2. The request is planned as if the movable bookings had no speed reserved from now on. Their disk
+   space counts as it stands.
+3. They then take turns, in order of deadline and then of booking. One keeps its plan if that still
+   fits beside the request, the bookings that aren't movable and those that have had their turn.
+   Otherwise what's left of its footage is planned around them, to finish as early as it can.
+
+A moved booking keeps its id, its route, its steps before now and the time allowed for its backups,
+and never starts sooner than it did. Its status and flag, and when it can be canceled, confirmed or
+missed, follow its new plan. Canceling the request moves nothing back.
+
+If the request and the moved bookings all meet their deadlines and have disk space, and at most 20 are
+moved, it's all saved together. Otherwise nothing changes, and the answer is `too_late`. Its
+`earliest_completion` is the one from step 2 if asking for that as the deadline would be booked, and
+otherwise the earliest that moves nothing.
+
 ## If you held off, or ran late
 
 Keep the camera cards, and **never confirm a copy that doesn't exist.** Two confirmations show the
@@ -66,7 +109,7 @@ Members are `crew`, `engineer` or `admin`, and each role includes those before i
 
 | Route | Who | What it does |
 |-|-|-|
-| `POST /transfers` | crew | Books a transfer |
+| `POST /transfers` | crew | Books a transfer, which may be `flexible`. `moved` has the bookings that gave way |
 | `GET /transfers/:id` | crew | Shows the plan. If it's `flagged`, `blocked_by` has the overdue bookings |
 | `GET /transfers` | crew | Lists them. `show` is `open` (the default), `overdue`, `flagged` or `history`. `limit` is up to 200, and `from` is the last page's `next` |
 | `PUT /transfers/:id/copies/first`, `…/second` | crew | Confirms a backup copy |
@@ -92,17 +135,23 @@ until a copy is confirmed, and a link that was cut since can be overbooked with 
 The proofs take the word of Stet's store for what its tables and indexes do.
 
 **Proved of every change,** whichever route makes it:
-- A new booking's speeds multiplied by their durations cover its size. Every step lies between its
-  ready time and its deadline, and none is in the past.
+- A new or moved booking's speeds multiplied by their durations cover its size, and every step lies
+  between its ready time and its deadline. None of a new booking's is in the past.
 - Its route is made of stored links that lead from its source to its destination. That rests on a
   check of the search's answer on every call, as the search itself isn't proved.
 - It holds its whole size on that disk, from its first step until there's been time for two copies.
-  Its backups are due just then, and no later.
+  Its backups are due just then, and no later. A move leaves the length of that time as it was.
 - A new lab has nothing overbooked, and no change that's saved overbooks a disk at any second, or a
   link from now on. That counts each open booking as it was booked, since an overdue backup can
-  still leave a disk short. It doesn't cover a clock that's set back to before a link was cut.
-- No booking is removed or moved, and a closed one never changes. It belongs to whoever made it.
-  Only they or an engineer can cancel it, and only before its planned completion.
+  still leave a disk short. It doesn't cover a clock that's set back to before a link was cut. For
+  the links of moved bookings, it rests on a check of the new plans on every call.
+- No booking is removed, and a closed one never changes. It belongs to whoever made it. Only they or
+  an engineer can cancel it, and only before its planned completion.
+- A booking is moved only if it was booked as flexible, is open, has no flag and no confirmed copy, and
+  completes after now. The same change has to add a booking with an earlier deadline, which
+  `moved_for` names. Each move is counted, and a change moves 20 bookings at most.
+- A move keeps the booking's route, what it asked for, and its speed in every second that has begun. It
+  never starts sooner than it did.
 - A copy can't be confirmed before that completion, or once the booking is canceled. A change
   confirms one copy at most. A confirmation says who made it and when, and stays.
 - From its planned completion on, a booking keeps its disk space until both copies are confirmed or
@@ -113,6 +162,8 @@ The proofs take the word of Stet's store for what its tables and indexes do.
 **Proved of the functions that the routes call,** for any stored rows:
 - A plan is for the size, sites and times in the request. It fits on the disk even if no overdue
   backup is ever confirmed.
+- Booking a transfer flags nobody, whether or not it makes room, and a refused one changes nothing.
+  The ids that it returns for `moved` are just those of the bookings that it moved.
 - The planner and the flags count every open booking once, and an overdue backup's space as held for
   all time to come. A booking is open until it's canceled or missed, or both copies are confirmed.
 - A copy can be confirmed from the planned completion on, unless the booking is canceled or missed. An
@@ -125,7 +176,7 @@ The proofs take the word of Stet's store for what its tables and indexes do.
   completion. As no change overbooks a disk, there's at least one. Without a flag, it names none.
 - The bookings that have room as they start all fit on the disk together.
 
-**Checked on every change:** that a new booking fits beside the overdue backups, that no link is moved
+**Checked on every change:** that a new or moved booking fits beside the overdue backups, that no link is moved
 from under its bookings, that only an engineer changes the network, that an invitation stays with its
 maker and within their role, and the quotas. A cut to a link or a disk is refused by such a check
 too, which is proved to let no overbooking through. The server library lets a request about a
@@ -137,12 +188,15 @@ network:
   with trying every route and start. The search leaves no route out until it has tried about 24,000,
   or fewer on busy links. It then goes on from 16 to each site, and in the end from one, so it may
   miss the best.
-- That planning takes under about a second at the quotas.
+- That room is made whenever the three steps allow it, that they move no other booking, and that
+  they give the order, the new plans and the `earliest_completion` that they should.
+- That planning takes under about a second at the quotas, even if it makes room.
 - That a fair change to a link or a disk is accepted.
 - That each route hands those functions the right request, booking, reason and time.
 - The rest of each reply, including which refusal it gives, and which bookings are on which page of a
   list.
-- That data from before bookings could be missed still opens, and shows them as it did.
+- That data from before bookings could be missed or flexible still opens, and shows them as it did,
+  with the new fields.
 - That a code stops working when its maker is removed or demoted.
-- Signing in, simultaneous requests, and keeping bookings, confirmations and missed marks through
-  crashes and retries.
+- Signing in, simultaneous requests, and keeping bookings, moves, confirmations and missed marks
+  through crashes and retries.
