@@ -1,8 +1,9 @@
 # Notes
 
 ## Open questions
-- If a moved booking hasn't started, and its disk has no room at its earliest speeds, may it wait for
-  room? Today it does, as a new booking would, and the request is refused only if that's too late.
+- May backups be postponed into disk space that another booking has reserved? The ticket lists no
+  refusal for that, but it would break rule 4. Today it gets 409 `no_room`, after the ticket's three
+  refusals, so such backups still go overdue and flag the bookings that need their space.
 
 ## What must always hold
 1. My reserved speeds, multiplied by their durations, cover all of my footage.
@@ -20,12 +21,19 @@
 9. A booking with a confirmed copy is never missed, and a missed one never has a confirmed copy.
 10. Who marked a booking missed, when and why, is kept and never changes.
 11. Making room overbooks no link or disk and flags nobody, and a refused request moves nothing.
+12. Only an engineer or an admin postpones my backups, and only to a later time. That isn't a move, and
+    changes nothing else in my plan.
+13. However often my backups are postponed, I can still see when they were first due.
 
 ## Other rules
 - Each destination has its own staging disk. Sites along the way store nothing.
 - The deadline and the "earliest completion" are about when the last byte arrives, not the backups.
-- Backups are due once there's been time to make two copies, one after the other, at the disk's
-  backup speed. That speed is an estimate, and isn't shared out between bookings.
+- Until they're postponed, backups are due once there's been time to make two copies, one after the
+  other, at the disk's backup speed. That speed is an estimate, and isn't shared out between bookings.
+- A postponement needs room at every second from the old due time to the new one, even those that have
+  passed. Each other open booking counts from its start until its own `backups_due`, even if it's
+  overdue. So a postponement can add to a shortage that an overdue backup causes, and flag a booking.
+- A new due time that rounds up past the year 9999 gets 400. One before 1970 is just `not_later`.
 - The machine's clock is trusted. README.md says what can go wrong if it's set back.
 - Plans are in whole seconds. The ready time is rounded up, and is now if it has passed. The deadline
   is rounded down. A plan's last second may have more room than the footage needs.
@@ -34,8 +42,9 @@
 - To say which booking gives way, deadlines are compared as they were sent, and aren't rounded.
 - Room on a disk is checked one move at a time, beside the new holds of the bookings that have been
   moved and the old holds of the rest. Giving way never frees disk space for the request itself.
-- A booking with a confirmed copy is never moved, even if the clock has been set back. Nor is any
-  room made while such a clock leaves a link overbooked.
+- A moved booking that hasn't started may wait for disk room, as a new booking would.
+- A booking with a confirmed copy or postponed backups is never moved, even if the clock has been set
+  back. Nor is any room made while such a clock leaves a link overbooked.
 - A request whose moves would pass a quota gets the quota's refusal, and not `too_late`. If its own plan
   or the moved ones alone pass it, that's the answer even if a later move would have failed.
 - A moved plan's steps are joined where they meet at the same speed, even in its past. A plan that has
