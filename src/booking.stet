@@ -13,9 +13,9 @@ pub data Transfer {
   flexible: Bool = false,  // Its owner agrees that it may be moved.
 }
 
-// What a member asked for and was given, which only changes if it gives way to another. `route` has
-// the names of links, and `hold` is the space on the destination's disk, which ends when the
-// backups are due.
+// What a member asked for and was given, which only changes if it gives way to another or its
+// backups are postponed. `route` has the names of links, and `hold` is the space on the
+// destination's disk, which ends when the backups are due.
 pub data Reservation {
   owner: Text,
   transfer: Transfer,
@@ -37,6 +37,9 @@ pub type Reason = Text
 // Which engineer said that the footage never arrived and that none is on the disk, when and why.
 pub data Miss { member: Text, at: Moment, reason: Reason }
 
+// Which engineer last postponed the backups and when, and when they were due before the first time.
+pub data Postponement { member: Text, at: Moment, first_due: Second }
+
 pub data Booking {
   reserved: Reservation,
   first_copy: Act? = none,
@@ -45,6 +48,7 @@ pub data Booking {
   missed: Miss? = none,
   times_moved: Size = 0,
   moved_for: Text? = none,  // the id of the booking that last moved it
+  postponed: Postponement? = none,
 }
 
 pub type BackupCopy = first | second
@@ -60,12 +64,13 @@ pub fn Booking.is_open(self) -> Bool {
 pub fn Booking.has_arrived(self, now: Moment) -> Bool { now.seconds() >= @reserved.completion() }
 
 // Whether it may be moved for a request with this deadline, from this second on, unless it's
-// flagged. A confirmed copy shows that the footage has arrived, even if the clock has been set back
-// since.
+// flagged. A confirmed copy or a postponement shows that its completion has passed, even if the
+// clock has been set back since.
 pub fn Booking.can_give_way(self, deadline: Moment, from: Int) -> Bool {
   @is_open()
     and @first_copy is none
     and @second_copy is none
+    and @postponed is none
     and @reserved.transfer.flexible
     and @reserved.completion() > from
     and @reserved.transfer.deadline > deadline

@@ -87,6 +87,7 @@ pub spec fn gave_way(was: Booking, moved: Booking, urgent: Str, now: Moment) -> 
     and moved.moved_for == urgent
     and (moved.first_copy, moved.second_copy) == (was.first_copy, was.second_copy)
     and (moved.canceled, moved.missed) == (was.canceled, was.missed)
+    and moved.postponed == was.postponed
 }
 
 // Nothing more or less is booked on a link that has been removed.

@@ -59,6 +59,7 @@ pub fn may_be_moved(booking: Booking, now: Moment) -> Bool {
     and booking.missed is none
     and booking.first_copy is none
     and booking.second_copy is none
+    and booking.postponed is none
     and Moment.from_seconds(booking.reserved.completion()) >= now + 1s
 }
 
@@ -103,4 +104,10 @@ pub spec fn is_good_move(was: Reservation, moved: Reservation, now: Moment) -> B
     and is_in_time(moved)
     and is_fair_move(was, moved, now)
     and has_same_past(was.steps, moved.steps, now)
+}
+
+// The backups are due later than they were, and that's the only difference.
+pub fn is_only_due_later(was: Reservation, postponed: Reservation) -> Bool {
+  due = postponed.hold.until
+  due > was.hold.until and postponed == Reservation { ..was, hold: Span { ..was.hold, until: due } }
 }

@@ -132,7 +132,16 @@ pub fn guard_plans(before: State, after: State, edit tx: Tx) {
 
 // Whether the rule is true of each reservation that this change makes or moves.
 fn all_plans(before: State, after: State, rule: fn(Reservation) -> Bool) -> Bool {
-  after.bookings.all_new_values(before.bookings, booking => booking.reserved, rule)
+  after.bookings.all_changes(before.bookings, (_, old_row, new_row) => {
+    now = new_row else return true
+    (old_row is some(was) and keeps_plan(was, now)) or rule(now.reserved)
+  })
+}
+
+// A postponement makes no new plan. Its links may well have been removed since the footage arrived.
+fn keeps_plan(was: Booking, now: Booking) -> Bool {
+  now.reserved == was.reserved
+    or (now.postponed is not none and promises.is_only_due_later(was.reserved, now.reserved))
 }
 
 pub fn guard_new_bookings(before: State, after: State, edit tx: Tx) {
@@ -152,6 +161,10 @@ pub fn guard_new_bookings(before: State, after: State, edit tx: Tx) {
     all_new(before, after, booking => booking.times_moved == 0 and booking.moved_for is none)
   kept_unmoved = tx.keeps_rule("a new booking has never been moved", is_unmoved)
   proved require kept_unmoved
+
+  is_unpostponed = all_new(before, after, booking => booking.postponed is none)
+  kept_unpostponed = tx.keeps_rule("a new booking has never been postponed", is_unpostponed)
+  proved require kept_unpostponed
 }
 
 // Whether the rule is true of each booking that this change adds.
@@ -202,15 +215,61 @@ pub fn guard_moves(before: State, after: State, edit tx: Tx) {
   proved require kept_few
 }
 
-// Whether the rule is true of each booking whose reservation or record of moves this change edits.
+// Whether the rule is true of each booking whose plan or record of moves this change edits.
 fn all_moves(before: State, after: State, rule: fn(Booking, Booking) -> Bool) -> Bool {
   after.bookings.all_changes(before.bookings, (_, old_row, new_row) => {
     was = old_row else return true
     now = new_row else return true
-    is_unmoved = now.reserved == was.reserved
-      and now.times_moved == was.times_moved
-      and now.moved_for == was.moved_for
+    is_unmoved =
+      keeps_plan(was, now) and now.times_moved == was.times_moved and now.moved_for == was.moved_for
     is_unmoved or rule(was, now)
+  })
+}
+
+pub fn guard_postponements(before: State, after: State, edit tx: Tx) {
+  may_postpone = all_postponements(before, after, (was, _) => {
+    access.is_engineer(tx.role) and is_complete(was, tx.now)
+  })
+
+  kept_may_postpone = tx.keeps_rule(
+    "only an engineer postpones backups, once the footage should have arrived",
+    may_postpone,
+  )
+  proved require kept_may_postpone
+
+  are_later = all_postponements(before, after, (was, now) => {
+    promises.is_only_due_later(was.reserved, now.reserved)
+      and Moment.from_seconds(now.reserved.hold.until) > tx.now
+      and now == Booking { ..was, reserved: now.reserved, postponed: now.postponed }
+  })
+
+  kept_later = tx.keeps_rule("a postponement only makes the backups due later", are_later)
+  proved require kept_later
+
+  keep_first_due = all_postponements(before, after, (was, now) => {
+    now.postponed?.first_due == (was.postponed?.first_due else was.reserved.hold.until)
+  })
+
+  kept_first_due = tx.keeps_rule("postponed backups say when they were first due", keep_first_due)
+  proved require kept_first_due
+
+  are_signed = all_postponements(before, after, (_, now) => {
+    now.postponed is some(postponed) and postponed.member == tx.user_id and postponed.at == tx.now
+  })
+
+  kept_signed = tx.keeps_rule("a postponement says who made it, and when", are_signed)
+  proved require kept_signed
+}
+
+// Whether the rule is true of each booking that this change postpones. Once a booking has a record
+// of a postponement, any edit of that record or of its reservation counts as another.
+fn all_postponements(before: State, after: State, rule: fn(Booking, Booking) -> Bool) -> Bool {
+  after.bookings.all_changes(before.bookings, (_, old_row, new_row) => {
+    was = old_row else return true
+    now = new_row else return true
+    is_postponed =
+      now.postponed != was.postponed or (was.postponed is not none and now.reserved != was.reserved)
+    not is_postponed or rule(was, now)
   })
 }
 

@@ -1,7 +1,7 @@
 // These tests break each rule on purpose. The routes never do, so nothing else would notice if a
 // rule were weakened or removed.
 import ./access { Role }
-import ./booking { BackupCopy, Miss, Transfer }
+import ./booking { BackupCopy, Miss, Postponement, Transfer }
 import ./state { Invitee, StagingDisk }
 import ./timeline { Span }
 
@@ -407,6 +407,95 @@ test "a missed booking says who marked it, and when" {
   miss = each(miss_at(20), Miss { ..miss_at(21), member: "ann" })
   expect broken_by(:engineer, now: 21, state => set_missed(edit state, miss))
     == "a missed booking says who marked it, and when"
+}
+
+// Ann's booking is complete at 20, and its backups are first due at 26.
+fn postpone_first(edit state: State, now: Int, due: Int) {
+  edit_first(edit state, it => {
+    it.reserved.hold.until = due
+    it.postponed = Postponement { member: "bo", at: Moment.from_seconds(now), first_due: 26 }
+  })
+}
+
+fn postponed_lab() -> State {
+  var state = flexible_lab()
+  postpone_first(edit state, now: 20, due: 30)
+  state
+}
+
+// Returns the rule that's broken when Ann's backups are postponed to 40, after this slip.
+fn broken_by_postponing(
+  before: State = lab(),
+  role: Role = :engineer,
+  now: Int = 20,
+  slip: fn(edit Booking),
+) -> Text? {
+  broken_from(before, role, now, state => {
+    postpone_first(edit state, now, due: 40)
+    edit_first(edit state, slip)
+  })
+}
+
+test "only an engineer postpones backups, once the footage should have arrived" {
+  rule = "only an engineer postpones backups, once the footage should have arrived"
+  for before in [lab(), postponed_lab()] {
+    expect broken_by_postponing(before, _ => {}) is none
+    expect broken_by_postponing(before, role: :crew, _ => {}) == rule
+    expect broken_by_postponing(before, now: 19, _ => {}) == rule
+  }
+}
+
+test "a postponement only makes the backups due later" {
+  rule = "a postponement only makes the backups due later"
+  expect broken_by_postponing(now: 39, _ => {}) is none
+  expect broken_by_postponing(now: 40, _ => {}) == rule
+  expect broken_by_postponing(it => it.reserved.hold.until = 26) == rule
+  expect broken_by_postponing(it => it.first_copy = by_bo_at(20)) == rule
+}
+
+test "any other edit of a reservation is a move, whether or not it's called a postponement" {
+  for before in [lab(), postponed_lab()] {
+    expect broken_by_postponing(before, it => it.postponed = none) == only_movable
+    expect broken_by_postponing(before, it => it.reserved.steps[0].amount = 7) == only_movable
+    expect broken_by_postponing(before, it => it.times_moved = 1) == only_movable
+    for hold in [span_of(10, 25, 60), span_of(11, 40, 60), span_of(10, 40, 59)] {
+      expect broken_by_postponing(before, it => it.reserved.hold = hold) == only_movable
+    }
+  }
+}
+
+test "a postponed booking isn't moved, even if the clock goes back" {
+  expect broken_by_move(postponed_lab(), _ => {}) == only_movable
+}
+
+test "postponed backups say when they were first due" {
+  slip = Postponement { member: "bo", at: Moment.from_seconds(20), first_due: each(30, 40) }
+  for before in [lab(), postponed_lab()] {
+    expect broken_by_postponing(before, it => it.postponed = slip)
+      == "postponed backups say when they were first due"
+  }
+
+  erased = broken_from(postponed_lab(), :admin, 20, state => {
+    edit_first(edit state, it => it.postponed = none)
+  })
+
+  expect erased == "a postponement only makes the backups due later"
+}
+
+test "a postponement says who made it, and when" {
+  (member, second) = each(("ann", 21), ("bo", 20))
+  slip = Postponement { member, at: Moment.from_seconds(second), first_due: 26 }
+  for before in [lab(), postponed_lab()] {
+    expect broken_by_postponing(before, now: 21, it => it.postponed = slip)
+      == "a postponement says who made it, and when"
+  }
+}
+
+test "a new booking has never been postponed" {
+  postponed = Postponement { member: "bo", at: Moment.epoch(), first_due: 51 }
+  booking = Booking { ..booking_of(40, 50, 2), postponed }
+  expect broken_by(:admin, state => state.bookings.put("new", booking))
+    == "a new booking has never been postponed"
 }
 
 // Returns whether a lab may take another booking when it has these, besides the one in `lab()`.

@@ -55,6 +55,7 @@ pub State is saved_state.Stored {
     rules.guard_plans(before, after, edit tx)
     rules.guard_new_bookings(before, after, edit tx)
     rules.guard_moves(before, after, edit tx)
+    rules.guard_postponements(before, after, edit tx)
     rules.guard_room(before, after, edit tx)
     rules.guard_confirmations(before, after, edit tx)
     rules.guard_misses(before, after, edit tx)
