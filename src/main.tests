@@ -22,10 +22,11 @@ fn set_up_lab(name: Str) -> Customer {
   _ = ada.put("/members/{member_id("{name}2")}/role", `{"role":"engineer"}`)
   _ = ask_for(crew, 600, "set", name, at(0), at(9000))
 
-  // These start at once, so that there's a missed booking and another that could be.
+  // These start at once, so that there's a missed booking and a postponed one that could be.
   ids = List.filled_by(2, _ => ask_for(crew, 10, "set", name, at(-9000), at(9000)).text_at("id"))
   wait(4s)
   _ = ada.post("/transfers/{ids[0]}/missed", `{"reason":"the shoot ran late"}`)
+  _ = ada.post("/transfers/{ids[1]}/postpone", json.object().put("backups_due", at(0)).finish())
   Customer {
     people: [ada, crew],
     refused: [
@@ -33,6 +34,7 @@ fn set_up_lab(name: Str) -> Customer {
       (crew, "PUT DELETE /disks/*"),
       (crew, "POST PUT DELETE /members/*"),
       (crew, "POST /transfers/:id/missed"),
+      (crew, "POST /transfers/:id/postpone"),
     ],
   }
 }

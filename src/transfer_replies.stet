@@ -9,6 +9,7 @@ import ./state { State }
 import ./units { Second }
 
 data StepReply { from: Timestamp, until: Timestamp, bytes_per_second: Int }
+data PostponementReply { member: Text, at: Moment, first_due: Timestamp }
 
 // What a list shows of each booking.
 pub data Summary is Json {
@@ -31,6 +32,7 @@ pub data Summary is Json {
   second_copy: Act?,
   canceled: Act?,
   missed: Miss?,
+  postponed: PostponementReply?,
 }
 
 pub data Details is Json {
@@ -52,6 +54,12 @@ pub fn summary(
   claim result.id == id
   claim result.missed == booking.missed
   claim if booking.canceled is none { (result.status is :missed) == (booking.missed is not none) }
+  claim result.postponed?.member == booking.postponed?.member
+  claim result.postponed?.at == booking.postponed?.at
+  claim if booking.postponed is some(kept) {
+    result.postponed is some(shown)
+      and shown.first_due.moment() == Moment.from_seconds(kept.first_due)
+  }
 
   // A crew wipes the camera cards when they see this.
   claim if result.status is :backed_up {
@@ -81,6 +89,11 @@ pub fn summary(
     second_copy: booking.second_copy,
     canceled: booking.canceled,
     missed: booking.missed,
+    postponed: booking.postponed.map(latest => PostponementReply {
+      member: latest.member,
+      at: latest.at,
+      first_due: timestamp(latest.first_due),
+    }),
   }
 }
 

@@ -8,6 +8,7 @@ import server/verbs { Verbs }
 import ./access
 import ./booking { Act, BackupCopy, Booking, Miss, MissRefusal, Reason, Transfer }
 import ./making_room
+import ./postponing { DueTime }
 import ./reserving { Refusal }
 import ./state { database }
 import ./transfer_replies { Details, details }
@@ -19,6 +20,7 @@ pub fn add_routes(edit router: http.Router<Text>) {
   router.write("PUT /transfers/:id/copies/:which", confirm_copy)
   router.write("POST /transfers/:id/cancel", cancel)
   router.write("POST /transfers/:id/missed", mark_missed)
+  router.write("POST /transfers/:id/postpone", postpone)
 }
 
 data TransferForm is Json {
@@ -136,5 +138,46 @@ fn conflict_for(refusal: MissRefusal) -> error.Error {
     :canceled => error.conflict("the booking is canceled", code: "canceled")
     :arrived => error.conflict("a copy is confirmed, so the footage has arrived", code: "arrived")
     :too_early => error.conflict("it isn't due yet, so cancel it instead", code: "too_early")
+  }
+}
+
+data PostponeForm is Json { backups_due: Timestamp }
+
+// Returns none if the time rounds up to a year that a reply couldn't show.
+fn PostponeForm.due(self) -> DueTime? {
+  claim if result is some(due) {
+    0 <= due * 1_000_000_000 - nanos(@backups_due) < 1_000_000_000
+  }
+
+  (seconds, fraction) = @backups_due.to_parts()
+  DueTime.of(if fraction == 0 { seconds } else { seconds + 1 })
+}
+
+fn postpone(engineer: Staff<Text>, request: Request, id: Str, form: PostponeForm) -> Response {
+  due = error.check_field("backups_due", form.due(), "must not round up past the year 9999")
+  database.write(request, engineer, (state, tx) => {
+    was = error.found(state.bookings.get(id))
+    act = Act { member: tx.user_id, at: tx.now }
+    booking = postponing.postpone(state, was, due, act) catch refusal {
+      fail postponement_conflict(refusal)
+    }
+
+    state.bookings.put(id, booking)
+    http.json_of(200, details(state, id, booking, tx.now))
+  })
+}
+
+fn postponement_conflict(refusal: postponing.Refusal) -> error.Error {
+  match refusal {
+    :closed => error.conflict("the booking is canceled, missed or backed up", code: "closed")
+    :too_early => error.conflict("its planned completion is still to come", code: "too_early")
+    :not_later => error.conflict(
+      "the time has to be after both now and the present due time",
+      code: "not_later",
+    )
+    :no_room => error.conflict(
+      "other bookings have reserved the disk space that it would need",
+      code: "no_room",
+    )
   }
 }

@@ -1,0 +1,238 @@
+// Tests of giving slow backups a new due time.
+import json
+import server/scenarios { Reply, TestClient, power_loss, start }
+import ./scene {
+  add_member, ask_for, at, member_id, moment_at, open_lab, put_disk, request_transfer, set_clock,
+  signed_in, with_server,
+}
+
+// The disk holds 400 bytes. `a` is the id of the crew's booking of 300, which runs from 0 to 30.
+// Its backups are due at 60.
+data Lab { admin: TestClient, engineer: TestClient, crew: TestClient, a: Text }
+
+fn with_lab(flexible: Bool = false, scene: fn(Lab)) {
+  with_server(() => {
+    (admin, crew, _) = (open_lab(), add_member("bo"), add_member("eve"))
+    expect put_disk(admin, "lab", 400, 20).status() == 200
+    expect admin.put("/members/{member_id("eve")}/role", `{"role":"engineer"}`).status() == 204
+    a = ask_for(crew, 300, "set", "lab", at(0), at(100), flexible).text_at("id")
+    scene(Lab { admin, engineer: signed_in("eve"), crew, a })
+  })
+}
+
+fn postpone(client: TestClient, id: Str, due: Str) -> Reply {
+  client.post("/transfers/{id}/postpone", json.object().put("backups_due", due).finish())
+}
+
+fn Lab.postpone_a(self, due: Int) -> Reply { postpone(@engineer, @a, at(due)) }
+
+fn Lab.show(self, id: Str) -> Reply { @crew.get("/transfers/{id}") }
+
+fn Lab.history(self) -> Reply { @crew.get("/transfers?show=history") }
+
+fn Lab.confirm_a(self, which: Str) -> Reply { @crew.put("/transfers/{@a}/copies/{which}", "") }
+
+fn Lab.listed(self, show: Str) -> List<Text> {
+  reply = @crew.get("/transfers?show={show}")
+  List.filled_by(reply.int_at("transfers.size"), i => reply.text_at("transfers.{i}.id"))
+}
+
+// Books a transfer that starts as soon as it's ready, and returns its id.
+fn Lab.book(self, size: Int, ready: Int) -> Text {
+  reply = request_transfer(@crew, size, ready, deadline: 400)
+  expect reply.text_at("start") == at(ready)
+  reply.text_at("id")
+}
+
+fn conflict(reply: Reply) -> Text {
+  expect reply.status() == 409
+  reply.text_at("error")
+}
+
+fn second_in(reply: Reply, path: Str) -> Int {
+  (json.decode<Moment>(reply.json_at(path)) - moment_at(0)).seconds()
+}
+
+// As in "0-30, due 60".
+fn times(reply: Reply) -> Text {
+  (from, until) = (second_in(reply, "start"), second_in(reply, "completion"))
+  "{from}-{until}, due {second_in(reply, "backups_due")}"
+}
+
+fn expect_a_postponed(reply: Reply, by: Str, second: Int, due: Int) {
+  expect reply.status() == 200 and reply.text_at("status") == "backing_up"
+  expect times(reply) == "0-30, due {due}" and reply.int_at("times_moved") == 0
+  expect reply.text_at("postponed.member") == member_id(by)
+  expect second_in(reply, "postponed.at") == second
+  expect reply.text_at("postponed.first_due") == at(60)
+}
+
+fn check_postponing_a_twice(lab: Lab, admin_name: Str) {
+  set_clock(40)
+  before = lab.show(lab.a)
+  expect not before.contains("postponed") and not lab.history().contains("postponed")
+  first = lab.postpone_a(90)
+  expect_a_postponed(first, by: "eve", second: 40, due: 90)
+  expect first.json_at("steps") == before.json_at("steps")
+  expect lab.crew.get("/transfers").json_at("transfers.0.postponed") == first.json_at("postponed")
+
+  power_loss()
+  start([])
+  set_clock(89)
+  expect lab.show(lab.a).body == first.body
+  set_clock(90)
+  expect lab.show(lab.a).text_at("status") == "overdue"
+
+  set_clock(95)
+  again = postpone(lab.admin, lab.a, "{moment_at(119) + 200ms}")
+  expect_a_postponed(again, by: admin_name, second: 95, due: 120)
+}
+
+test "backups can be postponed again and again, and still say when they were first due"
+    with scenarios {
+  with_lab(lab => check_postponing_a_twice(lab, "ada"))
+}
+
+test "postponing an overdue backup clears the flags that it caused, until the new time"
+    with scenarios {
+  with_lab(lab => {
+    b = lab.book(300, ready: 200)
+    for (second, due) in [(70, 150), (150, 160)] {
+      set_clock(second)
+      expect lab.listed("overdue") == [lab.a] and lab.listed("flagged") == [b]
+      expect lab.show(b).json_at("blocked_by") == json.encode([lab.a])
+
+      expect lab.postpone_a(due).status() == 200
+      freed = lab.show(b)
+      expect freed.json_at("flagged") == "false" and freed.json_at("blocked_by") == "[]"
+      expect not freed.contains("postponed")
+      expect lab.listed("overdue").is_empty() and lab.listed("flagged").is_empty()
+    }
+  })
+}
+
+test "a new request waits for the new due time" with scenarios {
+  with_lab(lab => {
+    set_clock(70)
+    expect conflict(request_transfer(lab.crew, 200, ready: 80, deadline: 300)) == "no_room"
+    expect lab.postpone_a(100).status() == 200
+    late = request_transfer(lab.crew, 200, ready: 80, deadline: 110)
+    expect conflict(late) == "too_late" and late.text_at("earliest_completion") == at(120)
+    expect times(request_transfer(lab.crew, 200, ready: 80, deadline: 300)) == "100-120, due 140"
+  })
+}
+
+test "both copies, or a missed mark, free a postponed booking's space at once" with scenarios {
+  with_lab(lab => {
+    status = each("backed_up", "missed")
+    set_clock(40)
+    if status == "backed_up" {
+      confirmation = lab.confirm_a("first").json_at("first_copy")
+      expect lab.postpone_a(90).json_at("first_copy") == confirmation
+      set_clock(50)
+      expect lab.confirm_a("second").status() == 200
+    } else {
+      expect lab.postpone_a(90).status() == 200
+      set_clock(50)
+      expect lab.engineer.post("/transfers/{lab.a}/missed", `{"reason":"late"}`).status() == 200
+    }
+
+    closed = lab.show(lab.a)
+    expect closed.text_at("status") == status and closed.text_at("postponed.first_due") == at(60)
+    expect times(request_transfer(lab.crew, 200, ready: 55, deadline: 300)) == "55-75, due 95"
+    for due in [120, 45] { expect conflict(lab.postpone_a(due)) == "closed" }
+    expect lab.show(lab.a).body == closed.body
+  })
+}
+
+test "backups can be postponed from the planned completion on" with scenarios {
+  with_lab(lab => {
+    set_clock(29)
+    for due in [90, 20] { expect conflict(lab.postpone_a(due)) == "too_early" }
+    set_clock(30)
+    expect lab.postpone_a(90).status() == 200
+  })
+}
+
+test "the rounded time has to be after both now and the present due time" with scenarios {
+  with_lab(lab => {
+    for (second, due) in [(40, 59s), (40, 59.5s), (40, 60s), (70, 65s), (70, 70s)] {
+      set_clock(second)
+      expect conflict(postpone(lab.engineer, lab.a, "{moment_at(0) + due}")) == "not_later"
+    }
+
+    expect conflict(postpone(lab.engineer, lab.a, "0000-01-01T00:00:00.5Z")) == "not_later"
+    unchanged = lab.show(lab.a)
+    expect times(unchanged) == "0-30, due 60" and not unchanged.contains("postponed")
+    expect times(postpone(lab.engineer, lab.a, "2027-03-01T10:01:10.000000001Z")) == "0-30, due 71"
+  })
+}
+
+test "a canceled booking is closed, even before its completion" with scenarios {
+  with_lab(lab => {
+    set_clock(10)
+    expect lab.crew.post("/transfers/{lab.a}/cancel", "").status() == 200
+    set_clock(20)
+    expect conflict(lab.postpone_a(90)) == "closed"
+  })
+}
+
+test "postponing takes an engineer, a time up to the end of 9999 and a known id" with scenarios {
+  with_lab(lab => {
+    set_clock(40)
+    for id in [lab.a, "unknown"] {
+      for due in [at(90), "soon"] { expect postpone(lab.crew, id, due).status() == 403 }
+      for body in ["", `{}`, `{"backups_due":null}`, `{"backups_due":90}`] {
+        expect lab.engineer.post("/transfers/{id}/postpone", body).status() == 400
+      }
+
+      for bad in ["soon", "9999-12-31T23:59:59.1Z", "9999-12-31T23:59:59-01:00"] {
+        expect postpone(lab.engineer, id, bad).status() == 400
+      }
+    }
+
+    expect postpone(lab.engineer, "unknown", at(90)).status() == 404
+    expect not lab.show(lab.a).contains("postponed")
+    last = "9999-12-31T23:59:59Z"
+    expect postpone(lab.engineer, lab.a, last).text_at("backups_due") == last
+  })
+}
+
+test "a repeat gets the same reply with its key, and isn't later without one" with scenarios {
+  with_lab(lab => {
+    set_clock(40)
+    keyed = lab.engineer.with_header("idempotency-key", "slow-drives")
+    first = postpone(keyed, lab.a, at(90))
+    set_clock(41)
+    again = postpone(keyed, lab.a, at(90))
+    expect first.status() == 200 and again.status() == 200 and again.body == first.body
+    expect conflict(lab.postpone_a(90)) == "not_later"
+  })
+}
+
+test "a moved booking is postponed by its new plan, and that isn't another move" with scenarios {
+  with_lab(flexible: true, lab => {
+    u = request_transfer(lab.crew, 100, ready: 10, deadline: 25).text_at("id")
+    expect times(lab.show(lab.a)) == "0-40, due 70"
+    set_clock(35)
+    expect conflict(lab.postpone_a(90)) == "too_early"
+    set_clock(45)
+    reply = lab.postpone_a(90)
+    expect times(reply) == "0-40, due 90" and reply.text_at("postponed.first_due") == at(70)
+    expect reply.int_at("times_moved") == 1 and reply.text_at("moved_for") == u
+  })
+}
+
+test "backups can't be postponed into space that another booking has reserved" with scenarios {
+  with_lab(lab => {
+    (_, b) = (lab.book(100, ready: 100), lab.book(101, ready: 200))
+    set_clock(each(40, 70))
+    before = lab.history().body
+    for due in [201, 9000] { expect conflict(lab.postpone_a(due)) == "no_room" }
+    expect lab.history().body == before
+
+    expect lab.postpone_a(200).status() == 200
+    expect lab.engineer.post("/transfers/{b}/cancel", "").status() == 200
+    expect lab.postpone_a(9000).status() == 200
+  })
+}
