@@ -1,9 +1,11 @@
 // Tests of giving slow backups a new due time.
 import json
+import tasks
 import server/scenarios { Reply, TestClient, power_loss, start }
+import ./main
 import ./scene {
-  add_member, ask_for, at, member_id, moment_at, open_lab, put_disk, request_transfer, set_clock,
-  signed_in, with_server,
+  add_member, ask_for, at, member_id, moment_at, open_lab, put_disk, put_link, request_transfer,
+  set_clock, signed_in, with_server,
 }
 
 // The disk holds 400 bytes. `a` is the id of the crew's booking of 300, which runs from 0 to 30.
@@ -234,5 +236,111 @@ test "backups can't be postponed into space that another booking has reserved" w
     expect lab.postpone_a(200).status() == 200
     expect lab.engineer.post("/transfers/{b}/cancel", "").status() == 200
     expect lab.postpone_a(9000).status() == 200
+  })
+}
+
+test "space that another booking reserved in the past is in the way until that booking closes"
+    with scenarios {
+  with_lab(lab => {
+    b = lab.book(300, ready: 60)
+    set_clock(130)
+    expect lab.listed("overdue") == [lab.a, b]
+    expect conflict(lab.postpone_a(100)) == "not_later"
+      and conflict(lab.postpone_a(200)) == "no_room"
+    expect lab.engineer.post("/transfers/{b}/missed", `{"reason":"held off"}`).status() == 200
+    expect lab.postpone_a(200).status() == 200
+  })
+}
+
+test "another overdue backup doesn't stop a postponement, and is blamed for any shortage"
+    with scenarios {
+  with_lab(lab => {
+    (x, b) = (lab.book(100, ready: -100), lab.book(100, ready: 200))
+    set_clock(40)
+    expect lab.listed("overdue") == [x] and lab.listed("flagged").is_empty()
+    expect lab.postpone_a(300).status() == 200
+    expect lab.show(b).json_at("blocked_by") == json.encode([x])
+    expect postpone(lab.engineer, x, at(200)).status() == 200
+    expect lab.listed("flagged").is_empty()
+  })
+}
+
+test "backups can be postponed once their link is gone, and still need their disk" with scenarios {
+  with_lab(lab => {
+    _ = lab.book(100, ready: 200)
+    expect put_link(lab.admin, "radio", "truck", "lab", 10).status() == 200
+    b = ask_for(lab.crew, 100, "truck", "lab", at(0), at(100)).text_at("id")
+    set_clock(40)
+    expect lab.admin.delete("/links/radio").status() == 204
+    expect postpone(lab.engineer, b, at(90)).status() == 200
+    expect lab.engineer.post("/transfers/{b}/missed", `{"reason":"held off"}`).status() == 200
+
+    expect lab.postpone_a(300).status() == 200
+    expect put_disk(lab.admin, "lab", 399, 20).status() == 409
+  })
+}
+
+test "a postponed booking doesn't give way, even if the clock goes back" with scenarios {
+  with_lab(flexible: true, lab => {
+    set_clock(40)
+    postponed = lab.postpone_a(90)
+    set_clock(-100)
+    expect conflict(request_transfer(lab.crew, 100, ready: 10, deadline: 25)) == "too_late"
+    set_clock(40)
+    expect lab.show(lab.a).body == postponed.body
+  })
+}
+
+test "whatever fails, a postponement and a request that come at once never get the same space"
+    with scenarios {
+  with_lab(lab => {
+    set_clock(40)
+    expect lab.postpone_a(8000).status() == 200  // So it won't fall due, however long faults last.
+    replies = simulate(() => tasks.map_index(2, i => {
+      if i == 0 { lab.postpone_a(9000) } else { request_transfer(lab.crew, 200, ready: 8500) }
+    }))
+
+    seen = lab.show(lab.a)
+    (is_postponed, is_booked) =
+      (second_in(seen, "backups_due") == 9000, lab.listed("open").size == 2)
+    expect not (is_postponed and is_booked) and seen.text_at("postponed.first_due") == at(60)
+    if replies[0].end is :status(200) or replies[1].end is :status(409) { expect is_postponed }
+    if replies[0].end is :status(409) or replies[1].end is :status(201) { expect is_booked }
+  })
+}
+
+test "of two postponements that come at once, the later time stands" with scenarios {
+  with_lab(lab => {
+    set_clock(40)
+    replies = simulate(only: [], () => tasks.map_index(2, i => {
+      if i == 0 { lab.postpone_a(900) } else { postpone(lab.admin, lab.a, at(1200)) }
+    }))
+
+    expect replies[0].status() == 200 or conflict(replies[0]) == "not_later"
+    expect lab.show(lab.a).body == replies[1].body and times(replies[1]) == "0-30, due 1200"
+    expect replies[1].text_at("postponed.first_due") == at(60)
+  })
+}
+
+// The last release that had no postponements wrote this data as Bo booked A, and showed A with this
+// reply. The zeros that padded its journal are left out.
+const old_state_0: [u8] = embed "../test/before_postponed/state.0"
+const old_state_1: [u8] = embed "../test/before_postponed/state.1"
+const old_state_end: [u8] = embed "../test/before_postponed/state.end"
+const old_reply: Str = embed "../test/before_postponed/reply.txt"
+
+test "a booking from before any could be postponed is shown as it was, and can be" with scenarios {
+  // A scene can't check a password that was hashed outside it, so Eve is a new admin.
+  settings = ["ADMIN_NAME=eve", "ADMIN_PASSWORD=eve long password"]
+  files = [
+    ("data/state.0", old_state_0),
+    ("data/state.1", old_state_1),
+    ("data/state.end", old_state_end),
+  ]
+  scenarios.run(main.main, settings: settings, files: files, () => {
+    eve = signed_in("eve")
+    lab = Lab { admin: eve, engineer: eve, crew: eve, a: json.parse(old_reply).at("id").text() }
+    expect lab.show(lab.a).body == old_reply.trim()
+    check_postponing_a_twice(lab, "eve")
   })
 }
