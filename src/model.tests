@@ -13,6 +13,7 @@ data Link { from: Text, to: Text, speed: Int }
 data Disk { capacity: Int, backup_speed: Int }
 data Step { from: Int, until: Int, speed: Int }
 data Miss { second: Int, reason: Text }
+data Postponement { second: Int, first_due: Int }
 
 // Times are in seconds, as scene.tests counts them.
 data Booking {
@@ -32,6 +33,7 @@ data Booking {
   copies: Set<Text> = Set(),
   canceled_by: Text? = none,
   miss: Miss? = none,
+  postponed: Postponement? = none,
 }
 
 // The server's clock is kept halfway through the second `now`.
@@ -419,6 +421,42 @@ fn Lab.mark_missed(edit self, client: TestClient, name: Str, position: Int, reas
   }
 }
 
+// Whether the open bookings ever reserve more than the disk holds, each until its own due time.
+fn Lab.is_overbooked(self, site: Str) -> Bool {
+  open = @bookings.filter(booking => booking.is_open() and booking.destination == site)
+  any second in 0..@all_clear() {
+    open.sum(booking => if booking.start <= second < booking.due { booking.size } else { 0 })
+      > @disks[site].capacity
+  }
+}
+
+fn Lab.postponement_refusal(self, position: Int, due: Int) -> Str? {
+  booking = @bookings[position]
+  if not booking.is_open() { return "closed" }
+  if @now < booking.completion { return "too_early" }
+  if due <= max(@now, booking.due) { return "not_later" }
+
+  var lab = copy self
+  lab.bookings[position].due = due
+  if lab.is_overbooked(booking.destination) { "no_room" } else { none }
+}
+
+// Asks for a time that rounds up to `due`.
+fn Lab.postpone(edit self, client: TestClient, name: Str, position: Int, due: Int) {
+  form = json.object().put("backups_due", moment_at(due) - 800ms).finish()
+  reply = client.post("/transfers/{@bookings[position].id}/postpone", form)
+  if name != "ada" {
+    expect reply.status() == 403
+  } else if @postponement_refusal(position, due) is some(error) {
+    expect reply.status() == 409 and reply.text_at("error") == error
+  } else {
+    expect reply.status() == 200
+    edit booking = @bookings[position]
+    first_due = booking.postponed?.first_due else booking.due
+    (booking.due, booking.postponed) = (due, Postponement { second: @now, first_due })
+  }
+}
+
 // The seconds of its transfer at which a booking's disk is over capacity.
 fn Lab.short_seconds(self, booking: Booking) -> List<Int> {
   var seconds = List<Int>()
@@ -443,6 +481,7 @@ fn ids_of(bookings: [Booking]) -> List<Text> { bookings.map(booking => booking.i
 
 data SeenAct { member: Text }
 data SeenMiss { member: Text, at: Moment, reason: Text }
+data SeenPostponement { member: Text, at: Moment, first_due: Moment }
 
 data Seen is Json {
   id: Text,
@@ -462,6 +501,7 @@ data Seen is Json {
   second_copy: SeenAct?,
   canceled: SeenAct?,
   missed: SeenMiss?,
+  postponed: SeenPostponement?,
 }
 
 data SeenList is Json { transfers: List<Seen> }
@@ -477,6 +517,8 @@ fn Lab.check_summary(self, seen: Seen, booking: Booking) {
   expect seen.canceled?.member == booking.canceled_by.map(name => @member_ids[name])
   expect seen.missed.map(miss => (miss.member, second_of(miss.at), miss.reason))
     == booking.miss.map(miss => (@member_ids["ada"], miss.second, miss.reason))
+  expect seen.postponed.map(it => (it.member, second_of(it.at), second_of(it.first_due)))
+    == booking.postponed.map(it => (@member_ids["ada"], it.second, it.first_due))
   expect seen.flexible == booking.flexible
   expect seen.times_moved == booking.moved_for.size and seen.moved_for == booking.moved_for.last()
   expect seen.status == booking.status(@now)
@@ -526,6 +568,10 @@ fn random_disk(edit rng: Rng) -> Disk {
 
 fn Lab.take_random_step(edit self, edit rng: Rng, ada: TestClient, bo: TestClient) {
   (name, client) = if rng.below(2) == 0 { ("ada", ada) } else { ("bo", bo) }
+  if not @bookings.is_empty() and rng.below(2) == 0 {
+    @postpone(client, name, rng.below(@bookings.size), @now - 2 + rng.below(25))
+  }
+
   site = pick(edit rng, ["lab", "vault"])
   match rng.below(24) {
     0..=3 if not @bookings.is_empty() => {
