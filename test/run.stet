@@ -1,6 +1,6 @@
 // Runs the built server at its quotas: 200 links in a mesh, and 2,000 open bookings. The last is of
 // nearly a petabyte, and has to fit between all of the others. It's only within the quota because
-// another has been marked missed.
+// another has been marked missed, whose backups were first postponed past all of theirs.
 import exec
 import json { Json }
 import unix
@@ -35,8 +35,15 @@ fn book(api: web.Client, size: Int, destination: Str, ready: Moment) -> Plan {
   )
 }
 
+fn postpone(api: web.Client, plan: Plan) {
+  form = `{"backups_due":"9999-12-31T23:59:59Z"}`
+  began = Clock.monotonic()
+  postponed = api.post_json<Plan>("/transfers/{plan.id}/postpone", form)
+  Console.print("postponed in {Clock.monotonic() - began}")
+  if postponed != plan { panic("a postponed booking lost its plan") }
+}
+
 fn mark_missed(api: web.Client, plan: Plan) {
-  while Clock.now() < plan.steps[plan.steps.size - 1].until { _ = Timer.sleep(100ms) }
   form = json.object().put("reason", "🎬".repeat(200)).finish()
   marked = api.post_json<Plan>("/transfers/{plan.id}/missed", form)
   if marked != plan { panic("a missed booking lost its plan") }
@@ -49,6 +56,8 @@ fn main() {
 
   held_off = book(api, 1, "hub0", Clock.now())
   for i in 0..1_999 { _ = book(api, 10 * gigabyte, "hub0", year_2100 + 2s * i) }
+  while Clock.now() < held_off.steps[0].until { _ = Timer.sleep(100ms) }
+  postpone(api, held_off)
   mark_missed(api, held_off)
   size = petabyte - 1000 * gigabyte
   plan = book(api, size, "lab", year_2100)
