@@ -259,6 +259,20 @@ pub fn guard_postponements(before: State, after: State, edit tx: Tx) {
 
   kept_signed = tx.keeps_rule("a postponement says who made it, and when", are_signed)
   proved require kept_signed
+
+  // Whatever a change is called, once a booking is complete the crew can't touch its due time,
+  // nobody can bring that forward, and the first one is never lost.
+  proved require every id: Text {
+    if before.bookings.row(id) is some(was)
+        and (is_complete(was, tx.now) or was.postponed is not none) {
+      due = was.reserved.hold.until
+      after.bookings.row(id) is some(now)
+        and now.reserved.hold.until >= due
+        and (now.reserved.hold.until == due or tx.role > Role.crew.rank)
+        and (now.postponed?.first_due else now.reserved.hold.until)
+          == (was.postponed?.first_due else due)
+    }
+  }
 }
 
 // Whether the rule is true of each booking that this change postpones. Once a booking has a record
@@ -376,14 +390,18 @@ pub fn guard_closing(before: State, after: State, edit tx: Tx) {
   proved require kept_may_cancel
 
   // Whatever else may close a booking, there are just two ways to lose its space once it's
-  // complete.
+  // complete. A postponement leaves it all of that space, until a time that's still to come.
   proved require every id: Text, site: Text, second: Int {
     if before.bookings.row(id) is some(was) and is_complete(was, tx.now) {
       bookings.row(id) is some(now)
         and (space_of(now, site, tx.now.seconds(), second)
             == space_of(was, site, tx.now.seconds(), second)
           or copies(now) == 2
-          or (now.missed?.member == tx.user_id and tx.role > Role.crew.rank))
+          or (now.missed?.member == tx.user_id and tx.role > Role.crew.rank)
+          or (promises.is_only_due_later(was.reserved, now.reserved)
+            and now.reserved.hold.until > tx.now.seconds()
+            and not totals.is_closed(now)
+            and tx.role > Role.crew.rank))
     }
   }
 }

@@ -145,6 +145,7 @@ data PostponeForm is Json { backups_due: Timestamp }
 
 // Returns none if the time rounds up to a year that a reply couldn't show.
 fn PostponeForm.due(self) -> DueTime? {
+  claim (result is none) == (nanos(@backups_due) > units.end_of_time * 1_000_000_000)
   claim if result is some(due) {
     0 <= due * 1_000_000_000 - nanos(@backups_due) < 1_000_000_000
   }
