@@ -103,6 +103,32 @@ gets 409 `not_arrived`, and canceling gets 409 `missed`.
 Marking gets 409 with the first of these that applies: `canceled`, `arrived` if either copy is
 confirmed, or `too_early` before the planned completion.
 
+## If the backups are slow
+
+An overdue backup holds its space for all time to come, so it can block and flag bookings that are
+weeks away. An engineer who knows when the copies will be done can give them a new due time:
+
+    api POST /transfers/$ID/postpone '{"backups_due":"2040-05-02T11:22:00Z"}'
+
+The time is rounded up to a whole second. That gets 200 and the booking, which now has:
+
+    "status": "backing_up", "backups_due": "2040-05-02T11:22:00Z",
+    "postponed": {"member": "…the engineer's id…", "at": "2040-05-02T01:05:12.345Z",
+                  "first_due": "2040-05-01T23:20:00Z"}
+
+Its space is reserved until then, and it's `overdue` only from then on. Flags, lists and new requests
+follow at once. Its steps, completion and `times_moved` don't change, and confirming both copies or
+marking it missed still frees the space straight away. It can be postponed again: `member` and `at` are
+those of the latest time, and `first_due` stays.
+
+Postponing gets 409, and changes nothing, with the first of these that applies:
+- `closed` if the booking is canceled, missed or backed up.
+- `too_early` before its planned completion.
+- `not_later` unless the rounded time is after both now and its present `backups_due`.
+- `no_room` if that would overbook the disk, because other bookings have reserved the space at some
+  second between the two due times. Choose an earlier time, add disk space or close those bookings
+  first. Otherwise the backups go overdue as usual, and the bookings that need the space are flagged.
+
 ## Routes
 
 Members are `crew`, `engineer` or `admin`, and each role includes those before it.
@@ -115,6 +141,7 @@ Members are `crew`, `engineer` or `admin`, and each role includes those before i
 | `PUT /transfers/:id/copies/first`, `…/second` | crew | Confirms a backup copy |
 | `POST /transfers/:id/cancel` | its owner, engineer | Cancels a transfer before its planned completion |
 | `POST /transfers/:id/missed` | engineer | Takes a `reason`, and closes a transfer that never arrived |
+| `POST /transfers/:id/postpone` | engineer | Takes `backups_due`, and gives slow backups that later due time |
 | `GET /links`, `/disks`, `/members` | crew | Lists them |
 | `PUT`, `DELETE /links/:name` | engineer | Describes or removes a one-way link |
 | `PUT`, `DELETE /disks/:site` | engineer | Describes or removes a site's staging disk |
@@ -140,16 +167,17 @@ The proofs take the word of Stet's store for what its tables and indexes do.
 - Its route is made of stored links that lead from its source to its destination. That rests on a
   check of the search's answer on every call, as the search itself isn't proved.
 - It holds its whole size on that disk, from its first step until there's been time for two copies.
-  Its backups are due just then, and no later. A move leaves the length of that time as it was.
+  Its backups are due just then, unless they're postponed. A move leaves the length of that time as it
+  was.
 - A new lab has nothing overbooked, and no change that's saved overbooks a disk at any second, or a
-  link from now on. That counts each open booking as it was booked, since an overdue backup can
+  link from now on. That counts each open booking until its `backups_due`, since an overdue backup can
   still leave a disk short. It doesn't cover a clock that's set back to before a link was cut. For
   the links of moved bookings, it rests on a check of the new plans on every call.
 - No booking is removed, and a closed one never changes. It belongs to whoever made it. Only they or
   an engineer can cancel it, and only before its planned completion.
-- A booking is moved only if it was booked as flexible, is open, has no flag and no confirmed copy, and
-  completes after now. The same change has to add a booking with an earlier deadline, which
-  `moved_for` names. Each move is counted, and a change moves 20 bookings at most.
+- A booking is moved only if it was booked as flexible, is open, has no flag, confirmed copy or
+  postponement, and completes after now. The same change has to add a booking with an earlier deadline,
+  which `moved_for` names. Each move is counted, and a change moves 20 bookings at most.
 - A move keeps the booking's route, what it asked for, and its speed in every second that has begun. It
   never starts sooner than it did.
 - A copy can't be confirmed before that completion, or once the booking is canceled. A change
@@ -158,6 +186,9 @@ The proofs take the word of Stet's store for what its tables and indexes do.
   an engineer marks it missed. It can't be marked before then, or once it's canceled.
 - A booking with a confirmed copy is never missed, and a missed one never has a confirmed copy.
 - A missed booking says who marked it and when. Neither those nor its reason ever change.
+- Only an engineer or an admin postpones backups, from the planned completion on, and only to a time
+  after both now and their present due time. That changes nothing else in the booking.
+- A postponed booking keeps who last postponed it and when, and when its backups were first due.
 
 **Proved of the functions that the routes call,** for any stored rows:
 - A plan is for the size, sites and times in the request. It fits on the disk even if no overdue
@@ -170,6 +201,9 @@ The proofs take the word of Stet's store for what its tables and indexes do.
   open one with no confirmed copy can be canceled until then, and marked missed from then on.
 - A booking is shown with its `missed` record exactly if it has one, and as `backed_up` only if both
   copies are confirmed.
+- An open booking can be postponed from its planned completion on, to any such later time, exactly if
+  it fits beside what's reserved on its disk for the added seconds. The time is rounded up.
+- A booking is shown with its `postponed` record exactly if it has one.
 - A booking is shown as `flagged`, alone or in a list, exactly if it's open and its disk is over
   capacity at some second of its transfer.
 - Its `blocked_by` then names exactly the overdue bookings on that disk that were due before its
@@ -195,8 +229,8 @@ network:
 - That each route hands those functions the right request, booking, reason and time.
 - The rest of each reply, including which refusal it gives, and which bookings are on which page of a
   list.
-- That data from before bookings could be missed or flexible still opens, and shows them as it did,
-  with the new fields.
+- That data from before bookings could be missed, flexible or postponed still opens, and shows them as
+  it did, with any new fields.
 - That a code stops working when its maker is removed or demoted.
-- Signing in, simultaneous requests, and keeping bookings, moves, confirmations and missed marks
-  through crashes and retries.
+- Signing in, simultaneous requests, and keeping bookings, moves, confirmations, missed marks and
+  postponements through crashes and retries.
