@@ -159,76 +159,85 @@ until a copy is confirmed, and a link that was cut since can be overbooked with 
 
 ## What's proved, and what isn't
 
-The proofs take the word of Stet's store for what its tables and indexes do.
+The proofs take the word of Stet's store for what its tables and indexes do. Below, "an engineer"
+includes an admin, and a booking is open until it's canceled or missed, or both copies are confirmed.
 
 **Proved of every change,** whichever route makes it:
 - A new or moved booking's speeds multiplied by their durations cover its size, and every step lies
-  between its ready time and its deadline. None of a new booking's is in the past.
+  between its ready time and its deadline. A new booking never starts in the past.
 - Its route is made of stored links that lead from its source to its destination. That rests on a
   check of the search's answer on every call, as the search itself isn't proved.
-- It holds its whole size on that disk, from its first step until there's been time for two copies.
-  Its backups are due just then, unless they're postponed. A move leaves the length of that time as it
-  was.
-- A new lab has nothing overbooked, and no change that's saved overbooks a disk at any second, or a
-  link from now on. That counts each open booking until its `backups_due`, since an overdue backup can
-  still leave a disk short. It doesn't cover a clock that's set back to before a link was cut. For
-  the links of moved bookings, it rests on a check of the new plans on every call.
-- No booking is removed, and a closed one never changes. It belongs to whoever made it. Only they or
-  an engineer can cancel it, and only before its planned completion.
+- It holds its whole size on the destination's disk, from its first step until its backups are due.
+  Unless they're postponed, that allows just the time for two copies at the disk's full backup speed.
+  A move leaves the length of that time as it was.
+- No disk is ever overbooked, and no link is from now on, unless the clock is set back to before the
+  link was cut. That counts each open booking only until its `backups_due`, so an overdue backup can
+  still leave a disk short. For the links of moved bookings, it rests on a check of the new plans on
+  every call.
+- No booking is removed, and a closed one never changes. A booking belongs to whoever made it. Only
+  they or an engineer can cancel it, and only before its planned completion.
 - A booking is moved only if it was booked as flexible, is open, has no flag, confirmed copy or
   postponement, and completes after now. The same change has to add a booking with an earlier deadline,
   which `moved_for` names. Each move is counted, and a change moves 20 bookings at most.
 - A move keeps the booking's route, what it asked for, and its speed in every second that has begun. It
   never starts sooner than it did.
-- A copy can't be confirmed before that completion, or once the booking is canceled. A change
-  confirms one copy at most. A confirmation says who made it and when, and stays.
+- A copy can't be confirmed before the planned completion, or once the booking is canceled. Copies are
+  confirmed one at a time, though one member may confirm both. A confirmation says who made it and
+  when, and stays.
 - From its planned completion on, a booking keeps its disk space until both copies are confirmed or
-  an engineer marks it missed. It can't be marked before then, or once it's canceled.
-- A booking with a confirmed copy is never missed, and a missed one never has a confirmed copy.
+  an engineer marks it missed.
+- A booking can't be marked missed before its planned completion, or once it's canceled or has a
+  confirmed copy. A missed one never has a confirmed copy.
 - A missed booking says who marked it and when. Neither those nor its reason ever change.
-- Only an engineer or an admin postpones backups, from the planned completion on, and only to a time
-  after both now and their present due time. That changes nothing else in the booking.
+- Only an engineer postpones backups, from the planned completion on, and only to a time after both
+  now and their present due time. That changes nothing else in the booking.
 - A postponed booking keeps who last postponed it and when, and when its backups were first due.
 
 **Proved of the functions that the routes call,** for any stored rows:
-- A plan is for the size, sites and times in the request. It fits on the disk even if no overdue
-  backup is ever confirmed.
+- A new plan is for the size, sites and times in the request. It fits on the disk even if the backups
+  that are already overdue are never confirmed. One that goes overdue later can still flag it.
 - Booking a transfer flags nobody, whether or not it makes room, and a refused one changes nothing.
   The ids that it returns for `moved` are just those of the bookings that it moved.
 - The planner and the flags count every open booking once, and an overdue backup's space as held for
-  all time to come. A booking is open until it's canceled or missed, or both copies are confirmed.
+  all time to come.
 - A copy can be confirmed from the planned completion on, unless the booking is canceled or missed. An
-  open one with no confirmed copy can be canceled until then, and marked missed from then on.
-- A booking is shown with its `missed` record exactly if it has one, and as `backed_up` only if both
-  copies are confirmed.
-- An open booking can be postponed from its planned completion on, to any such later time, exactly if
-  it fits beside what's reserved on its disk for the added seconds. The time is rounded up.
-- A booking is shown with its `postponed` record exactly if it has one.
+  open booking with no confirmed copy can be canceled until then, and marked missed from then on.
+- An open booking's backups can be postponed from its planned completion on, to any time after both now
+  and their present due time, exactly if its disk has room for the added seconds. The time is rounded
+  up. Here another overdue backup counts only until its own due time, so a postponement can leave the
+  disk short, and flag another booking.
+- A booking is shown with its `missed` or `postponed` record exactly if it has one, and as `backed_up`
+  only if both copies are confirmed.
 - A booking is shown as `flagged`, alone or in a list, exactly if it's open and its disk is over
-  capacity at some second of its transfer.
+  capacity at some second from its start to its completion.
 - Its `blocked_by` then names exactly the overdue bookings on that disk that were due before its
   completion. As no change overbooks a disk, there's at least one. Without a flag, it names none.
-- The bookings that have room as they start all fit on the disk together.
+- A disk never overflows if only the bookings that have room at their start go ahead.
 
-**Checked on every change:** that a new or moved booking fits beside the overdue backups, that no link is moved
-from under its bookings, that only an engineer changes the network, that an invitation stays with its
-maker and within their role, and the quotas. A cut to a link or a disk is refused by such a check
-too, which is proved to let no overbooking through. The server library lets a request about a
-transfer save only one change, so it can't confirm two copies in turn.
+**Checked on every change,** which isn't saved unless:
+- A new or moved booking fits beside the overdue backups.
+- No link or disk is cut below its bookings, and no link is moved from under them. That check is proved
+  to let no overbooking through.
+- Any change to a link or a disk is an engineer's.
+- An invitation stays with its maker, and within their role.
+- The quotas are kept.
+
+The server library also lets a request about a transfer save only one change, so one request can't
+confirm both copies.
 
 **Only tested,** mostly against a model of a lab with two disks, a choice of routes and a changing
 network:
 - That a plan is found when there is one, and that it's the earliest. On small networks it's compared
   with trying every route and start. The search leaves no route out until it has tried about 24,000,
-  or fewer on busy links. It then goes on from 16 to each site, and in the end from one, so it may
-  miss the best.
+  or fewer on busy links. Nine sites that are all linked to one another can reach that. It then follows
+  only a few routes to each site, so it may miss the best, and say `too_late` though one is in time.
 - That room is made whenever the three steps allow it, that they move no other booking, and that
   they give the order, the new plans and the `earliest_completion` that they should.
 - That planning takes under about a second at the quotas, even if it makes room.
 - That a fair change to a link or a disk is accepted.
 - That each route hands those functions the right request, booking, reason and time.
-- The rest of each reply, including which refusal it gives, and which bookings are on which page of a
-  list.
+- The rest of each reply: the steps and times that it shows, a status such as `overdue`, which refusal
+  it gives, and which bookings are on which page of a list.
 - That data from before bookings could be missed, flexible or postponed still opens, and shows them as
   it did, with any new fields.
 - That a code stops working when its maker is removed or demoted.
