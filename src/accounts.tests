@@ -1,5 +1,7 @@
 import json
-import server/scenarios { Reply, TestClient, anonymous }
+import tasks
+import server/scenarios { Reply, TestClient, anonymous, power_loss, start }
+import ./main
 import ./scene { accept_invitation, add_member, signed_in, member_id, put_link, with_server }
 
 test "only an invitation's code lets someone join, and only once" with scenarios {
@@ -159,5 +161,126 @@ test "a lost code can be replaced, even once its maker has left" with scenarios 
     expect invite_bo(eve).text_at("id") == id
     for gone in [member_id("eve"), id] { expect ada.delete("/members/{gone}").status() == 204 }
     expect accept_invitation("bo", invite_bo(ada).text_at("code")).status() == 204
+  })
+}
+
+// As in "204" or "403 outranked".
+fn outcome(reply: Reply) -> Text {
+  if reply.status() < 400 {
+    "{reply.status()}"
+  } else {
+    "{reply.status()} {reply.text_at("error")}"
+  }
+}
+
+// What comes of inviting Bo again, then making Bo crew, and then removing Bo.
+fn try_all_three(by: TestClient, id: Str) -> List<Text> {
+  [invite_bo(by), give_role(by, id, :crew), by.delete("/members/{id}")].map(outcome)
+}
+
+// Returns the invitation, once Bo has been given the role.
+fn invite_bo_as(by: TestClient, role: Role) -> Reply {
+  invited = invite_bo(by)
+  expect give_role(by, invited.text_at("id"), role).status() == 204
+  invited
+}
+
+fn check_code_is_replaced(inviter: TestClient, id: Str, role: Role, leaked: Str) {
+  again = invite_bo(inviter)
+  expect again.status() == 201 and again.text_at("id") == id and again.text_at("role") == role.name
+  expect outcome(accept_invitation("bo", leaked)) == "403 bad_code"
+  power_loss()
+  start([])
+  expect outcome(accept_invitation("bo", leaked)) == "403 bad_code"
+  expect accept_invitation("bo", again.text_at("code")).status() == 204
+  expect member_id("bo") == id and role_of("bo") == role
+  expect try_all_three(inviter, id) == ["409 taken", "403 outranked", "403 outranked"]
+}
+
+test "a leaked code can be replaced, though its invitee has the inviter's own role" with scenarios {
+  with_server(() => {
+    role = each(Role.admin, Role.engineer)
+    inviter = if role is :admin { signed_in("ada") } else { add_engineer("eve") }
+    invited = invite_bo_as(inviter, role)
+    check_code_is_replaced(inviter, invited.text_at("id"), role, invited.text_at("code"))
+  })
+}
+
+// The last release in which nothing could be withdrawn wrote this data in a scene, as Ada invited
+// Bo and made Bo an admin. The reply is the invitation's. The journal's padding is left out.
+const old_state_0: [u8] = embed "../test/before_withdrawals/state.0"
+const old_state_1: [u8] = embed "../test/before_withdrawals/state.1"
+const old_reply: Str = embed "../test/before_withdrawals/reply.txt"
+
+test "a code from an earlier release still works, or can be replaced" with scenarios {
+  files = [("data/state.0", old_state_0), ("data/state.1", old_state_1)]
+  scenarios.run(main.main, files: files, () => {
+    invited = json.parse(old_reply)
+    (id, code) = (invited.at("id").text(), invited.at("code").text())
+    if each(true, false) {
+      check_code_is_replaced(signed_in("ada"), id, :admin, code)
+    } else {
+      expect accept_invitation("bo", code).status() == 204 and role_of("bo") == :admin
+    }
+  })
+}
+
+test "an engineer can remove their invitee whom they made an engineer, and no other engineer can"
+    with scenarios {
+  with_server(() => {
+    (eve, ed) = (add_engineer("eve"), add_engineer("ed"))
+    invited = invite_bo_as(eve, :engineer)
+    expect try_all_three(ed, invited.text_at("id")).all(it => it == "403 outranked")
+    expect eve.delete("/members/{invited.text_at("id")}").status() == 204
+    expect outcome(accept_invitation("bo", invited.text_at("code"))) == "403 bad_code"
+  })
+}
+
+test "an engineer can demote their invitee, but can't make them an admin" with scenarios {
+  with_server(() => {
+    eve = add_engineer("eve")
+    invited = invite_bo_as(eve, :engineer)
+    expect outcome(give_role(eve, invited.text_at("id"), :admin)) == "403 outranked"
+    expect give_role(eve, invited.text_at("id"), :crew).status() == 204
+    expect accept_invitation("bo", invited.text_at("code")).status() == 204
+    expect role_of("bo") == :crew
+  })
+}
+
+test "an inviter who is demoted has no say over their invitee, whose code stops working"
+    with scenarios {
+  with_server(() => {
+    eve = add_engineer("eve")
+    invited = invite_bo_as(eve, :engineer)
+    expect give_role(signed_in("ada"), member_id("eve"), :crew).status() == 204
+    expect try_all_three(eve, invited.text_at("id")).all(it => it.starts_with("403"))
+    expect outcome(accept_invitation("bo", invited.text_at("code"))) == "403 bad_code"
+  })
+}
+
+test "a code can be replaced under any spelling that finds its invitee" with scenarios {
+  with_server(() => {
+    (name, respelled) = each(("bo", "BO"), ("bo", " bo "), ("Bo@lab.example", "bo@LAB.example"))
+    (ada, form) = (signed_in("ada"), json.object().put("name", name).finish())
+    id = ada.post("/members", form).text_at("id")
+    respelled_form = json.object().put("name", respelled).finish()
+    as_crew = ada.post("/members", respelled_form)
+    expect give_role(ada, id, :admin).status() == 204
+    as_admin = ada.post("/members", respelled_form)
+    expect outcome(as_admin) == outcome(as_crew)
+    if as_crew.status() == 201 { expect as_admin.text_at("id") == id }
+  })
+}
+
+test "if a code is used just as it's withdrawn, only one of the two succeeds" with scenarios {
+  with_server(() => {
+    (ada, is_removal) = (signed_in("ada"), each(true, false))
+    invited = invite_bo_as(ada, :admin)
+    replies = simulate(only: [], () => tasks.map_index(2, i => {
+      if i == 0 { return accept_invitation("bo", invited.text_at("code")) }
+      if is_removal { ada.delete("/members/{invited.text_at("id")}") } else { invite_bo(ada) }
+    }))
+
+    expect replies.count(reply => reply.status() < 400) == 1
   })
 }
