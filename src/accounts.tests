@@ -1,4 +1,5 @@
 import json
+import random
 import tasks
 import server/scenarios { Reply, TestClient, anonymous, power_loss, start }
 import ./main
@@ -282,5 +283,91 @@ test "if a code is used just as it's withdrawn, only one of the two succeeds" wi
     }))
 
     expect replies.count(reply => reply.status() < 400) == 1
+  })
+}
+
+// Who may do what to Bo, as README.md and NOTES.md have it. Ada and Al are admins, and Eve and Ed
+// start as engineers.
+type Actor = ada | al | eve | ed
+type Deed = invite | give(Role) | remove
+
+// `inviter` is none once Bo has joined.
+data Bo { id: Text, role: Role, inviter: Actor?, code: Text }
+data Roster { ranks: Map<Actor, Int>, bo: Bo? = none, ended_codes: List<Text> = [] }
+
+fn Roster.may_hand_out(self, actor: Actor, role: Role) -> Bool {
+  @ranks[actor] >= max(role.rank, Role.engineer.rank)
+}
+
+fn Roster.status(self, actor: Actor, deed: Deed) -> Int {
+  if not @may_hand_out(actor, :crew) { return 403 }
+  bo = @bo else return if deed is :invite { 201 } else { 404 }
+  if deed is :invite and bo.inviter is none { return 409 }
+  if bo.role.rank >= @ranks[actor] and bo.inviter != actor { return 403 }
+  match deed {
+    :invite => if bo.inviter == actor { 201 } else { 409 }
+    :give(role) if not @may_hand_out(actor, role) => 403
+    :give(role) if bo.inviter is some(inviter) and not @may_hand_out(inviter, role) => 409
+    :give(_) | :remove => 204
+  }
+}
+
+fn Roster.act(edit self, client: TestClient, actor: Actor, deed: Deed) {
+  was = copy @bo
+  id: Text = was?.id else "nobody"
+  reply = match deed {
+    :invite => invite_bo(client)
+    :give(role) => give_role(client, id, role)
+    :remove => client.delete("/members/{id}")
+  }
+
+  expect reply.status() == @status(actor, deed)
+  if reply.status() >= 400 { return }
+  if deed is not :give(_) and was is some(bo) { @ended_codes.push(bo.code) }
+  @bo = match deed {
+    :invite => {
+      expect was is none or reply.text_at("id") == id
+      role = was?.role else Role.crew
+      Bo { id: reply.text_at("id"), role, inviter: actor, code: reply.text_at("code") }
+    }
+    :give(role) => was.map(bo => Bo { ..bo, role })
+    :remove => none
+  }
+}
+
+fn Roster.try_code(edit self) {
+  bo = copy @bo else return
+  is_good = bo.inviter is some(inviter) and @may_hand_out(inviter, bo.role)
+  expect accept_invitation("bo", bo.code).status() == if is_good { 204 } else { 403 }
+  if is_good { @bo = Bo { ..bo, inviter: none } }
+}
+
+test "an inviter has a say over their invitee until they join, and all else goes by rank" (
+  seed: u32,
+) with scenarios {
+  with_server(() => {
+    clients = [signed_in("ada"), add_member("al"), add_engineer("eve"), add_engineer("ed")]
+    expect give_role(clients[0], member_id("al"), :admin).status() == 204
+    eve_id = member_id("eve")
+    ranks = Map.of(Actor.all, actor => (actor, if actor is :ada | :al { 2 } else { 1 }))
+    var rng = random.new(seed), roster = Roster { ranks }
+    for _ in 0..30 {
+      (anyone, role) = (Actor.all[rng.below(4)], Role.all[rng.below(3)])
+      actor = if rng.below(2) == 0 { anyone } else { roster.bo?.inviter else anyone }
+      match rng.below(12) {
+        0 => roster.try_code()
+        1 if role is not :admin => {
+          expect give_role(clients[0], eve_id, role).status() == 204
+          roster.ranks[:eve] = role.rank
+        }
+        2..=3 => roster.act(clients[Int(actor)], actor, :remove)
+        4..=7 => roster.act(clients[Int(actor)], actor, :invite)
+        else => roster.act(clients[Int(actor)], actor, :give(role))
+      }
+    }
+
+    for code in roster.ended_codes { expect accept_invitation("bo", code).status() == 403 }
+    roster.try_code()
+    expect role_of("bo") == roster.bo?.role
   })
 }
