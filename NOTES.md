@@ -17,7 +17,8 @@
 7. A booking that I was given is never lost, and only I or an engineer can cancel it. It's moved only
    if I made it flexible, and only for a new booking with an earlier deadline. What was planned before
    that moment never changes, and every other rule holds however often it's moved.
-8. An invitation's code gives no access that its maker couldn't give at the time that it's used.
+8. Until my invitee joins, I can stop their code, and it gives no access that I couldn't give when it's
+   used.
 9. A booking with a confirmed copy is never missed, and a missed one never has a confirmed copy.
 10. Who marked a booking missed, when and why, is kept and never changes.
 11. Making room overbooks no link or disk and flags nobody, and a refused request moves nothing.
@@ -70,7 +71,8 @@
   engineer leaves.
 - An invitation's code works once, within a week, and only while whoever made it is an engineer or
   an admin. Only they can replace it. Anyone else has to remove that member and invite them afresh.
-- Until they join, a member can only be given a role that their inviter could give.
+- Until they join, a member can only be given a role that their inviter could give. An inviter who is
+  demoted to crew has no say over them, and the code works again if that's undone within its week.
 - A removed member's bookings stay.
 - Names of sites and links are 1 to 64 lower-case letters, digits, `-` or `_`.
 - Sizes go up to a petabyte, speeds to a terabyte a second, and times to the end of the year 9999.

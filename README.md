@@ -146,10 +146,14 @@ Members are `crew`, `engineer` or `admin`, and each role includes those before i
 | `PUT`, `DELETE /links/:name` | engineer | Describes or removes a one-way link |
 | `PUT`, `DELETE /disks/:site` | engineer | Describes or removes a site's staging disk |
 | `POST /members` | engineer | Takes a `name`, and returns an invitation's `code` to hand over |
-| `PUT /members/:id/role`, `DELETE /members/:id` | engineer | Sets the `role` of someone in a lower one, or removes them |
+| `PUT /members/:id/role`, `DELETE /members/:id` | engineer | Sets the `role` of someone in a lower one, or of their own invitee, or removes them |
 | `POST /join` | anyone | Takes the `code` and a `password` |
 | `POST /login`, `GET /healthz` | anyone | Returns a token, or says whether the service is up |
 | `POST /logout`, `PUT /password` | crew | Ends the session, or takes `old_password` and `password` |
+
+If a code is lost or leaks, its inviter can invite the same name again. The invitee keeps their id and
+role, and the old code stops working. Until the invitee joins, the inviter can also demote or remove
+them, whatever their role. All three need the inviter to still be an engineer or an admin.
 
 A booking's `status` is `scheduled`, `transferring`, `backing_up`, `overdue`, `backed_up`,
 `canceled` or `missed`. NOTES.md has the finer rules and the limits.

@@ -8,4 +8,5 @@ limits src/main.stet
   may edit ($DATA or data) including $MORE_DATA
   // A route saves by `write`, of which a request has one, so it can't confirm two copies in turn.
   only src/main, src/accounts may use saved_state.Database.change
+  only src/access may use members.allowed_by_app
   nobody may use saved_state.Tx.skip_proof

@@ -61,8 +61,9 @@ data Invitation is Json { name: Text }
 
 fn invite(engineer: Staff<Text>, request: Request, invitation: Invitation) -> Response {
   code = auth.new_token()
-  permission = members.as_staff(engineer)
   response = database.write(request, engineer, (state, tx) => {
+    known = tx.members.by_name(invitation.name)
+    permission = access.permission_over(state, tx, engineer, known?.id)
     member = password_reset.invite_by_hand(edit tx, invitation.name, code, permission, database)
     state.invitees.put(member.id, Invitee { invited_by: tx.user_id })
     http.json_of(201, member_reply(member))
@@ -94,8 +95,9 @@ fn close_invitation(edit state: State, tx: Tx, member: members.Member) {
 data RoleForm is Json { role: Role }
 
 fn set_role(engineer: Staff<Text>, request: Request, id: Str, form: RoleForm) -> Response {
-  database.write(request, engineer, (_, tx) => {
-    members.set_role(edit tx, id, form.role.rank, members.as_staff(engineer), database)
+  database.write(request, engineer, (state, tx) => {
+    permission = access.permission_over(state, tx, engineer, id, form.role.rank)
+    members.set_role(edit tx, id, form.role.rank, permission, database)
     http.empty(204)
   })
 }
@@ -103,7 +105,8 @@ fn set_role(engineer: Staff<Text>, request: Request, id: Str, form: RoleForm) ->
 // The member's bookings stay, since their footage still needs its space.
 fn remove(engineer: Staff<Text>, request: Request, id: Str) -> Response {
   database.write(request, engineer, (state, tx) => {
-    members.remove_account(edit tx, id, members.as_staff(engineer), database)
+    permission = access.permission_over(state, tx, engineer, id)
+    members.remove_account(edit tx, id, permission, database)
     state.invitees.remove(id)
     http.empty(204)
   })
