@@ -385,6 +385,19 @@ fn Lab.confirm(edit self, client: TestClient, position: Int, which: Str) {
   if is_there { booking.copies.add(which) }
 }
 
+fn Lab.withdraw(edit self, client: TestClient, name: Str, position: Int, which: Str) {
+  edit booking = @bookings[position]
+  reply = client.delete("/transfers/{booking.id}/copies/{which}")
+  if name != "ada" {
+    expect reply.status() == 403
+  } else if booking.is_open() {
+    expect reply.status() == 200
+    _ = booking.copies.swap_remove(which)
+  } else {
+    expect reply.status() == 409 and reply.text_at("error") == "closed"
+  }
+}
+
 // Ada is the only engineer.
 fn Lab.cancel(edit self, client: TestClient, name: Str, position: Int) {
   edit booking = @bookings[position]
@@ -572,6 +585,10 @@ fn Lab.take_random_step(edit self, edit rng: Rng, ada: TestClient, bo: TestClien
     @postpone(client, name, rng.below(@bookings.size), @now - 2 + rng.below(25))
   }
 
+  if not @bookings.is_empty() and rng.below(3) == 0 {
+    @withdraw(client, name, rng.below(@bookings.size), pick(edit rng, ["first", "second"]))
+  }
+
   site = pick(edit rng, ["lab", "vault"])
   match rng.below(24) {
     0..=3 if not @bookings.is_empty() => {
@@ -609,6 +626,18 @@ fn Lab.set_time(edit self, second: Int) {
   move_clock(500ms)
 }
 
+// Whatever has been confirmed, an engineer can clear the disks without vouching for any copy.
+fn Lab.close_everything(edit self, ada: TestClient) {
+  for position in 0..@bookings.size {
+    for which in ["first", "second"] { @withdraw(ada, "ada", position, which) }
+    @cancel(ada, "ada", position)
+    @mark_missed(ada, "ada", position, "it never came")
+  }
+
+  expect listed(ada, "open").is_empty()
+  @check_bookings(ada)
+}
+
 test "through a random day, the server gives every answer that the model does" (seed: u32)
     with scenarios {
   set_time_limit(2m)
@@ -630,6 +659,9 @@ test "through a random day, the server gives every answer that the model does" (
       lab.set_time(lab.now + rng.below(4))
       lab.check_bookings(bo)
     }
+
+    lab.set_time(lab.now + 1)
+    lab.close_everything(ada)
   })
 }
 
