@@ -25,6 +25,8 @@
 12. Only an engineer or an admin postpones my backups, and only to a later time. That isn't a move, and
     changes nothing else in my plan.
 13. However often my backups are postponed, I can still see when they were first due.
+14. A confirmation stays unless an engineer or an admin withdraws it from an open booking, which frees
+    no disk space.
 
 ## Other rules
 - Each destination has its own staging disk. Sites along the way store nothing.

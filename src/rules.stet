@@ -291,12 +291,24 @@ pub fn guard_confirmations(before: State, after: State, edit tx: Tx) {
   bookings = after.bookings
 
   are_kept = bookings.all_changes(before.bookings, (_, was, now) => {
-    (was?.first_copy is none or was?.first_copy == now?.first_copy)
-      and (was?.second_copy is none or was?.second_copy == now?.second_copy)
+    keeps_copies(was, now) or (access.is_engineer(tx.role) and is_withdrawal(was, now))
   })
 
-  kept_confirmations = tx.keeps_rule("a confirmation stays", are_kept)
+  kept_confirmations =
+    tx.keeps_rule("a confirmation stays, unless an engineer only withdraws it", are_kept)
   proved require kept_confirmations
+
+  // Whatever a change is called, the crew can't take a confirmation back, footage that's shown as
+  // backed up stays so, and losing a confirmation frees no space.
+  proved require every id: Text, site: Text, second: Int {
+    if before.bookings.row(id) is some(was) and copies(bookings.row(id)) < copies(was) {
+      tx.role > Role.crew.rank
+        and not totals.is_closed(was)
+        and bookings.row(id) is some(now)
+        and space_of(now, site, tx.now.seconds(), second)
+          == space_of(was, site, tx.now.seconds(), second)
+    }
+  }
 
   have_arrived = bookings.all_changes(before.bookings, (_, was, now) => {
     booking = now else return true
@@ -310,6 +322,12 @@ pub fn guard_confirmations(before: State, after: State, edit tx: Tx) {
   kept_one = tx.keeps_rule("a change confirms one copy at most", is_one)
   proved require kept_one
 
+  // Otherwise a withdrawal could hide a second confirmation from that total.
+  is_one_way = bookings.all_changes(before.bookings, (_, was, now) => keeps_copies(was, now))
+    or bookings.all_changes(before.bookings, (_, was, now) => copies(now) <= copies(was))
+  kept_one_way = tx.keeps_rule("a change that withdraws a confirmation makes none", is_one_way)
+  proved require kept_one_way
+
   act = Act { member: tx.user_id, at: tx.now }
   are_signed = bookings.all_changes(before.bookings, (_, was, now) => {
     (now?.first_copy is none or now?.first_copy == was?.first_copy or now?.first_copy == act)
@@ -320,6 +338,17 @@ pub fn guard_confirmations(before: State, after: State, edit tx: Tx) {
 
   kept_signed = tx.keeps_rule("a confirmation says who made it, and when", are_signed)
   proved require kept_signed
+}
+
+fn keeps_copies(was: Booking?, now: Booking?) -> Bool {
+  (was?.first_copy is none or was?.first_copy == now?.first_copy)
+    and (was?.second_copy is none or was?.second_copy == now?.second_copy)
+}
+
+// An open booking has one confirmation at most, so withdrawing that leaves it with none.
+fn is_withdrawal(old_row: Booking?, new_row: Booking?) -> Bool {
+  was = old_row else return false
+  was.is_open() and new_row == Booking { ..was, first_copy: none, second_copy: none }
 }
 
 // A claim about one of these totals only counts if it names the same function as the rule.

@@ -316,12 +316,48 @@ test "a booking with a confirmed copy isn't canceled, even if the clock goes bac
     == "only its owner or an engineer cancels a booking, before it arrives"
 }
 
-test "a confirmation stays" {
-  var before = lab()
-  (which, replacement) = (each(BackupCopy.all), each(none, some(by_bo_at(21))))
-  set_copy(edit before, "first", which, by_bo_at(20))
-  expect broken_from(before, :admin, 21, state => set_copy(edit state, "first", which, replacement))
-    == "a confirmation stays"
+const confirmation_stays = "a confirmation stays, unless an engineer only withdraws it"
+
+fn lab_with_copy(which: BackupCopy) -> State {
+  var state = lab()
+  set_copy(edit state, "first", which, by_bo_at(20))
+  state
+}
+
+test "a confirmation stays, unless an engineer withdraws it from an open booking" {
+  (which, role) = (each(BackupCopy.all), each(Role.all))
+  before = lab_with_copy(which)
+  expect broken_from(before, role, 21, state => set_copy(edit state, "first", which, none))
+    == if role is :crew { some(confirmation_stays) } else { none }
+  expect broken_from(before, role, 21, state => set_copy(edit state, "first", which, by_bo_at(21)))
+    == confirmation_stays
+  expect broken_from(before, role, 21, state => set_copy(edit state, "done", which, none))
+    == confirmation_stays
+}
+
+test "a withdrawal changes nothing else in its booking" {
+  slip = each(0..3)
+  broken = broken_from(lab_with_copy(:first), :admin, 21, state => edit_first(edit state, it => {
+    it.first_copy = none
+    match slip {
+      0 => it.second_copy = by_bo_at(21)
+      1 => it.missed = miss_at(21)
+      else => it.canceled = by_bo_at(21)
+    }
+  }))
+
+  expect broken == confirmation_stays
+}
+
+test "a withdrawal can't make up for confirming two copies" {
+  var before = lab_with_copy(:first)
+  before.bookings.put("other", booking_of(0, 1, 1))
+  broken = broken_from(before, :admin, 21, state => {
+    set_copy(edit state, "first", :first, none)
+    for which in BackupCopy.all { set_copy(edit state, "other", which, by_bo_at(21)) }
+  })
+
+  expect broken == "a change that withdraws a confirmation makes none"
 }
 
 test "only footage that has arrived is confirmed" {
