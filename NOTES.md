@@ -60,7 +60,8 @@
   is then too short for the footage. Nobody is sent a message.
 - `blocked_by` is in the order that the bookings were made. Confirming only some may clear the flag.
 - Copies can be confirmed from the planned completion on, in either order, and one person may
-  confirm both. The second frees the space at once. A confirmation can't be undone.
+  confirm both. The second frees the space at once, and then neither can be withdrawn.
+- A booking keeps no record of a withdrawn confirmation, or of who withdrew it.
 - Canceling during a transfer frees its space at once, so whoever cancels deletes the partial files.
 - The reason for marking a booking missed is kept as it was sent, and every member can read it. Its
   characters are counted as Unicode code points. Tabs, line breaks and Unicode's other spaces count

@@ -84,7 +84,7 @@ otherwise the earliest that moves nothing.
 ## If you held off, or ran late
 
 Keep the camera cards, and **never confirm a copy that doesn't exist.** Two confirmations show the
-booking as `backed_up`, and after even one it can't be marked missed.
+booking as `backed_up`, which can't be undone, and while it has even one it can't be marked missed.
 
 - **Before the planned completion,** delete any partial files, cancel the booking and book again.
 - **From then on,** it can't be canceled. Delete any partial files, ask an engineer to mark it missed,
@@ -102,6 +102,17 @@ gets 409 `not_arrived`, and canceling gets 409 `missed`.
 
 Marking gets 409 with the first of these that applies: `canceled`, `arrived` if either copy is
 confirmed, or `too_early` before the planned completion.
+
+## If a copy was confirmed by mistake
+
+Ask an engineer to withdraw the confirmation, before anyone confirms the other copy:
+
+    api DELETE /transfers/$ID/copies/first
+
+That gets 200 and the booking, as if that copy had never been confirmed, also when it wasn't. Nothing
+else changes, so the booking keeps its disk space and its due time. The copy can be confirmed again, or
+the booking marked missed if its footage never came. A booking that's canceled, missed or backed up gets
+409 `closed`, and doesn't change.
 
 ## If the backups are slow
 
@@ -139,6 +150,7 @@ Members are `crew`, `engineer` or `admin`, and each role includes those before i
 | `GET /transfers/:id` | crew | Shows the plan. If it's `flagged`, `blocked_by` has the overdue bookings |
 | `GET /transfers` | crew | Lists them. `show` is `open` (the default), `overdue`, `flagged` or `history`. `limit` is up to 200, and `from` is the last page's `next` |
 | `PUT /transfers/:id/copies/first`, `…/second` | crew | Confirms a backup copy |
+| `DELETE /transfers/:id/copies/first`, `…/second` | engineer | Withdraws an open booking's confirmation |
 | `POST /transfers/:id/cancel` | its owner, engineer | Cancels a transfer before its planned completion |
 | `POST /transfers/:id/missed` | engineer | Takes a `reason`, and closes a transfer that never arrived |
 | `POST /transfers/:id/postpone` | engineer | Takes `backups_due`, and gives slow backups that later due time |
@@ -159,7 +171,7 @@ A booking's `status` is `scheduled`, `transferring`, `backing_up`, `overdue`, `b
 `canceled` or `missed`. NOTES.md has the finer rules and the limits.
 
 The service trusts the machine's clock. If that's set back, footage that has arrived can be canceled
-until a copy is confirmed, and a link that was cut since can be overbooked with no flag.
+unless a copy is confirmed, and a link that was cut since can be overbooked with no flag.
 
 ## What's proved, and what isn't
 
@@ -187,7 +199,9 @@ includes an admin, and a booking is open until it's canceled or missed, or both 
   never starts sooner than it did.
 - A copy can't be confirmed before the planned completion, or once the booking is canceled. Copies are
   confirmed one at a time, though one member may confirm both. A confirmation says who made it and
-  when, and stays.
+  when.
+- A confirmation stays unless an engineer withdraws it from an open booking. That changes nothing else
+  in the booking, so it frees no disk space.
 - From its planned completion on, a booking keeps its disk space until both copies are confirmed or
   an engineer marks it missed.
 - A booking can't be marked missed before its planned completion, or once it's canceled or has a
@@ -206,6 +220,7 @@ includes an admin, and a booking is open until it's canceled or missed, or both 
   all time to come.
 - A copy can be confirmed from the planned completion on, unless the booking is canceled or missed. An
   open booking with no confirmed copy can be canceled until then, and marked missed from then on.
+- A confirmation can be withdrawn exactly if its booking is open, and then it's the one that was named.
 - An open booking's backups can be postponed from its planned completion on, to any time after both now
   and their present due time, exactly if its disk has room for the added seconds. The time is rounded
   up. Here another overdue backup counts only until its own due time, so a postponement can leave the
@@ -245,5 +260,5 @@ network:
 - That data from before bookings could be missed, flexible or postponed still opens, and shows them as
   it did, with any new fields.
 - That a code stops working when its maker is removed or demoted.
-- Signing in, simultaneous requests, and keeping bookings, moves, confirmations, missed marks and
-  postponements through crashes and retries.
+- Signing in, simultaneous requests, and keeping bookings, moves, confirmations, withdrawals, missed marks
+  and postponements through crashes and retries.

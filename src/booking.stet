@@ -136,6 +136,24 @@ pub fn Booking.confirm(edit self, which: BackupCopy, act: Act) -> Bool {
   true
 }
 
+// Returns false if the booking is closed, since its space may have been given to someone else.
+pub fn Booking.withdraw(edit self, which: BackupCopy) -> Bool {
+  claim result == old @is_open()
+
+  // It's as if the copy that was named had never been confirmed.
+  claim if result and which is :first { self == Booking { ..old self, first_copy: none } }
+  claim if result and which is :second { self == Booking { ..old self, second_copy: none } }
+  claim result or self == old self
+
+  if not @is_open() { return false }
+  match which {
+    :first => @first_copy = none
+    :second => @second_copy = none
+  }
+
+  true
+}
+
 // Returns false if the booking is missed, or the footage has arrived. A confirmed copy shows that
 // it has, even if the clock has been set back since.
 pub fn Booking.cancel(edit self, act: Act) -> Bool {

@@ -26,6 +26,7 @@ fn set_up_lab(name: Str) -> Customer {
   ids = List.filled_by(2, _ => ask_for(crew, 10, "set", name, at(-9000), at(9000)).text_at("id"))
   wait(4s)
   _ = ada.post("/transfers/{ids[0]}/missed", `{"reason":"the shoot ran late"}`)
+  _ = ada.delete("/transfers/{ids[1]}/copies/first")
   _ = ada.post("/transfers/{ids[1]}/postpone", json.object().put("backups_due", at(0)).finish())
   Customer {
     people: [ada, crew],
@@ -33,6 +34,7 @@ fn set_up_lab(name: Str) -> Customer {
       (crew, "PUT DELETE /links/*"),
       (crew, "PUT DELETE /disks/*"),
       (crew, "POST PUT DELETE /members/*"),
+      (crew, "DELETE /transfers/:id/copies/:which"),
       (crew, "POST /transfers/:id/missed"),
       (crew, "POST /transfers/:id/postpone"),
     ],

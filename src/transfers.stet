@@ -18,6 +18,7 @@ pub fn add_routes(edit router: http.Router<Text>) {
   router.write("POST /transfers", book)
   router.read("GET /transfers/:id", show)
   router.write("PUT /transfers/:id/copies/:which", confirm_copy)
+  router.write("DELETE /transfers/:id/copies/:which", withdraw_copy)
   router.write("POST /transfers/:id/cancel", cancel)
   router.write("POST /transfers/:id/missed", mark_missed)
   router.write("POST /transfers/:id/postpone", postpone)
@@ -97,6 +98,20 @@ fn confirm_copy(caller: SignedIn<Text>, request: Request, id: Str, which: Backup
   })
 }
 
+fn withdraw_copy(engineer: Staff<Text>, request: Request, id: Str, which: BackupCopy) -> Response {
+  database.write(request, engineer, (state, tx) => {
+    var booking = error.found(state.bookings.get(id))
+    if not booking.withdraw(which) { fail closed_conflict() }
+
+    state.bookings.put(id, booking)
+    http.json_of(200, details(state, id, booking, tx.now))
+  })
+}
+
+fn closed_conflict() -> error.Error {
+  error.conflict("the booking is canceled, missed or backed up", code: "closed")
+}
+
 fn cancel(caller: SignedIn<Text>, request: Request, id: Str) -> Response {
   database.write(request, caller, (state, tx) => {
     var booking = error.found(state.bookings.get(id))
@@ -170,7 +185,7 @@ fn postpone(engineer: Staff<Text>, request: Request, id: Str, form: PostponeForm
 
 fn postponement_conflict(refusal: postponing.Refusal) -> error.Error {
   match refusal {
-    :closed => error.conflict("the booking is canceled, missed or backed up", code: "closed")
+    :closed => closed_conflict()
     :too_early => error.conflict("its planned completion is still to come", code: "too_early")
     :not_later => error.conflict(
       "the time has to be after both now and the present due time",

@@ -43,6 +43,12 @@ fn postpone(api: web.Client, plan: Plan) {
   if postponed != plan { panic("a postponed booking lost its plan") }
 }
 
+fn confirm_and_withdraw(api: web.Client, plan: Plan) {
+  for method in ["PUT", "DELETE"] {
+    _ = api.request("/transfers/{plan.id}/copies/first", web.Request { method })
+  }
+}
+
 fn mark_missed(api: web.Client, plan: Plan) {
   form = json.object().put("reason", "🎬".repeat(200)).finish()
   marked = api.post_json<Plan>("/transfers/{plan.id}/missed", form)
@@ -58,6 +64,7 @@ fn main() {
   for i in 0..1_999 { _ = book(api, 10 * gigabyte, "hub0", year_2100 + 2s * i) }
   while Clock.now() < held_off.steps[0].until { _ = Timer.sleep(100ms) }
   postpone(api, held_off)
+  confirm_and_withdraw(api, held_off)
   mark_missed(api, held_off)
   size = petabyte - 1000 * gigabyte
   plan = book(api, size, "lab", year_2100)
