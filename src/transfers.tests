@@ -2,7 +2,7 @@ import tasks
 import server/scenarios { Reply, TestClient, power_loss, start }
 import ./scene {
   add_member, ask_for, at, member_id, open_lab, put_disk, put_link, request_transfer, set_clock,
-  with_server,
+  signed_in, with_server,
 }
 
 test "a transfer's speed steps around an earlier booking on a shared link" with scenarios {
@@ -32,6 +32,34 @@ test "a missed deadline books nothing, and its earliest completion can be booked
     expect late.status() == 409 and late.text_at("error") == "too_late"
     expect late.text_at("earliest_completion") == at(10)
     expect request_transfer(ada, 100, ready: 0, deadline: 10).status() == 201
+  })
+}
+
+test "a route of two links is found, however many sites are linked to its source" with scenarios {
+  with_server(() => {
+    ada = signed_in("ada")
+    for site in ["x", "lab"] { expect put_disk(ada, site, 1_000_000, 1_000).status() == 200 }
+    expect put_link(ada, "h1-x", "h1", "x", 10).status() == 200
+    expect put_link(ada, "x-lab", "x", "lab", 10).status() == 200
+    expect ask_for(ada, 10_000, "h1", "x", at(10), at(1_010)).status() == 201
+    expect ask_for(ada, 100, "x", "lab", at(0), at(10)).status() == 201
+    expect put_link(ada, "h0-x", "h0", "x", 5).status() == 200
+    sites = each(8, 9, 14)
+    for a in 0..sites {
+      for b in 0..sites {
+        if a != b {
+          expect put_link(ada, "h{a}-h{b}", "h{a}", "h{b}", 10).status() == 200
+        }
+      }
+    }
+
+    refused = ask_for(ada, 100, "h0", "lab", at(0), at(29))
+    expect refused.text_at("error") == "too_late"
+    expect refused.text_at("earliest_completion") == at(30)
+    booked = ask_for(ada, 100, "h0", "lab", at(0), at(each(40, 2_000)))
+    expect booked.status() == 201 and booked.json_at("route") == `["h0-x","x-lab"]`
+    expect booked.text_at("start") == at(10) and booked.text_at("completion") == at(30)
+    expect booked.int_at("steps.size") == 1 and booked.int_at("steps.0.bytes_per_second") == 5
   })
 }
 
