@@ -182,3 +182,50 @@ test "with dozens of routes between two busy ends, the completion is the earlies
     check_random_transfer(edit rng, links)
   }
 }
+
+// The mesh has too many routes to search, and they reach the hubs early but then pause.
+fn random_large_network(edit rng: random.Rng) -> List<BookedLink> {
+  mesh = List.filled_by(9 + rng.below(3), i => if i == 0 { "set" } else { "{i}" })
+  var links = List<BookedLink>()
+  for a in mesh {
+    for b in mesh {
+      if a != b { links.push(link_of(a, b, 50)) }
+    }
+  }
+
+  for hub in ["hub", "roof"] {
+    pause = span_of(1 + rng.below(10), all_clear, 50)
+    links.push(link_of(mesh[1 + rng.below(8)], hub, 50, [pause]))
+    for _ in 0..1 + rng.below(20) { links.push(random_busy_link(edit rng, "set", hub)) }
+    for _ in 0..1 + rng.below(2) {
+      links.push(link_of(hub, "lab", 9, [span_of(0, 5 + rng.below(10), 9)]))
+    }
+  }
+
+  if rng.below(2) == 0 { links.push(random_busy_link(edit rng, "set", "lab")) }
+  rng.shuffle(edit links)
+  links
+}
+
+fn model_short_routes(links: [BookedLink]) -> List<List<Size>> {
+  var routes = List<List<Size>>()
+  for i, first in links {
+    if first.from != "set" { continue }
+    if first.to == "lab" { routes.push([i]) }
+    for j, second in links {
+      if second.from == first.to and second.to == "lab" { routes.push([i, j]) }
+    }
+  }
+
+  routes
+}
+
+test "on large networks, no route of one or two links would finish sooner" (seed: u32) {
+  var rng = random.new(seed)
+  (links, disk) = (random_large_network(edit rng), random_ledger(edit rng, 400))
+  job = Job { size: 1 + rng.below(42), ready: 0, backup_seconds: rng.below(6) }
+  best = model_short_routes(links).filter_map(route => model_finish(links, route, disk, job)).min()
+    else panic("the disk is free in the end")
+  wanted = Wanted { source: "set", destination: "lab", job, deadline: best }
+  expect plan_transfer(links, disk, wanted) is :planned(_)
+}
