@@ -247,9 +247,11 @@ confirm both copies.
 **Only tested,** mostly against a model of a lab with two disks, a choice of routes and a changing
 network:
 - That a plan is found when there is one, and that it's the earliest. On small networks it's compared
-  with trying every route and start. The search leaves no route out until it has tried about 24,000,
-  or fewer on busy links. Nine sites that are all linked to one another can reach that. It then follows
-  only a few routes to each site, so it may miss the best, and say `too_late` though one is in time.
+  with trying every route and start. However large the network, a new plan or an offered completion is
+  never later than the best route of one or two links would give. The search leaves no longer route out
+  until it has tried about 24,000, or fewer on busy links. Nine sites that are all linked to one another
+  can reach that. It then follows only a few routes to each site, so it may miss one of three links or
+  more, and say `too_late` though that one is in time.
 - That room is made whenever the three steps allow it, that they move no other booking, and that
   they give the order, the new plans and the `earliest_completion` that they should.
 - That planning takes under about a second at the quotas, even if it makes room.

@@ -72,7 +72,10 @@ pub fn quickest_route(
     last = best.route.last()
     site: Str = if last is some(i) { links[i].to } else { source }
     if site == destination { return best.route }
-    if (visits.get(site) else 0) >= routes_per_site(work) { continue }
+
+    // No route of two links is left out, so a route of one may always go on to the destination.
+    is_within_limit = (visits.get(site) else 0) < routes_per_site(work)
+    if not is_within_limit and best.route.size > 1 { continue }
     visits.increment(site)
 
     speeds = match last {
@@ -82,7 +85,12 @@ pub fn quickest_route(
 
     for i, link in links {
       if link.from != site or best.route.any(used => links[used].from == link.to) { continue }
-      work += work_per_route + speeds.many.size + free[i].size + windows.size
+      if is_within_limit {
+        work += work_per_route + speeds.many.size + free[i].size + windows.size
+      } else if link.to != destination {
+        continue
+      }
+
       finish = finish_time(speeds.many, schedule.narrowest(speeds.few, free[i]), windows, size)
       candidates.push(
         Candidate { route: best.route + [i], finish, speeds_before_last_link: speeds },
