@@ -205,6 +205,34 @@ test "a completion before the deadline is offered, if asking for it would get ro
   })
 }
 
+// Returns their ids. They run from 2 to 5, from 0 to 2 and 5 to 7, and from 8 to 12.
+fn Lab.book_three(self) -> List<Text> {
+  [(30, 2, 13), (40, 0, 7), (40, 4, 16)].map(((size, ready, by)) => @book_flexible(size, ready, by))
+}
+
+test "a request that can't make room is offered a completion after its deadline" with scenarios {
+  with_lab(disk: 100, lab => {
+    _ = lab.book_three()
+    before = lab.history()
+    for deadline in 7..=12 {
+      expect_too_late(request_transfer(lab.cy, 20, 1, deadline), 13)
+    }
+
+    expect lab.history() == before
+    u = expect_moved(request_transfer(lab.cy, 20, ready: 1, deadline: 13), [])
+    expect lab.plan(u) == "7-8 12-13, due 15"
+  })
+}
+
+test "an earlier deadline can make room where a later one can't, and is offered" with scenarios {
+  with_lab(disk: 100, lab => {
+    ids = lab.book_three()
+    expect_too_late(request_transfer(lab.cy, 20, ready: 1, deadline: 2), 3)
+    u = expect_moved(request_transfer(lab.cy, 20, ready: 1, deadline: 3), [ids[1], ids[0], ids[2]])
+    expect lab.plan(u) == "1-3, due 5"
+  })
+}
+
 test "a booking gives way only if it can still meet its deadline" with scenarios {
   with_lab(lab => {
     _ = lab.book_a(deadline: 39)
