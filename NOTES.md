@@ -27,6 +27,7 @@
 13. However often my backups are postponed, I can still see when they were first due.
 14. A confirmation stays unless an engineer or an admin withdraws it from an open booking, which frees
     no disk space.
+15. If I'm told that I'm too late, the completion that I'm offered is after my deadline.
 
 ## Other rules
 - Each destination has its own staging disk. Sites along the way store nothing.

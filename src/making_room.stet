@@ -8,7 +8,7 @@ import ./changes { books, gave_way, only_moves, uses_no_missing_link }
 import ./moving { next_second }
 import ./promises
 import ./quotas
-import ./reserving { Refusal, reserve }
+import ./reserving { Refusal, is_after, reserve }
 import ./state { State }
 import ./timeline { Span, is_in_order }
 import ./totals { space_held, speed_booked }
@@ -24,6 +24,7 @@ pub fn book(edit state: State, id: Str, transfer: Transfer, owner: Str, now: Mom
   claim if succeeds { books(old state, state, id, transfer, owner, result, now) }
   claim if all_fits(old state, now) { all_fits(state, now) }
   claim flags_nobody(old state, state, now)
+  claim if fails Refusal(refusal) { is_after(refusal.earliest_completion, transfer.deadline) }
 
   reserved = reserve(state, state, transfer, owner, now) catch Refusal(refusal) {
     usual = refusal.earliest_completion else fail refusal

@@ -265,7 +265,11 @@ fn Lab.earliest_completion(self, wanted: Wanted) -> Int? {
   usual = try @usual_plan(wanted)
   cleared = try @cleared_for(wanted).usual_plan(wanted)
   would_be_booked = @outcome(Wanted { ..wanted, deadline: cleared.completion }) is not none
-  if would_be_booked { cleared.completion } else { usual.completion }
+  if cleared.completion > wanted.deadline and would_be_booked {
+    cleared.completion
+  } else {
+    usual.completion
+  }
 }
 
 // Why a request is refused, given the completion that it's offered.

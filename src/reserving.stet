@@ -30,6 +30,11 @@ const no_room = Refusal {
   message: "overdue backups hold the disk space, or the work would outlast the year 9999",
 }
 
+// Any completion that's offered is after the deadline.
+pub spec fn is_after(offer: Timestamp?, deadline: Moment) -> Bool {
+  if offer is some(time) { time.moment() > deadline } else { true }
+}
+
 // Only the bookings in `counted` take up speed, though all of those in `state` take up space.
 pub fn reserve(
   state: State,
@@ -49,6 +54,7 @@ pub fn reserve(
   claim if succeeds { promises.joins_sites(state, result) }
   claim if succeeds { capacity.links_have_room(counted, result) }
   claim if succeeds { capacity.disk_has_room(state, result, now.seconds()) }
+  claim if fails Refusal(refusal) { is_after(refusal.earliest_completion, transfer.deadline) }
 
   Transfer { size, source, destination, .. } = transfer
   disk = state.disks.get(destination) else fail no_disk
