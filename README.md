@@ -78,8 +78,8 @@ missed, follow its new plan. Canceling the request moves nothing back.
 
 If the request and the moved bookings all meet their deadlines and have disk space, and at most 20 are
 moved, it's all saved together. Otherwise nothing changes, and the answer is `too_late`. Its
-`earliest_completion` is the one from step 2 if asking for that as the deadline would be booked, and
-otherwise the earliest that moves nothing.
+`earliest_completion` is always after the request's deadline. It's the one from step 2 if that's after
+the deadline and asking for it would be booked, and otherwise the earliest that moves nothing.
 
 ## If you held off, or ran late
 
@@ -216,6 +216,7 @@ includes an admin, and a booking is open until it's canceled or missed, or both 
   that are already overdue are never confirmed. One that goes overdue later can still flag it.
 - Booking a transfer flags nobody, whether or not it makes room, and a refused one changes nothing.
   The ids that it returns for `moved` are just those of the bookings that it moved.
+- A completion that's offered with `too_late` is after the request's deadline.
 - The planner and the flags count every open booking once, and an overdue backup's space as held for
   all time to come.
 - A copy can be confirmed from the planned completion on, unless the booking is canceled or missed. An

@@ -189,7 +189,7 @@ test "a completion isn't offered if, with that deadline, a booking in its way wo
   })
 }
 
-test "a completion before the deadline is offered, if asking for it would get room made"
+test "a completion before the deadline isn't offered, even if asking for it would get room made"
     with scenarios {
   with_lab(lab => {
     // B has the fiber from 10 to 12, and then C until 30. A has the spare link, and no time to
@@ -200,7 +200,7 @@ test "a completion before the deadline is offered, if asking for it would get ro
     _ = lab.book_a(deadline: 30)
 
     // With B's deadline, the quickest way is through A. With an earlier one, it's through B.
-    expect_too_late(lab.ask_for_u(deadline: 25), 20)
+    expect_too_late(lab.ask_for_u(deadline: 25), 40)
     _ = expect_moved(lab.ask_for_u(deadline: 20), [b, c])
   })
 }

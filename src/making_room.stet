@@ -13,7 +13,6 @@ import ./state { State }
 import ./timeline { Span, is_in_order }
 import ./totals { space_held, speed_booked }
 import ./traffic { Traffic }
-import ./transfer_replies { timestamp }
 import ./usage
 
 const max_moves = 20
@@ -86,7 +85,8 @@ fn add(edit state: State, id: Str, reserved: Reservation, now: Moment) {
 }
 
 // `made` has the lab as it would then be, so an attempt that's given up changes nothing.
-// `too_late` has the request's completion if the movable bookings were all out of its way.
+// `too_late` has the request's completion with the movable bookings all out of its way, if even
+// that misses the deadline.
 type Attempt = made(after: State, moved: List<Text>) | over_quota | too_late(Timestamp?)
 
 // Another deadline changes which bookings are movable, so only trying it shows whether it would do.
@@ -98,6 +98,7 @@ fn make_room(state: State, id: Str, transfer: Transfer, owner: Str, now: Moment)
   claim if result is :made(after, moved) { books(state, after, id, transfer, owner, moved, now) }
   claim if result is :made(after, _) { flags_nobody(state, after, now) }
   claim if result is :made(after, _) and all_fits(state, now) { all_fits(after, now) }
+  claim if result is :too_late(offer) { is_after(offer, transfer.deadline) }
 
   movable = movable_bookings(state, transfer.deadline, now)
   if movable.is_empty() { return :too_late(none) }
@@ -116,14 +117,13 @@ fn make_room(state: State, id: Str, transfer: Transfer, owner: Str, now: Moment)
   // allow(lost-edit): this copy is only planned against.
   fixed.bookings.insert(id, Booking { reserved })
   traffic = Traffic(usage.booked_links(fixed), movable.map(row => row.1.reserved), next_second(now))
-  too_late = Attempt.too_late(timestamp(reserved.completion()))
   moved = take_turns(edit after, movable, traffic, id, now) catch reason {
-    return if reason is :over_quota { :over_quota } else { too_late }
+    return if reason is :over_quota { :over_quota } else { :too_late(none) }
   }
 
   if not links_fit(after, now) {
     if links_fit(state, now) { panic("the moves overbook a link") }
-    return too_late  // The clock has been set back to before a link was cut.
+    return :too_late(none)  // The clock has been set back to before a link was cut.
   }
 
   if quotas.are_kept(after) { :made(after, moved) } else { :over_quota }
