@@ -11,13 +11,14 @@ pub const year_2100 = Moment.from_seconds(4_102_444_800)
 const password = "a long password"
 
 // Starts the server, and waits until it says that it's ready.
-pub fn start() -> exec.Child {
+pub fn start(folder: Str = "data") -> exec.Child {
   program = settings.program("PROGRAM") else panic("PROGRAM isn't set")
   options = exec.Start {
     output: :pipe,
     env: [
       exec.Variable { name: "ADMIN_NAME", value: "ada" },
       exec.Variable { name: "ADMIN_PASSWORD", value: password },
+      exec.Variable { name: "DATA", value: folder },
     ],
     overrides: exec.any_environment(),
   }
@@ -27,9 +28,12 @@ pub fn start() -> exec.Child {
   server
 }
 
-pub fn add_link(api: web.Client, from: Str, to: Str, speed: Int) {
+pub fn add_link(api: web.Client, from: Str, to: Str, speed: Int, spare: Int = 0) {
   form = json.object().put("from", from).put("to", to).put("bytes_per_second", speed)
-  _ = api.request("/links/{from}-{to}", web.Request { method: "PUT", body: :json(form.finish()) })
+  _ = api.request("/links/{from}-{to}-{spare}", web.Request {
+    method: "PUT",
+    body: :json(form.finish()),
+  })
 }
 
 pub fn add_disk(api: web.Client, site: Str, capacity: Int, backup_speed: Int) {
