@@ -1,6 +1,7 @@
 // Plans transfers around as many steps as the quota allows. Other writers wait for a plan, and the
 // store gives up on one after about a second. Machines differ, so this counts the time in passes
-// over those steps, of which a thousand take about that long.
+// over those steps, of which 1,500 take about that long. The limits leave half of it to spare.
+import random { Rng }
 import unix
 import /src/booking { Booking, Reservation, Transfer }
 import /src/making_room
@@ -13,8 +14,8 @@ import /src/timeline { Ledger, Span }
 import /src/units { end_of_time }
 
 // A request that tries to make room is planned up to three times.
-const max_passes = 300
-const max_passes_to_make_room = 1_000
+const max_passes = 250
+const max_passes_to_make_room = 750
 
 // Bookings keep the gaps that were left for others, even once those are canceled.
 fn busy_ledger(step_count: Int) -> Ledger {
@@ -31,6 +32,7 @@ table Shape     | last_hub: Int | links_per_hop: Int {
   mesh          | 13            | 1
   chain         | 198           | 1
   doubled_chain | 99            | 2
+  wide_chain    | 24            | 8
   bundles       | 3             | 66
 }
 
@@ -48,10 +50,11 @@ fn network(shape: Shape, busy: Ledger) -> List<BookedLink> {
   links + [link_of("{shape.last_hub}", "lab", Ledger { capacity: 1 })]
 }
 
-// The best of three runs, since other work on the machine can slow one down.
-fn cpu_nanos<E>(work: fn() fails E) -> Int {
+// The best of up to five runs, since other work on the machine can slow one down.
+fn cpu_nanos<E>(good_enough: Int, work: fn() fails E) -> Int {
   var best = Int.max_value()
-  for _ in 0..3 {
+  for _ in 0..5 {
+    if best <= good_enough { break }
     start = unix.Process.read_clock(:thread)
     work()
     best = min(best, unix.Process.read_clock(:thread) - start)
@@ -60,11 +63,16 @@ fn cpu_nanos<E>(work: fn() fails E) -> Int {
   best
 }
 
+// This times none of the planner's code, or a slowdown there would raise the limits.
 fn nanos_per_pass() -> Int {
-  (busy, idle) = (busy_ledger(200_000).free(), busy_ledger(0).free())
-  var speeds = schedule.narrowest(idle, busy)
-  total = cpu_nanos(() => for _ in 0..100 { speeds = schedule.narrowest(speeds, idle) })
-  if speeds.size != 200_000 { panic("an idle link changed the speeds") }
+  spans = busy_ledger(200_000).free()
+  total = cpu_nanos(
+    0,
+    () => for _ in 0..100 {
+      if spans.filter(span => span.amount > 0).size != 200_000 { panic("a free span was lost") }
+    },
+  )
+
   total / 100
 }
 
@@ -127,7 +135,7 @@ fn crowded_lab(shape: Shape) -> State {
   state
 }
 
-// This is the most that a request can do. It's planned three times, and tries 20 moves twice.
+// The request is planned twice, and gives up after 20 moves.
 fn fail_to_make_room(lab: State) {
   var state = copy lab
 
@@ -146,8 +154,115 @@ fn fail_to_make_room(lab: State) {
   panic("21 bookings were moved")
 }
 
+// A hundred links lead to one hub, and a hundred on from it. No pair of them may be left out.
+fn two_bundles() -> List<BookedLink> {
+  List.filled_by(200, i => if i < 100 { link_of("set", "0") } else { link_of("0", "lab") })
+}
+
+// What's booked in a drawn lab. The steps are all on the first link, or else spread over them all.
+// With gaps, the bookings cut the disk's time into pieces that are a little too short.
+data Load { steps_per_booking: Int, is_spread: Bool, has_gaps: Bool }
+
+const drawn_bookings = 1_800
+const gap = 220
+const horizon = drawn_bookings * gap
+
+// Footage that has to be weighed against every step, or tried in every gap.
+fn Load.large_size(self) -> Int {
+  if @has_gaps { 900 * gap } else { 1_000 * horizon }
+}
+
+// Each link is a little slower than those before it, so that the search can skip none. Flexible
+// bookings follow the drawn ones, and are in the way of every route.
+fn drawn_lab(edit rng: Rng, links: [BookedLink], load: Load) -> State {
+  var state = State {}
+  for i, link in links {
+    state.links.put(i.zero_pad(3), Link { from: link.from, to: link.to, capacity: 1_000 - i })
+  }
+
+  for (site, capacity) in [("0", 1_000_000), ("lab", load.large_size())] {
+    state.disks.put(site, StagingDisk { capacity, backup_speed: 1_000_000_000 })
+  }
+
+  busy_links = if load.is_spread { links.size } else { 1 }
+  period = horizon / (drawn_bookings.ceil_div(busy_links) * load.steps_per_booking)
+  for n in 0..drawn_bookings {
+    steps = List.filled_by(load.steps_per_booking, i => {
+      from = (n / busy_links * load.steps_per_booking + i) * period + rng.below(period / 2)
+      Span { from, until: from + 1 + rng.below(period / 2), amount: 1 + rng.below(800) }
+    })
+
+    state.bookings.put("fixed{n}", Booking {
+      reserved: Reservation {
+        owner: "ann",
+        transfer: transfer_to(if load.has_gaps { "lab" } else { "0" }, horizon, false),
+        route: [(n % busy_links).zero_pad(3)],
+        steps,
+        hold: Span { from: (n + 1) * gap - 1, until: (n + 1) * gap, amount: 1 },
+      },
+    })
+  }
+
+  first_links = links.count(link => link.from == "set")
+  for n in 0..max(20, first_links) {
+    (link, from) = (n % first_links, horizon + n / first_links)
+    step = Span { from, until: from + 1, amount: 1_000 - link }
+    state.bookings.put("flexible{n}", Booking {
+      reserved: Reservation {
+        owner: "bo",
+        transfer: Transfer { ..transfer_to("0", end_of_time, true), size: step.amount },
+        route: [link.zero_pad(3)],
+        steps: [step],
+        hold: Span { ..step, until: from + 2 },
+      },
+    })
+  }
+
+  state
+}
+
+// This is the most that a request can do. It's planned three times, and tries 20 moves.
+fn ask_too_soon(lab: State, size: Int) {
+  var state = copy lab
+  transfer = Transfer { ..transfer_to("lab", 1, false), size }
+
+  // allow(lost-edit): the request is refused.
+  _ = making_room.book(
+    edit state,
+    "urgent",
+    transfer,
+    "cy",
+    Moment.epoch(),
+  ) catch Refusal(refusal) {
+    if refusal.earliest_completion is not none { return }
+    panic("no completion was offered")
+  }
+
+  panic("large footage was booked for one second")
+}
+
+fn are_drawn_labs_quick(name: Str, links: [BookedLink], pass: Int) -> Bool {
+  var rng = random.new(1), results = List<Bool>()
+  for steps_per_booking in [1, 10, 110] {
+    for (is_spread, has_gaps) in [(false, false), (false, true), (true, false), (true, true)] {
+      load = Load { steps_per_booking, is_spread, has_gaps }
+      lab = drawn_lab(edit rng, links, load)
+      results.push(
+        is_quick(
+          "{name}, {load}",
+          pass,
+          max_passes_to_make_room,
+          () => ask_too_soon(lab, load.large_size()),
+        )
+      )
+    }
+  }
+
+  not results.has(false)
+}
+
 fn is_quick<E>(title: Str, pass: Int, limit: Int, work: fn() fails E) -> Bool {
-  nanos = cpu_nanos(work)
+  nanos = cpu_nanos(limit * pass, work)
   Console.print("{title}: {nanos / pass} passes, {nanos / 1_000_000} ms")
   nanos / pass <= limit
 }
@@ -173,7 +288,9 @@ fn main() -> u8 {
     results.push(
       is_quick("{shape}, making room", pass, max_passes_to_make_room, () => fail_to_make_room(lab))
     )
+    results.push(are_drawn_labs_quick(shape.name, network(shape, busy_ledger(0)), pass))
   }
 
+  results.push(are_drawn_labs_quick("two_bundles", two_bundles(), pass))
   if results.has(false) { 1 } else { 0 }
 }
