@@ -40,9 +40,8 @@ fn Speeds.through(self, free: [Span], work: Size) -> Speeds {
     return Speeds { ..self, few: Frozen.of(few) }
   }
 
-  many = schedule.narrowest(@many, few)
-  peak = many.max_by(span => span.amount)?.amount else 0
-  Speeds { many: Frozen.of(many), peak }
+  peak = min(@peak, few.max_by(span => span.amount)?.amount else 0)
+  Speeds { many: Frozen.of(schedule.narrowest(@many, few)), peak }
 }
 
 // A route from the source, as positions in the list of links.
@@ -105,29 +104,45 @@ pub fn quickest_route(
 // A route that can never finish ranks after all those that can. This agrees with
 // `schedule.earliest_steps`, but builds no lists, and reads only as far as the finish.
 fn finish_time(first: [Span], second: [Span], windows: [Span], size: ByteCount) -> Int {
+  (many, few) = if first.size >= second.size { (first, second) } else { (second, first) }
+
+  // Lists of like sizes are merged without a branch, as it couldn't be predicted.
+  has_runs = many.size > 8 * few.size
+  var i: Size = 0, j: Size = 0
   for window in windows {
-    var left: Int = size, i = first.partition_point(span => span.until <= window.from)
-    for limit in second[second.partition_point(span => span.until <= window.from)..] {
+    (i, j) = (skip_to(many, i, window.from), skip_to(few, j, window.from))
+    var left: Int = size
+    while i < many.size and j < few.size {
+      limit = few[j]
       (start, end) = (max(limit.from, window.from), min(limit.until, window.until))
-      if start >= end { break }
-      while i < first.size and first[i].from < end {
-        span = first[i]
+      loop {
+        span = many[i]
         (from, until) = (max(span.from, start), min(span.until, end))
-        speed = min(span.amount, limit.amount)
-        if from < until and speed > 0 {
-          moved = speed.checked_mul(until - from)
-          if moved is some(bytes) and bytes < left {
-            left -= bytes
-          } else {
-            return from + left.ceil_div(speed)
-          }
+        speed = max(min(span.amount, limit.amount), 0)
+        if speed.checked_mul(max(until - from, 0)) is some(bytes) and bytes < left {
+          left -= bytes
+        } else {
+          return from + left.ceil_div(speed)
         }
 
-        if span.until > end { break }
+        if not has_runs or span.until >= end or i + 1 == many.size { break }
         i += 1
       }
+
+      reached = min(many[i].until, end)
+      if reached == window.until { break }
+      i += Int(many[i].until == reached)
+      j += Int(limit.until == reached)
     }
   }
 
   Int.max_value()
+}
+
+// The position of the first span, from `start` on, that lasts beyond this second. It's usually one
+// of the next two.
+fn skip_to(spans: [Span], start: Size, second: Int) -> Size {
+  if start == spans.size or spans[start].until > second { return start }
+  if start + 1 == spans.size or spans[start + 1].until > second { return start + 1 }
+  start + spans[start..].partition_point(span => span.until <= second)
 }

@@ -13,12 +13,17 @@ fn random_free(edit rng: random.Rng, bookings: Int) -> List<Span> {
 
 test "the search expects a route to finish just when its schedule would" (seed: u32) {
   var rng = random.new(seed)
-  (first, second) = (random_free(edit rng, rng.below(80)), random_free(edit rng, rng.below(80)))
+  (first, second) =
+    (random_free(edit rng, rng.below(80)), random_free(edit rng, rng.below(each(3, 80))))
   windows = random_free(edit rng, rng.below(40)).filter(_ => rng.below(2) == 0)
   for size in [1, 1 + rng.below(50), 1 + rng.below(2_000), 1_000_000_000_000_000] {
     steps = schedule.earliest_steps(schedule.narrowest(first, second), windows, size)
-    expect finish_time(first, second, windows, size)
-      == (steps.map(found => Int(found[found.size - 1].until)) else Int.max_value())
+    finish = steps.map(found => Int(found[found.size - 1].until)) else Int.max_value()
+    expect finish_time(first, second, windows, size) == finish
+
+    // These leave out the times at which nothing is free.
+    (a, b) = (schedule.narrowest(first, first), schedule.narrowest(second, second))
+    expect finish_time(b, a, windows, size) == finish
   }
 }
 
