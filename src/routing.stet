@@ -23,7 +23,7 @@ const work_per_route = 200
 // above `peak`.
 data Speeds {
   many: Frozen<List<Span>> = unlimited(),
-  few: Frozen<List<Span>> = unlimited(),
+  few: Frozen<List<Span>>? = none,
   peak: Int = Int.max_value(),
 }
 
@@ -35,7 +35,7 @@ fn unlimited() -> Frozen<List<Span>> {
 // work can make no difference to the search.
 fn Speeds.through(self, free: [Span], work: Size) -> Speeds {
   if free.all(span => span.amount >= @peak) { return self }
-  few = schedule.narrowest(@few, free)
+  few = if @few is some(earlier) { schedule.narrowest(earlier, free) } else { copy free }
   if routes_per_site(work) == 1 and @many.size > 32 * few.size {
     return Speeds { ..self, few: Frozen.of(few) }
   }
@@ -44,11 +44,26 @@ fn Speeds.through(self, free: [Span], work: Size) -> Speeds {
   Speeds { many: Frozen.of(schedule.narrowest(@many, few)), peak }
 }
 
-// A route from the source, as positions in the list of links.
+// When the footage would be through one more link.
+fn Speeds.finish_through(self, free: [Span], windows: [Span], size: ByteCount) -> Int {
+  few = @few else return finish_time(@many, free, windows, size)
+  finish_time(@many, schedule.narrowest(few, free), windows, size)
+}
+
+// A route from the source, as positions in the list of links. `finish` is when the footage would
+// reach its last site, which more links can only delay. That's slow to work out, and most routes
+// are never followed, so until `is_timed` it's only the soonest that it could be.
 data Candidate {
-  route: List<Size>,
-  finish: Int,  // when the footage would reach its last site, which more links can only delay
-  speeds_before_last_link: Speeds,  // shared with its siblings, to save memory
+  route: List<Size> = [],
+  finish: Int = 0,
+  is_timed: Bool = false,
+  speeds_before_last_link: Speeds = Speeds {},  // shared with its siblings, to save memory
+}
+
+fn Candidate.timed(self, last_link: [Span], windows: [Span], size: ByteCount) -> Candidate {
+  late_enough = windows[windows.partition_point(window => window.until < @finish)..]
+  finish = @speeds_before_last_link.finish_through(last_link, late_enough, size)
+  Candidate { ..self, finish, is_timed: true }
 }
 
 fn is_better(a: Candidate, b: Candidate) -> Bool {
@@ -64,17 +79,24 @@ pub fn quickest_route(
   size: ByteCount,
 ) -> List<Size>? {
   free = links.map(link => link.ledger.free())
+  finish_alone = free.map(spans => finish_time(spans, unlimited(), windows, size))
   var candidates = Heap<Candidate>(), visits = Map<Text, Int>(), work = 0
-  candidates.push(Candidate { route: [], finish: 0, speeds_before_last_link: Speeds {} }, is_better)
+  candidates.push(Candidate {}, is_better)
 
   while candidates.pop(is_better) is some(best) {
     last = best.route.last()
     site: Str = if last is some(i) { links[i].to } else { source }
-    if site == destination { return best.route }
 
     // No route of two links is left out, so a route of one may always go on to the destination.
     is_within_limit = (visits.get(site) else 0) < routes_per_site(work)
     if not is_within_limit and best.route.size > 1 { continue }
+
+    if not best.is_timed and last is some(i) {
+      candidates.push(best.timed(free[i], windows, size), is_better)
+      continue
+    }
+
+    if site == destination { return best.route }
     visits.increment(site)
 
     speeds = match last {
@@ -90,7 +112,7 @@ pub fn quickest_route(
         continue
       }
 
-      finish = finish_time(speeds.many, schedule.narrowest(speeds.few, free[i]), windows, size)
+      finish = max(best.finish, finish_alone[i])
       candidates.push(
         Candidate { route: best.route + [i], finish, speeds_before_last_link: speeds },
         is_better,

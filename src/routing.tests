@@ -38,6 +38,6 @@ test "a route's speeds are the same in whatever order its links are combined" (s
     speeds = speeds.through(free, work: 30_000_000)
   }
 
-  expect schedule.narrowest(speeds.many, speeds.few) == plain
+  expect schedule.narrowest(speeds.many, speeds.few else unlimited()) == plain
   expect schedule.narrowest_of(links) == plain
 }
