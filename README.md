@@ -252,10 +252,13 @@ network:
   never later than the best route of one or two links would give. The search leaves no longer route out
   until it has tried about 24,000, or fewer on busy links. Nine sites that are all linked to one another
   can reach that. It then follows only a few routes to each site, so it may miss one of three links or
-  more, and say `too_late` though that one is in time.
+  more, and say `too_late` though that one is in time. Once it has left a route out and read 12 million
+  changes of speed or disk space, it takes the links that would be quickest by themselves.
 - That room is made whenever the three steps allow it, that they move no other booking, and that
   they give the order, the new plans and the `earliest_completion` that they should.
-- That planning takes under about a second at the quotas, even if it makes room.
+- That planning at the quotas takes half of the store's second at most, even if it makes room. That's
+  timed on seven shapes of network. It comes closest with nearly all 200,000 steps in the way of large
+  footage.
 - That a fair change to a link or a disk is accepted.
 - That each route hands those functions the right request, booking, reason and time.
 - The rest of each reply: the steps and times that it shows, a status such as `overdue`, which refusal

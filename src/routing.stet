@@ -7,12 +7,24 @@ pub data BookedLink { name: Text, from: Text, to: Text, ledger: Ledger }
 
 // The quickest way to a site needn't be the best way through it, since its free times may not match
 // the next link's. But a mesh has too many routes to try them all while other writers wait. So the
-// more work the search has done, the fewer it goes on from at each site. Even one is enough to find
-// some route whenever there is one. Work is counted in spans read, at about 5 ns each.
-table routes_per_site(work: Size) -> Int {
-  0..=5_000_000          => Int.max_value()
-  5_000_001..=20_000_000 => 16
-  else                   => 1
+// more the search has done, the fewer it goes on from at each site. Even one is enough to find some
+// route whenever there is one. In a hurry, it just takes the link that would be quickest by itself,
+// and only times the routes that reach the destination.
+table Pace | routes_per_site: Int {
+  full     | Int.max_value()
+  narrow   | 16
+  single   | 1
+  hurried  | 1
+}
+
+// `work` counts every span of every route that's tried, and alone decides whether a network is
+// searched in full. Once it isn't, the spans that have really been read can cut the search short.
+data Effort { work: Size = 0, reads: Size = 0, has_left_out: Bool = false }
+
+fn Effort.pace(self) -> Pace {
+  if @has_left_out and @reads > 12_000_000 { return :hurried }
+  if (@has_left_out and @reads > 8_000_000) or @work > 20_000_000 { return :single }
+  if @work > 5_000_000 { :narrow } else { :full }
 }
 
 // What it costs to try a route, besides reading its spans.
@@ -33,13 +45,14 @@ fn unlimited() -> Frozen<List<Span>> {
 
 // The work that's counted depends on the exact speeds, so the lists are only left apart once more
 // work can make no difference to the search.
-fn Speeds.through(self, free: [Span], work: Size) -> Speeds {
+fn Speeds.through(self, free: [Span], edit effort: Effort) -> Speeds {
   if free.all(span => span.amount >= @peak) { return self }
   few = if @few is some(earlier) { schedule.narrowest(earlier, free) } else { copy free }
-  if routes_per_site(work) == 1 and @many.size > 32 * few.size {
+  if effort.pace().routes_per_site == 1 and @many.size > 32 * few.size {
     return Speeds { ..self, few: Frozen.of(few) }
   }
 
+  effort.reads += @many.size + few.size
   peak = min(@peak, few.max_by(span => span.amount)?.amount else 0)
   Speeds { many: Frozen.of(schedule.narrowest(@many, few)), peak }
 }
@@ -60,9 +73,20 @@ data Candidate {
   speeds_before_last_link: Speeds = Speeds {},  // shared with its siblings, to save memory
 }
 
-fn Candidate.timed(self, last_link: [Span], windows: [Span], size: ByteCount) -> Candidate {
+fn Candidate.timed(
+  self,
+  last_link: [Span],
+  windows: [Span],
+  size: ByteCount,
+  edit effort: Effort,
+) -> Candidate {
   late_enough = windows[windows.partition_point(window => window.until < @finish)..]
   finish = @speeds_before_last_link.finish_through(last_link, late_enough, size)
+  from = late_enough.first()?.from else end_of_time
+  for spans in [@speeds_before_last_link.many[..], last_link, late_enough] {
+    effort.reads += spans[skip_to(spans, 0, from)..].partition_point(span => span.from < finish)
+  }
+
   Candidate { ..self, finish, is_timed: true }
 }
 
@@ -78,21 +102,39 @@ pub fn quickest_route(
   windows: [Span],
   size: ByteCount,
 ) -> List<Size>? {
+  search(links, source, destination, windows, size, Effort {})
+}
+
+// Tests begin with some effort already spent, to reach each pace on a small network.
+fn search(
+  links: [BookedLink],
+  source: Str,
+  destination: Str,
+  windows: [Span],
+  size: ByteCount,
+  spent: Effort,
+) -> List<Size>? {
   free = links.map(link => link.ledger.free())
   finish_alone = free.map(spans => finish_time(spans, unlimited(), windows, size))
-  var candidates = Heap<Candidate>(), visits = Map<Text, Int>(), work = 0
+  var candidates = Heap<Candidate>(), visits = Map<Text, Int>(), effort = spent
   candidates.push(Candidate {}, is_better)
 
   while candidates.pop(is_better) is some(best) {
-    last = best.route.last()
+    (last, pace) = (best.route.last(), effort.pace())
     site: Str = if last is some(i) { links[i].to } else { source }
 
     // No route of two links is left out, so a route of one may always go on to the destination.
-    is_within_limit = (visits.get(site) else 0) < routes_per_site(work)
-    if not is_within_limit and best.route.size > 1 { continue }
+    is_within_limit = (visits.get(site) else 0) < pace.routes_per_site
+    if not is_within_limit and best.route.size > 1 {
+      // One that hasn't been timed may have been too slow to matter.
+      if best.is_timed { effort.has_left_out = true }
+      continue
+    }
 
-    if not best.is_timed and last is some(i) {
-      candidates.push(best.timed(free[i], windows, size), is_better)
+    if not best.is_timed
+        and last is some(i)
+        and (site == destination or needs_timing(pace, links, i, visits)) {
+      candidates.push(best.timed(free[i], windows, size, edit effort), is_better)
       continue
     }
 
@@ -100,19 +142,19 @@ pub fn quickest_route(
     visits.increment(site)
 
     speeds = match last {
-      some(i) => best.speeds_before_last_link.through(free[i], work)
+      some(i) => best.speeds_before_last_link.through(free[i], edit effort)
       none => best.speeds_before_last_link
     }
 
     for i, link in links {
       if link.from != site or best.route.any(used => links[used].from == link.to) { continue }
       if is_within_limit {
-        work += work_per_route + speeds.many.size + free[i].size + windows.size
+        effort.work += work_per_route + speeds.many.size + free[i].size + windows.size
       } else if link.to != destination {
         continue
       }
 
-      finish = max(best.finish, finish_alone[i])
+      finish = if pace is :hurried { finish_alone[i] } else { max(best.finish, finish_alone[i]) }
       candidates.push(
         Candidate { route: best.route + [i], finish, speeds_before_last_link: speeds },
         is_better,
@@ -123,12 +165,20 @@ pub fn quickest_route(
   none
 }
 
+// Whether a route that ends with this link is timed before it's followed. Once the order in which
+// work is done no longer matters, there's no need if no other route can come to the same site.
+fn needs_timing(pace: Pace, links: [BookedLink], last: Size, visits: Map<Text, Int>) -> Bool {
+  match pace {
+    :full | :narrow => true
+    :single => visits[links[last].from] > 1 or links.count(link => link.to == links[last].to) > 1
+    :hurried => false
+  }
+}
+
 // A route that can never finish ranks after all those that can. This agrees with
 // `schedule.earliest_steps`, but builds no lists, and reads only as far as the finish.
 fn finish_time(first: [Span], second: [Span], windows: [Span], size: ByteCount) -> Int {
   (many, few) = if first.size >= second.size { (first, second) } else { (second, first) }
-
-  // Lists of like sizes are merged without a branch, as it couldn't be predicted.
   has_runs = many.size > 8 * few.size
   var i: Size = 0, j: Size = 0
   for window in windows {
@@ -137,24 +187,33 @@ fn finish_time(first: [Span], second: [Span], windows: [Span], size: ByteCount) 
     while i < many.size and j < few.size {
       limit = few[j]
       (start, end) = (max(limit.from, window.from), min(limit.until, window.until))
-      loop {
-        span = many[i]
-        (from, until) = (max(span.from, start), min(span.until, end))
-        speed = max(min(span.amount, limit.amount), 0)
-        if speed.checked_mul(max(until - from, 0)) is some(bytes) and bytes < left {
-          left -= bytes
-        } else {
-          return from + left.ceil_div(speed)
-        }
 
-        if not has_runs or span.until >= end or i + 1 == many.size { break }
-        i += 1
+      // Most of a much longer list's spans lie wholly inside one of the other's.
+      if has_runs and many[i].from >= start and limit.amount > 0 {
+        for span in many[i..many.size - 1] {
+          many.prefetch(i + 128)
+          bytes =
+            min(max(span.amount, 0), limit.amount).checked_mul(span.until - span.from) else break
+          if span.until >= end or bytes >= left { break }
+          left -= bytes
+          i += 1
+        }
       }
 
-      reached = min(many[i].until, end)
-      if reached == window.until { break }
-      i += Int(many[i].until == reached)
-      j += Int(limit.until == reached)
+      span = many[i]
+      (from, until) = (max(span.from, start), min(span.until, end))
+      speed = max(min(span.amount, limit.amount), 0)
+      if speed.checked_mul(max(until - from, 0)) is some(bytes) and bytes < left {
+        left -= bytes
+      } else {
+        return from + left.ceil_div(speed)
+      }
+
+      if until == window.until { break }
+
+      // A branch here couldn't be predicted.
+      i += Int(span.until == until)
+      j += Int(limit.until == until)
     }
   }
 

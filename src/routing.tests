@@ -1,14 +1,18 @@
 import random
 
-// What's free of a ledger that has this many bookings, all over by the second 300.
-fn random_free(edit rng: random.Rng, bookings: Int) -> List<Span> {
+// It has this many bookings, all over by the second 300.
+fn random_ledger(edit rng: random.Rng, bookings: Int) -> Ledger {
   var ledger = Ledger { capacity: 1 + rng.below(20) }
   for _ in 0..bookings {
     from = rng.below(290)
     ledger.booked.push(Span { from, until: from + 1 + rng.below(9), amount: 1 + rng.below(5) })
   }
 
-  ledger.free()
+  ledger
+}
+
+fn random_free(edit rng: random.Rng, bookings: Int) -> List<Span> {
+  random_ledger(edit rng, bookings).free()
 }
 
 test "the search expects a route to finish just when its schedule would" (seed: u32) {
@@ -31,13 +35,90 @@ expect finish_time(unlimited(), unlimited(), unlimited(), 1_000_000_000_000_000)
 
 test "a route's speeds are the same in whatever order its links are combined" (seed: u32) {
   var rng = random.new(seed), plain: List<Span> = copy unlimited()[..]
-  var speeds = Speeds {}
+  var speeds = Speeds {}, effort = Effort { work: 30_000_000 }
   links = List.filled_by(2 + rng.below(8), _ => random_free(edit rng, [0, 1, 80][rng.below(3)]))
   for free in links {
     plain = schedule.narrowest(plain, free)
-    speeds = speeds.through(free, work: 30_000_000)
+    speeds = speeds.through(free, edit effort)
   }
 
   expect schedule.narrowest(speeds.many, speeds.few else unlimited()) == plain
   expect schedule.narrowest_of(links) == plain
+}
+
+const late = Effort { work: 30_000_000 }
+const hurried = Effort { ..late, reads: 30_000_000, has_left_out: true }
+
+expect [Effort {}, late, hurried].map(effort => effort.pace())[..] == [:full, :single, :hurried]
+
+// However much has been read, that takes nothing from a search that has left no route out.
+expect Effort { work: 5_000_000, reads: 30_000_000 }.pace() is :full
+expect Effort { work: 20_000_000, reads: 30_000_000 }.pace() is :narrow
+expect Effort { ..hurried, has_left_out: false }.pace() is :single
+
+fn random_link(edit rng: random.Rng, from: Int, to: Int) -> BookedLink {
+  BookedLink {
+    name: "",
+    from: "{from}",
+    to: "{to}",
+    ledger: random_ledger(edit rng, rng.below(30)),
+  }
+}
+
+// Every route from the last of these sites to "5".
+fn all_routes(links: [BookedLink], sites: [Text]) -> List<List<Size>> {
+  site = sites[sites.size - 1]
+  if site == "5" { return [[]] }
+  var routes = List<List<Size>>()
+  for i, link in links {
+    if link.from != site or sites.has(link.to) { continue }
+    for rest in all_routes(links, sites + [link.to]) { routes.push([i] + rest) }
+  }
+
+  routes
+}
+
+// The search has to find a route if there is one, and do as well as any with this many links.
+fn check_search(edit rng: random.Rng, links: [BookedLink], effort: Effort, max_links: Int) {
+  windows =
+    random_free(edit rng, rng.below(4)).filter(span => span.until > 300 or rng.below(2) == 0)
+  (size, routes) = (1 + rng.below(1_000), all_routes(links, ["0"]))
+  finishes = routes.map(route => {
+    speeds = schedule.narrowest_of(route.map(i => links[i].ledger.free()))
+    schedule.earliest_steps(speeds, windows, size)?.last()?.until else panic("it's free in the end")
+  })
+
+  found = search(links, "0", "5", windows, size, effort) else {
+    expect routes.is_empty()
+    return
+  }
+
+  finish = finishes[routes.find(found) else panic("that isn't a route")]
+  for i, route in routes { expect route.size > max_links or finish <= finishes[i] }
+}
+
+test "at any pace, a route is found, and none of one or two links is quicker" (seed: u32) {
+  var rng = random.new(seed)
+  links = List.filled_by(rng.below(25), _ => random_link(edit rng, rng.below(6), rng.below(6)))
+  check_search(edit rng, links, each(late, hurried), max_links: 2)
+}
+
+test "where routes only meet at the destination, even a late search finds the quickest" (
+  seed: u32,
+) {
+  var rng = random.new(seed)
+  var links = List.filled_by(4, site => random_link(edit rng, rng.below(site + 1), site + 1))
+  for _ in 0..rng.below(8) { links.push(random_link(edit rng, rng.below(5), 5)) }
+  check_search(edit rng, links, late, max_links: 5)
+}
+
+test "in a hurry, the search still takes the quicker of two links" {
+  links = [(0, 1), (1, 2), (1, 3), (2, 9)].map(((from, capacity)) => BookedLink {
+    name: "",
+    from: "{from}",
+    to: "{from + 1}",
+    ledger: Ledger { capacity },
+  })
+
+  expect search(links, "0", "3", unlimited(), 100, hurried) == [0, 2, 3]
 }

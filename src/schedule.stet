@@ -67,6 +67,7 @@ pub fn narrowest(first: [Span], second: [Span]) -> List<Span> {
       every span in speeds { span.until <= max(first[i].from, second[j].from) }
     }
 
+    first.prefetch(i + 128)
     (a, b) = (first[i], second[j])
     (from, until, amount) = (max(a.from, b.from), min(a.until, b.until), min(a.amount, b.amount))
     if from < until and amount > 0 { push_joined(edit speeds, Span { from, until, amount }) }

@@ -50,30 +50,20 @@ fn network(shape: Shape, busy: Ledger) -> List<BookedLink> {
   links + [link_of("{shape.last_hub}", "lab", Ledger { capacity: 1 })]
 }
 
-// The best of up to five runs, since other work on the machine can slow one down.
-fn cpu_nanos<E>(good_enough: Int, work: fn() fails E) -> Int {
-  var best = Int.max_value()
-  for _ in 0..5 {
-    if best <= good_enough { break }
-    start = unix.Process.read_clock(:thread)
-    work()
-    best = min(best, unix.Process.read_clock(:thread) - start)
-  }
-
-  best
+fn cpu_nanos<E>(work: fn() fails E) -> Int {
+  start = unix.Process.read_clock(:thread)
+  work()
+  unix.Process.read_clock(:thread) - start
 }
 
 // This times none of the planner's code, or a slowdown there would raise the limits.
 fn nanos_per_pass() -> Int {
   spans = busy_ledger(200_000).free()
-  total = cpu_nanos(
-    0,
-    () => for _ in 0..100 {
-      if spans.filter(span => span.amount > 0).size != 200_000 { panic("a free span was lost") }
-    },
-  )
+  times = List.filled_by(20, _ => cpu_nanos(() => {
+    if spans.filter(span => span.amount > 0).size != 200_000 { panic("a free span was lost") }
+  }))
 
-  total / 100
+  times.sorted()[10]
 }
 
 fn plan(links: [BookedLink]) {
@@ -159,6 +149,11 @@ fn two_bundles() -> List<BookedLink> {
   List.filled_by(200, i => if i < 100 { link_of("set", "0") } else { link_of("0", "lab") })
 }
 
+// One link leads to a hub, and all of the others on from it.
+fn fan() -> List<BookedLink> {
+  List.filled_by(200, i => if i == 0 { link_of("set", "0") } else { link_of("0", "lab") })
+}
+
 // What's booked in a drawn lab. The steps are all on the first link, or else spread over them all.
 // With gaps, the bookings cut the disk's time into pieces that are a little too short.
 data Load { steps_per_booking: Int, is_spread: Bool, has_gaps: Bool }
@@ -241,7 +236,7 @@ fn ask_too_soon(lab: State, size: Int) {
   panic("large footage was booked for one second")
 }
 
-fn are_drawn_labs_quick(name: Str, links: [BookedLink], pass: Int) -> Bool {
+fn are_drawn_labs_quick(name: Str, links: [BookedLink]) -> Bool {
   var rng = random.new(1), results = List<Bool>()
   for steps_per_booking in [1, 10, 110] {
     for (is_spread, has_gaps) in [(false, false), (false, true), (true, false), (true, true)] {
@@ -250,7 +245,6 @@ fn are_drawn_labs_quick(name: Str, links: [BookedLink], pass: Int) -> Bool {
       results.push(
         is_quick(
           "{name}, {load}",
-          pass,
           max_passes_to_make_room,
           () => ask_too_soon(lab, load.large_size()),
         )
@@ -261,19 +255,23 @@ fn are_drawn_labs_quick(name: Str, links: [BookedLink], pass: Int) -> Bool {
   not results.has(false)
 }
 
-fn is_quick<E>(title: Str, pass: Int, limit: Int, work: fn() fails E) -> Bool {
-  nanos = cpu_nanos(limit * pass, work)
-  Console.print("{title}: {nanos / pass} passes, {nanos / 1_000_000} ms")
-  nanos / pass <= limit
+// Other work on the machine comes and goes, so each try is measured against passes of its own.
+fn is_quick<E>(title: Str, limit: Int, work: fn() fails E) -> Bool {
+  for _ in 0..5 {
+    (pass, nanos) = (nanos_per_pass(), cpu_nanos(work))
+    Console.print("{title}: {nanos / pass} passes, {nanos / 1_000_000} ms")
+    if nanos / pass <= limit { return true }
+  }
+
+  false
 }
 
 fn main() -> u8 {
-  pass = nanos_per_pass()
   var results = List<Bool>()
   for shape in Shape.all {
     for step_count in [0, 2_000, 20_000, 200_000] {
       links = network(shape, busy_ledger(step_count))
-      results.push(is_quick("{shape}, {step_count} steps", pass, max_passes, () => plan(links)))
+      results.push(is_quick("{shape}, {step_count} steps", max_passes, () => plan(links)))
     }
 
     // The search can skip an idle link, so this time each has a booking.
@@ -282,15 +280,16 @@ fn main() -> u8 {
       links[i].ledger.booked.push(Span { from: 2 * i + 1, until: 2 * i + 2, amount: 1 })
     }
 
-    results.push(is_quick("{shape}, no idle link", pass, max_passes, () => plan(links)))
+    results.push(is_quick("{shape}, no idle link", max_passes, () => plan(links)))
 
     lab = crowded_lab(shape)
     results.push(
-      is_quick("{shape}, making room", pass, max_passes_to_make_room, () => fail_to_make_room(lab))
+      is_quick("{shape}, making room", max_passes_to_make_room, () => fail_to_make_room(lab))
     )
-    results.push(are_drawn_labs_quick(shape.name, network(shape, busy_ledger(0)), pass))
+    results.push(are_drawn_labs_quick(shape.name, network(shape, busy_ledger(0))))
   }
 
-  results.push(are_drawn_labs_quick("two_bundles", two_bundles(), pass))
+  results.push(are_drawn_labs_quick("two_bundles", two_bundles()))
+  results.push(are_drawn_labs_quick("fan", fan()))
   if results.has(false) { 1 } else { 0 }
 }
