@@ -125,23 +125,29 @@ fn crowded_lab(shape: Shape) -> State {
   state
 }
 
-// The request is planned twice, and gives up after 20 moves.
-fn fail_to_make_room(lab: State) {
+// The completion that a request is offered, in seconds.
+fn offer_for(lab: State, transfer: Transfer) -> Int {
   var state = copy lab
 
   // allow(lost-edit): the request is refused.
   _ = making_room.book(
     edit state,
     "urgent",
-    transfer_to("lab", 1, false),
+    transfer,
     "cy",
     Moment.epoch(),
   ) catch Refusal(refusal) {
-    if refusal.earliest_completion?.moment() == Moment.from_seconds(22) { return }
-    panic("the wrong completion was offered")
+    return refusal.earliest_completion?.moment().seconds() else panic("no completion was offered")
   }
 
-  panic("21 bookings were moved")
+  panic("the request was booked")
+}
+
+// The request is planned twice, and gives up after 20 moves.
+fn fail_to_make_room(lab: State) {
+  if offer_for(lab, transfer_to("lab", 1, false)) != 22 {
+    panic("the wrong completion was offered")
+  }
 }
 
 // A hundred links lead to one hub, and a hundred on from it. No pair of them may be left out.
@@ -218,22 +224,7 @@ fn drawn_lab(edit rng: Rng, links: [BookedLink], load: Load) -> State {
 
 // This is the most that a request can do. It's planned three times, and tries 20 moves.
 fn ask_too_soon(lab: State, size: Int) {
-  var state = copy lab
-  transfer = Transfer { ..transfer_to("lab", 1, false), size }
-
-  // allow(lost-edit): the request is refused.
-  _ = making_room.book(
-    edit state,
-    "urgent",
-    transfer,
-    "cy",
-    Moment.epoch(),
-  ) catch Refusal(refusal) {
-    if refusal.earliest_completion is not none { return }
-    panic("no completion was offered")
-  }
-
-  panic("large footage was booked for one second")
+  _ = offer_for(lab, Transfer { ..transfer_to("lab", 1, false), size })
 }
 
 fn are_drawn_labs_quick(name: Str, links: [BookedLink]) -> Bool {
@@ -253,6 +244,53 @@ fn are_drawn_labs_quick(name: Str, links: [BookedLink]) -> Bool {
   }
 
   not results.has(false)
+}
+
+const gigabyte = 1_000_000_000
+const busy_until = 1_998 * 3_600
+
+// The narrowing chain of slow/long_chain.stet, whose bookings each use 100 links.
+fn long_chain() -> State {
+  var state = State {}, route: List<Text> = ["first"]
+  state.links.put("first", Link { from: "set", to: "0", capacity: gigabyte })
+  for hop in 1..=98 {
+    link = Link { from: "{hop - 1}", to: "{hop}", capacity: (1_000 - hop) * 1_000_000 }
+    for name in ["{hop}a", "{hop}b"] { state.links.put(name, link) }
+    route.push("{hop}a")
+  }
+
+  state.links.put("last", Link { from: "98", to: "lab", capacity: gigabyte / 2 })
+  route.push("last")
+  for site in ["0", "lab"] {
+    state.disks.put(site, StagingDisk { capacity: 8_000 * gigabyte, backup_speed: 10 * gigabyte })
+  }
+
+  for from in 0..busy_until by 3_600 {
+    state.bookings.put("fixed{from}", Booking {
+      reserved: Reservation {
+        owner: "ann",
+        transfer: Transfer { ..transfer_to("lab", from + 3_600, false), size: 200 * gigabyte },
+        route,
+        steps: [Span { from, until: from + 400, amount: gigabyte / 2 }],
+        hold: Span { from, until: from + 440, amount: 200 * gigabyte },
+      },
+    })
+  }
+
+  flexible = Transfer {
+    ..transfer_to("0", busy_until + 10_000_000, true),
+    size: 2_000 * gigabyte,
+    ready: Moment.from_seconds(busy_until),
+  }
+
+  _ = making_room.book(edit state, "flexible", flexible, "bo", Moment.epoch())
+  state
+}
+
+fn ask_over_long_chain(lab: State) {
+  offer =
+    offer_for(lab, Transfer { ..transfer_to("lab", busy_until, false), size: 7_900 * gigabyte })
+  if offer != busy_until + 12_640 { panic("the wrong completion was offered") }
 }
 
 // Other work on the machine comes and goes, so each try is measured against passes of its own.
@@ -291,5 +329,7 @@ fn main() -> u8 {
 
   results.push(are_drawn_labs_quick("two_bundles", two_bundles()))
   results.push(are_drawn_labs_quick("fan", fan()))
+  chain = long_chain()
+  results.push(is_quick("long chain", max_passes_to_make_room, () => ask_over_long_chain(chain)))
   if results.has(false) { 1 } else { 0 }
 }

@@ -1,9 +1,10 @@
 // Has the built server plan large footage over a long chain of hubs, beside 1,999 open bookings
 // that leave only short gaps on its disk. The store gives up on a change after about a second.
+// Making the bookings takes minutes, so AGENTS.md says how to run this by hand.
 import exec
 import json { Json }
 import web
-import ./client { add_disk, add_link, log_in, start, year_2100 }
+import /test/client { add_disk, add_link, log_in, start, year_2100 }
 
 data Plan is Json { id: Text, moved: List<Text> }
 data Refusal is Json { error: Text, earliest_completion: Moment? }
