@@ -98,3 +98,10 @@ test "a request or a move whose own steps would pass the quota is refused for th
   expect answer(state, transfer_to("1", 30_000, 0, 3_000)).contains(quotas.refusal)
   expect answer(state, transfer_to("100", 60_000, 0, 10_000)).contains(quotas.refusal)
 }
+
+test "a request that needs no room made is refused too, if its own steps would pass the quota" {
+  var state = chain()
+  add_comb(edit state, "other", 0, 2_001)
+  expect answer(state, transfer_to("100", 20_000, 0, 10_000)) == "moved "
+  expect answer(state, transfer_to("100", 20_010, 0, 10_000)).contains(quotas.refusal)
+}
