@@ -48,6 +48,7 @@ pub fn book(edit state: State, id: Str, transfer: Transfer, owner: Str, now: Mom
     }
   }
 
+  if quotas.is_too_large(reserved) { fail error.conflict("{quotas.refusal}") }
   add(edit state, id, reserved, now)
   []
 }
@@ -108,8 +109,7 @@ fn make_room(state: State, id: Str, transfer: Transfer, owner: Str, now: Moment)
     return :too_late(refusal.earliest_completion)
   }
 
-  // Steps are copied for each link of their route, so too many have to be refused before that.
-  if quotas.link_steps(reserved) > quotas.max_link_steps { return :over_quota }
+  if quotas.is_too_large(reserved) { return :over_quota }
 
   var after = copy state
   add(edit after, id, reserved, now)
