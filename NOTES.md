@@ -1,9 +1,7 @@
 # Notes
 
 ## Open questions
-- May backups be postponed into disk space that another booking has reserved? The ticket lists no
-  refusal for that, but it would break rule 4. Today it gets 409 `no_room`, after the ticket's three
-  refusals, so such backups still go overdue and flag the bookings that need their space.
+None.
 
 ## What must always hold
 1. My reserved speeds, multiplied by their durations, cover all of my footage.

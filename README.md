@@ -249,22 +249,24 @@ confirm both copies.
 network:
 - That a plan is found when there is one, and that it's the earliest. On small networks it's compared
   with trying every route and start. However large the network, a new plan or an offered completion is
-  never later than the best route of one or two links would give. The search leaves no longer route out
-  until it has tried about 24,000, or fewer on busy links. Nine sites that are all linked to one another
-  can reach that. It then follows only a few routes to each site, so it may miss one of three links or
-  more, and say `too_late` though that one is in time. Once it has left a route out and read 12 million
-  changes of speed or disk space, it takes the links that would be quickest by themselves.
+  never later than the best route of one or two links would give.
+- Longer routes have a limit. The search leaves none out until it has tried about 24,000, or fewer on
+  busy links. Nine sites that are all linked to one another can reach that. It then follows only a few
+  routes to each site, so it may miss a route of three links or more, and say `too_late` though that's
+  in time. Once it has left one out and read 12 million changes of speed or disk space, it just goes on
+  by the links that would be quickest by themselves.
 - That room is made whenever the three steps allow it, that they move no other booking, and that
   they give the order, the new plans and the `earliest_completion` that they should.
 - That planning at the quotas takes half of the store's second at most, even if it makes room. That's
-  timed on seven shapes of network. It comes closest with nearly all 200,000 steps in the way of large
-  footage.
+  timed on seven shapes of network, and other shapes aren't ruled out. It takes most of that half only
+  with nearly all 200,000 steps in the way of large footage.
 - That a fair change to a link or a disk is accepted.
 - That each route hands those functions the right request, booking, reason and time.
 - The rest of each reply: the steps and times that it shows, a status such as `overdue`, which refusal
   it gives, and which bookings are on which page of a list.
 - That data from before bookings could be missed, flexible or postponed still opens, and shows them as
-  it did, with any new fields.
-- That a code stops working when its maker is removed or demoted.
+  it did, with any new fields. An invitation from before codes could be withdrawn still works.
+- That a code stops working when it's replaced, its invitee is removed, or its maker is removed or
+  demoted. Also who may invite, demote or remove a member, before and after they join.
 - Signing in, simultaneous requests, and keeping bookings, moves, confirmations, withdrawals, missed marks
   and postponements through crashes and retries.
