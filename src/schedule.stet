@@ -1,6 +1,5 @@
 // The stepped schedule of speeds along one route. A transfer takes all the speed that earlier
 // bookings have left, from the first second at which the disk can keep its footage for long enough.
-import hint
 import ./timeline { Ledger, Span, is_in_order, total_at }
 import ./units { ByteCount, Second, end_of_time }
 
@@ -67,15 +66,14 @@ pub fn narrowest(first: [Span], second: [Span]) -> List<Span> {
       every span in speeds { span.until <= max(first[i].from, second[j].from) }
     }
 
-    first.prefetch(i + 128)
     (a, b) = (first[i], second[j])
     (from, until, amount) = (max(a.from, b.from), min(a.until, b.until), min(a.amount, b.amount))
     if from < until and amount > 0 { push_joined(edit speeds, Span { from, until, amount }) }
     if a.until <= b.until {
+      // Being here, this also keeps the branch, which is twice as fast if `first` is far longer.
+      first.prefetch(i + 128)
       i += 1
     } else {
-      // This keeps the branch, which is twice as fast when one list is far longer than the other.
-      hint.cold_path()
       j += 1
     }
   }
