@@ -257,9 +257,9 @@ network:
   by the links that would be quickest by themselves.
 - That room is made whenever the three steps allow it, that they move no other booking, and that
   they give the order, the new plans and the `earliest_completion` that they should.
-- That planning at the quotas takes half of the store's second at most, even if it makes room. That's
-  timed on seven shapes of network, and other shapes aren't ruled out. It takes most of that half only
-  with nearly all 200,000 steps in the way of large footage.
+- That planning at the quotas takes up to about half of the second that the store allows, even if it
+  makes room. That's timed on seven shapes of network, so another could be slower. It only takes that
+  long with nearly all 200,000 steps in the way of large footage.
 - That a fair change to a link or a disk is accepted.
 - That each route hands those functions the right request, booking, reason and time.
 - The rest of each reply: the steps and times that it shows, a status such as `overdue`, which refusal
