@@ -1,7 +1,6 @@
 import ./booking { Transfer }
+import ./spans { span_of }
 import ./units { end_of_time }
-
-fn span_of(from: Second, until: Second, amount: Int) -> Span { Span { from, until, amount } }
 
 // 300 bytes that were ready at 0, and whose backups take 30 seconds.
 fn plan_of(steps: List<Span>, deadline: Int = 200) -> Reservation {

@@ -1,7 +1,6 @@
 import random
+import ./spans { span_of }
 import ./units { end_of_time }
-
-fn span_of(from: Second, until: Second, amount: Int) -> Span { Span { from, until, amount } }
 
 fn link_of(from: Str, to: Str, capacity: Int, booked: [Span] = []) -> BookedLink {
   BookedLink { name: "{from}-{to}", from, to, ledger: Ledger { capacity, booked } }

@@ -2,6 +2,7 @@
 // rule were weakened or removed.
 import ./access { Role }
 import ./booking { BackupCopy, Miss, Postponement, Transfer }
+import ./spans { span_of }
 import ./state { Invitee, StagingDisk }
 import ./timeline { Span }
 
@@ -85,8 +86,6 @@ fn broken_by_slip(now: Int = 0, slip: fn(edit Reservation)) -> Text? {
   slip(edit booking.reserved)
   broken_from(before, :crew, now, state => state.bookings.put("new", booking))
 }
-
-fn span_of(from: Int, until: Int, amount: Int) -> Span { Span { from, until, amount } }
 
 test "a plan's speeds cover its size" {
   rule = "a plan's speeds cover its size"

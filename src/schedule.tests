@@ -1,4 +1,4 @@
-fn span_of(from: Second, until: Second, amount: Int) -> Span { Span { from, until, amount } }
+import ./spans { span_of }
 
 test "a route is as fast as its narrowest link, and equal speeds are joined" {
   first = [span_of(0, 4, 9), span_of(4, 6, 7), span_of(6, 8, 0), span_of(8, 20, 9)]

@@ -1,4 +1,4 @@
-fn span_of(from: Second, until: Second, amount: Int) -> Span { Span { from, until, amount } }
+import ./spans { span_of }
 
 expect Ledger { capacity: 10 }.free() == [span_of(0, end_of_time, 10)]
 
