@@ -3,7 +3,10 @@ import random
 import tasks
 import server/scenarios { Reply, TestClient, anonymous, power_loss, start }
 import ./main
-import ./scene { accept_invitation, add_member, signed_in, member_id, put_link, with_server }
+import ./scene {
+  accept_invitation, add_engineer, add_member, give_role, member_id, put_link, signed_in,
+  with_server,
+}
 
 test "only an invitation's code lets someone join, and only once" with scenarios {
   with_server(() => {
@@ -47,16 +50,6 @@ test "changing a password takes the old one, and ends the old sessions" with sce
     expect changed.status() == 200 and ada.get("/links").status() == 401
     expect anonymous().post("/login", `{"name":"ada","password":"a new password"}`).status() == 200
   })
-}
-
-fn give_role(by: TestClient, id: Str, role: Role) -> Reply {
-  by.put("/members/{id}/role", json.object().put("role", role.name).finish())
-}
-
-fn add_engineer(name: Str) -> TestClient {
-  engineer = add_member(name)
-  expect give_role(signed_in("ada"), member_id(name), :engineer).status() == 204
-  engineer
 }
 
 fn invite_bo(by: TestClient) -> Reply { by.post("/members", `{"name":"bo"}`) }

@@ -1,7 +1,7 @@
 import json
 import server/scenarios { TestClient }
 import ./scene {
-  ask_for, at, open_lab, put_disk, put_link, request_transfer, set_clock, with_server,
+  ask_for, at, confirm, open_lab, put_disk, put_link, request_transfer, set_clock, with_server,
 }
 
 fn book(client: TestClient, size: Int, ready: Int) -> Text {
@@ -27,9 +27,9 @@ test "an overdue backup flags the bookings that need its space, until it's confi
       == [false, true, false, true]
     expect ada.get("/transfers/{next}").json_at("blocked_by") == "[\"{slow}\"]"
 
-    expect ada.put("/transfers/{slow}/copies/first", "").status() == 200
+    expect confirm(ada, slow, "first").status() == 200
     expect is_flagged(ada, next)
-    expect ada.put("/transfers/{slow}/copies/second", "").status() == 200
+    expect confirm(ada, slow, "second").status() == 200
     expect not is_flagged(ada, next) and not is_flagged(ada, distant)
   })
 }
@@ -64,9 +64,7 @@ fn expect_blocked_by(client: TestClient, id: Str, overdue: List<Text>) {
 }
 
 fn confirm_both(client: TestClient, id: Str) {
-  for which in ["first", "second"] {
-    expect client.put("/transfers/{id}/copies/{which}", "").status() == 200
-  }
+  for which in ["first", "second"] { expect confirm(client, id, which).status() == 200 }
 }
 
 test "of several overdue backups, a flag names those on its disk that were due before it arrives"

@@ -1,23 +1,13 @@
-// Tests of flexible bookings, which give way to footage that has an earlier deadline.
+// Tests of flexible bookings, which give way to footage that has an earlier deadline. `crew`
+// books the footage that can wait, and `other_crew` the footage that can't.
 import json { Json }
 import tasks
-import server/scenarios { Reply, TestClient, move_clock, power_loss, start }
+import server/scenarios { Reply, move_clock, power_loss, start }
+import ./lab { Lab, with_lab }
 import ./main
 import ./scene {
-  add_member, ask_for, at, open_lab, moment_at, put_disk, put_link, request_transfer, set_clock,
-  signed_in, with_flexible_fields, with_server,
-}
-
-// Bo books the footage that can wait, and Cy the footage that can't.
-data Lab { admin: TestClient, bo: TestClient, cy: TestClient }
-
-// One link leads from "set" to "lab" at 10 bytes a second. The disk backs up at 20.
-fn with_lab(disk: Int = 1000, scene: fn(Lab)) {
-  with_server(() => {
-    lab = Lab { admin: open_lab(), bo: add_member("bo"), cy: add_member("cy") }
-    expect put_disk(lab.admin, "lab", disk, 20).status() == 200
-    scene(lab)
-  })
+  ask_for, at, cancel, confirm, conflict, mark_missed, put_disk, put_link, request_transfer,
+  second_of, set_clock, signed_in, with_flexible_fields,
 }
 
 fn id_of(reply: Reply) -> Text {
@@ -26,7 +16,7 @@ fn id_of(reply: Reply) -> Text {
 }
 
 fn Lab.book_flexible(self, size: Int, ready: Int, deadline: Int) -> Text {
-  id_of(ask_for(@bo, size, "set", "lab", at(ready), at(deadline), flexible: true))
+  id_of(ask_for(@crew, size, "set", "lab", at(ready), at(deadline), flexible: true))
 }
 
 // A runs from 0 to 30, and its backups are due at 60.
@@ -35,20 +25,16 @@ fn Lab.book_a(self, deadline: Int = 100) -> Text {
 }
 
 fn Lab.ask_for_u(self, size: Int = 100, deadline: Int = 25) -> Reply {
-  request_transfer(@cy, size, ready: 10, deadline: deadline)
+  request_transfer(@other_crew, size, ready: 10, deadline: deadline)
 }
 
-fn Lab.show(self, id: Str) -> Reply { @cy.get("/transfers/{id}") }
-
 fn expect_too_late(reply: Reply, earliest: Int) {
-  expect reply.status() == 409 and reply.text_at("error") == "too_late"
+  expect conflict(reply) == "too_late"
   expect reply.text_at("earliest_completion") == at(earliest)
 }
 
 data SeenStep { from: Moment, until: Moment, bytes_per_second: Int }
 data Seen is Json { steps: List<SeenStep>, backups_due: Moment }
-
-fn second_of(moment: Moment) -> Int { (moment - moment_at(0)).seconds() }
 
 // As in "0-10 10-20@6, due 64". A step is at 10 bytes a second unless it says otherwise.
 fn Lab.plan(self, id: Str) -> Text {
@@ -79,13 +65,11 @@ fn Lab.expect_a_gives_way(self, a: Str, reply: Reply) -> Text {
   u
 }
 
-fn Lab.history(self) -> Text { @cy.get("/transfers?show=history").body }
-
 test "a booking shows whether it's flexible, alone and in a list" with scenarios {
   with_lab(lab => {
     choice = each(none, some(false), some(true))
-    booked = ask_for(lab.bo, 300, "set", "lab", at(0), at(100), flexible: choice)
-    list = lab.cy.get("/transfers")
+    booked = ask_for(lab.crew, 300, "set", "lab", at(0), at(100), flexible: choice)
+    list = lab.other_crew.get("/transfers")
     for (reply, path) in [(booked, ""), (lab.show(id_of(booked)), ""), (list, "transfers.0.")] {
       expect reply.json_at("{path}flexible") == "{choice else false}"
       expect reply.int_at("{path}times_moved") == 0 and not reply.contains("moved_for")
@@ -98,7 +82,7 @@ test "flexible is either true or false" with scenarios {
     form = json.object().put("size_bytes", 300).put("source", "set").put("destination", "lab")
     body = form.put("ready", at(0)).put("deadline", at(100)).put("flexible", "yes").finish()
     for bad in [`"yes"`, `"true"`, "1", "null"] {
-      refused = lab.bo.post("/transfers", body.replace(`"yes"`, bad))
+      refused = lab.crew.post("/transfers", body.replace(`"yes"`, bad))
       expect refused.status() == 400 and refused.text_at("field") == "flexible"
     }
   })
@@ -106,7 +90,9 @@ test "flexible is either true or false" with scenarios {
 
 test "a booking that isn't flexible doesn't give way" with scenarios {
   with_lab(lab => {
-    a = id_of(ask_for(lab.bo, 300, "set", "lab", at(0), at(100), flexible: each(none, some(false))))
+    a = id_of(
+      ask_for(lab.crew, 300, "set", "lab", at(0), at(100), flexible: each(none, some(false)))
+    )
     before = lab.show(a).body
     expect_too_late(lab.ask_for_u(), 40)
     expect lab.show(a).body == before
@@ -117,16 +103,16 @@ test "a flexible booking gives way to an earlier deadline, and then to another" 
   with_lab(lab => {
     a = lab.book_a()
     expect lab.plan(a) == "0-30, due 60"
-    keyed = lab.cy.with_header("idempotency-key", "u")
+    keyed = lab.other_crew.with_header("idempotency-key", "u")
     first = request_transfer(keyed, 100, ready: 10, deadline: 25)
     u = lab.expect_a_gives_way(a, first)
     expect request_transfer(keyed, 100, ready: 10, deadline: 25).body == first.body
     lab.expect_moves(a, 1, u)
 
-    v = expect_moved(request_transfer(lab.cy, 50, ready: 20, deadline: 30), [a])
+    v = expect_moved(request_transfer(lab.other_crew, 50, ready: 20, deadline: 30), [a])
     expect lab.plan(v) == "20-25, due 30" and lab.plan(a) == "0-10 25-45, due 75"
     lab.expect_moves(a, 2, v)
-    listed = lab.cy.get("/transfers")
+    listed = lab.other_crew.get("/transfers")
     expect listed.int_at("transfers.0.times_moved") == 2
       and listed.text_at("transfers.0.moved_for") == v
   })
@@ -152,7 +138,7 @@ test "a booking that's under way keeps its past and its time for backups, and fo
     expect lab.plan(u) == "12-22, due 24" and lab.plan(a) == "0-12 22-40, due 70"
 
     set_clock(13)
-    expect lab.cy.post("/transfers/{u}/cancel", "").status() == 200
+    expect cancel(lab.other_crew, u).status() == 200
     power_loss()
     start([])
     expect lab.plan(a) == "0-12 22-40, due 70"
@@ -160,9 +146,8 @@ test "a booking that's under way keeps its past and its time for backups, and fo
 
     set_clock(35)
     expect lab.show(a).text_at("status") == "transferring"
-    expect lab.bo.put("/transfers/{a}/copies/first", "").text_at("error") == "not_arrived"
-    expect lab.admin.post("/transfers/{a}/missed", `{"reason":"late"}`).text_at("error")
-      == "too_early"
+    expect confirm(lab.crew, a, "first").text_at("error") == "not_arrived"
+    expect mark_missed(lab.admin, a).text_at("error") == "too_early"
     for (second, status) in [(69, "backing_up"), (70, "overdue")] {
       set_clock(second)
       expect lab.show(a).text_at("status") == status
@@ -174,9 +159,9 @@ test "a request that's too late even so is offered the completion that making ro
     with scenarios {
   with_lab(lab => {
     a = lab.book_a()
-    before = lab.history()
+    before = lab.history().body
     expect_too_late(lab.ask_for_u(deadline: 15), 20)
-    expect lab.history() == before
+    expect lab.history().body == before
     _ = lab.expect_a_gives_way(a, lab.ask_for_u(deadline: 20))
   })
 }
@@ -213,13 +198,13 @@ fn Lab.book_three(self) -> List<Text> {
 test "a request that can't make room is offered a completion after its deadline" with scenarios {
   with_lab(disk: 100, lab => {
     _ = lab.book_three()
-    before = lab.history()
+    before = lab.history().body
     for deadline in 7..=12 {
-      expect_too_late(request_transfer(lab.cy, 20, 1, deadline), 13)
+      expect_too_late(request_transfer(lab.other_crew, 20, 1, deadline), 13)
     }
 
-    expect lab.history() == before
-    u = expect_moved(request_transfer(lab.cy, 20, ready: 1, deadline: 13), [])
+    expect lab.history().body == before
+    u = expect_moved(request_transfer(lab.other_crew, 20, ready: 1, deadline: 13), [])
     expect lab.plan(u) == "7-8 12-13, due 15"
   })
 }
@@ -227,8 +212,12 @@ test "a request that can't make room is offered a completion after its deadline"
 test "an earlier deadline can make room where a later one can't, and is offered" with scenarios {
   with_lab(disk: 100, lab => {
     ids = lab.book_three()
-    expect_too_late(request_transfer(lab.cy, 20, ready: 1, deadline: 2), 3)
-    u = expect_moved(request_transfer(lab.cy, 20, ready: 1, deadline: 3), [ids[1], ids[0], ids[2]])
+    expect_too_late(request_transfer(lab.other_crew, 20, ready: 1, deadline: 2), 3)
+    u = expect_moved(request_transfer(lab.other_crew, 20, ready: 1, deadline: 3), [
+      ids[1],
+      ids[0],
+      ids[2],
+    ])
     expect lab.plan(u) == "1-3, due 5"
   })
 }
@@ -236,9 +225,9 @@ test "an earlier deadline can make room where a later one can't, and is offered"
 test "a booking gives way only if it can still meet its deadline" with scenarios {
   with_lab(lab => {
     _ = lab.book_a(deadline: 39)
-    before = lab.history()
+    before = lab.history().body
     expect_too_late(lab.ask_for_u(deadline: each(15, 25)), 40)
-    expect lab.history() == before
+    expect lab.history().body == before
   })
 }
 
@@ -252,13 +241,13 @@ test "a moved booking may finish at its deadline" with scenarios {
 test "a booking gives way only if the disk has room until its new backups are due" with scenarios {
   with_lab(disk: 400, lab => {
     a = lab.book_a()
-    b = id_of(request_transfer(lab.bo, 300, ready: 60, deadline: 200))
+    b = id_of(request_transfer(lab.crew, 300, ready: 60, deadline: 200))
     expect lab.plan(b) == "60-90, due 120"
-    before = lab.history()
+    before = lab.history().body
     expect_too_late(lab.ask_for_u(), 40)
-    expect lab.history() == before
+    expect lab.history().body == before
 
-    expect lab.bo.post("/transfers/{b}/cancel", "").status() == 200
+    expect cancel(lab.crew, b).status() == 200
     _ = lab.expect_a_gives_way(a, lab.ask_for_u())
   })
 }
@@ -287,7 +276,7 @@ test "a moved booking slows down beside a request that needs only part of the li
   with_lab(lab => {
     expect put_link(lab.admin, "radio", "truck", "set", 4).status() == 200
     a = lab.book_a()
-    u = expect_moved(ask_for(lab.cy, 40, "truck", "lab", at(10), at(25)), [a])
+    u = expect_moved(ask_for(lab.other_crew, 40, "truck", "lab", at(10), at(25)), [a])
     expect lab.plan(u) == "10-20@4, due 24" and lab.plan(a) == "0-10 10-20@6 20-34, due 64"
   })
 }
@@ -296,26 +285,26 @@ test "a flagged booking isn't moved" with scenarios {
   with_lab(disk: 400, lab => {
     expect put_link(lab.admin, "tunnel", "lab", "vault", 10).status() == 200
     expect put_disk(lab.admin, "vault", 1000, 20).status() == 200
-    x = id_of(request_transfer(lab.bo, 200, ready: -100))
+    x = id_of(request_transfer(lab.crew, 200, ready: -100))
     a = lab.book_a()
     expect lab.plan(x) == "-100--80, due -60"
 
     set_clock(-50)
     expect lab.show(x).text_at("status") == "overdue" and lab.show(a).json_at("flagged") == "true"
-    expect_too_late(ask_for(lab.cy, 100, "set", "vault", at(10), at(25)), 40)
-    expect lab.admin.post("/transfers/{x}/missed", `{"reason":"late"}`).status() == 200
-    _ = lab.expect_a_gives_way(a, ask_for(lab.cy, 100, "set", "vault", at(10), at(25)))
+    expect_too_late(ask_for(lab.other_crew, 100, "set", "vault", at(10), at(25)), 40)
+    expect mark_missed(lab.admin, x).status() == 200
+    _ = lab.expect_a_gives_way(a, ask_for(lab.other_crew, 100, "set", "vault", at(10), at(25)))
   })
 }
 
 test "a request moves 20 bookings at most" with scenarios {
   with_lab(lab => {
     ids = List.filled_by(each(20, 21), _ => lab.book_flexible(10, 0, 100))
-    before = lab.history()
-    reply = request_transfer(lab.cy, 10, ready: 0, deadline: 1)
+    before = lab.history().body
+    reply = request_transfer(lab.other_crew, 10, ready: 0, deadline: 1)
     if ids.size == 21 {
       expect_too_late(reply, 22)
-      expect lab.history() == before
+      expect lab.history().body == before
       return
     }
 
@@ -344,9 +333,9 @@ test "a booking can be moved after its link is slowed below a speed that it has 
     with scenarios {
   with_lab(lab => {
     expect put_link(lab.admin, "radio", "truck", "set", 4).status() == 200
-    slow = id_of(ask_for(lab.cy, 400, "truck", "lab", at(5), at(200)))
+    slow = id_of(ask_for(lab.other_crew, 400, "truck", "lab", at(5), at(200)))
     a = lab.book_flexible(170, ready: 0, deadline: 100)
-    expect lab.cy.post("/transfers/{slow}/cancel", "").status() == 200
+    expect cancel(lab.other_crew, slow).status() == 200
     set_clock(6)
     expect put_link(lab.admin, "fiber", "set", "lab", 6).status() == 200
     _ = expect_moved(lab.ask_for_u(size: 60), [a])
@@ -358,7 +347,7 @@ test "footage that has a confirmed copy isn't moved, even if the clock goes back
   with_lab(lab => {
     a = lab.book_a()
     set_clock(31)
-    expect lab.bo.put("/transfers/{a}/copies/{each("first", "second")}", "").status() == 200
+    expect confirm(lab.crew, a, each("first", "second")).status() == 200
     set_clock(-100)
     expect_too_late(lab.ask_for_u(), 40)
   })
@@ -368,7 +357,7 @@ test "if the clock goes back, a booking isn't moved along a link that has change
     with scenarios {
   with_lab(lab => {
     expect put_link(lab.admin, "radio", "truck", "set", 10).status() == 200
-    _ = id_of(ask_for(lab.bo, 300, "truck", "lab", at(0), at(100), flexible: true))
+    _ = id_of(ask_for(lab.crew, 300, "truck", "lab", at(0), at(100), flexible: true))
     set_clock(31)
     if each(true, false) {
       expect lab.admin.delete("/links/radio").status() == 204
@@ -384,7 +373,7 @@ test "if the clock goes back, a booking isn't moved along a link that has change
 test "no room is made while a clock that went back leaves a link overbooked" with scenarios {
   with_lab(lab => {
     expect put_link(lab.admin, "radio", "truck", "lab", 10).status() == 200
-    _ = (lab.book_a(), id_of(ask_for(lab.bo, 10, "truck", "lab", at(0), at(100))))
+    _ = (lab.book_a(), id_of(ask_for(lab.crew, 10, "truck", "lab", at(0), at(100))))
     set_clock(2)
     expect put_link(lab.admin, "radio", "truck", "lab", 5).status() == 200
     set_clock(-100)
@@ -393,7 +382,7 @@ test "no room is made while a clock that went back leaves a link overbooked" wit
 }
 
 fn Lab.ask_with_key(self, key: Int) -> Reply {
-  client = @cy.with_header("idempotency-key", "key-{key}")
+  client = @other_crew.with_header("idempotency-key", "key-{key}")
   request_transfer(client, 50, ready: 10 + 5 * key, deadline: 15 + 5 * key)
 }
 
@@ -402,7 +391,7 @@ test "whatever fails, requests that come at once are each saved with their moves
   with_lab(lab => {
     a = lab.book_a()
     replies = simulate(() => tasks.map_index(2, key => lab.ask_with_key(key)))
-    booked = lab.cy.get("/transfers").int_at("transfers.size") - 1
+    booked = lab.other_crew.get("/transfers").int_at("transfers.size") - 1
     expect booked >= replies.count(reply => reply.end is :status(201))
     expect lab.show(a).int_at("times_moved") == booked
     expect lab.show(a).text_at("completion") == at(30 + 5 * booked)
@@ -417,7 +406,7 @@ test "a booking that's canceled as it's asked to give way is either moved first 
   with_lab(lab => {
     a = lab.book_a()
     replies = simulate(only: [], () => tasks.map_index(2, i => {
-      if i == 0 { lab.ask_for_u() } else { lab.bo.post("/transfers/{a}/cancel", "") }
+      if i == 0 { lab.ask_for_u() } else { cancel(lab.crew, a) }
     }))
 
     expect lab.plan(id_of(replies[0])) == "10-20, due 30"
@@ -443,7 +432,7 @@ test "a booking from before any could be flexible doesn't give way" with scenari
   ]
   scenarios.run(main.main, settings: settings, files: files, () => {
     eve = signed_in("eve")
-    lab = Lab { admin: eve, bo: eve, cy: eve }
+    lab = Lab { admin: eve, engineer: eve, crew: eve, other_crew: eve }
     expect_too_late(lab.ask_for_u(), 40)
     expect lab.show(json.parse(old_reply).at("id").text()).body
       == with_flexible_fields(old_reply.trim())

@@ -5,8 +5,8 @@ import json { Json }
 import random { Rng }
 import server/scenarios { Reply, TestClient, move_clock }
 import ./scene {
-  add_member, ask_for, at, member_id, moment_at, put_disk, put_link, set_clock, signed_in,
-  with_server,
+  add_member, ask_for, at, member_id, moment_at, put_disk, put_link, second_of, set_clock,
+  signed_in, with_server,
 }
 
 data Link { from: Text, to: Text, speed: Int }
@@ -282,8 +282,6 @@ fn Lab.refusal(self, wanted: Wanted, earliest: Int?) -> Str {
 
 data SeenStep { from: Moment, until: Moment, bytes_per_second: Int }
 data SeenPlan is Json { route: List<Text>, steps: List<SeenStep> }
-
-fn second_of(moment: Moment) -> Int { (moment - moment_at(0)).seconds() }
 
 fn plan_in(reply: Reply) -> (List<Text>, List<Step>) {
   plan = json.decode<SeenPlan>(reply.body)

@@ -2,6 +2,7 @@
 import json
 import time
 import server/scenarios { Reply, TestClient, anonymous, as_user, checkpoint, move_clock }
+import ./access { Role }
 import ./main
 
 pub fn with_server(scene: fn()) {
@@ -29,6 +30,16 @@ pub fn add_member(name: Str) -> TestClient {
   signed_in(name)
 }
 
+pub fn give_role(by: TestClient, id: Str, role: Role) -> Reply {
+  by.put("/members/{id}/role", json.object().put("role", role.name).finish())
+}
+
+pub fn add_engineer(name: Str) -> TestClient {
+  engineer = add_member(name)
+  expect give_role(signed_in("ada"), member_id(name), :engineer).status() == 204
+  engineer
+}
+
 pub fn put_link(client: TestClient, name: Str, from: Str, to: Str, speed: Int) -> Reply {
   form = json.object().put("from", from).put("to", to).put("bytes_per_second", speed)
   client.put("/links/{name}", form.finish())
@@ -53,6 +64,8 @@ pub fn moment_at(second: Int) -> Moment {
   (time.parse("2027-03-01T10:00:00Z") else panic("that's a time")) + 1s * second
 }
 
+pub fn second_of(moment: Moment) -> Int { (moment - moment_at(0)).seconds() }
+
 pub fn at(second: Int) -> Text { "{time.Timestamp.of(moment_at(second))}" }
 
 pub fn set_clock(second: Int) {
@@ -76,6 +89,35 @@ pub fn ask_for(
 
 pub fn request_transfer(client: TestClient, size: Int, ready: Int, deadline: Int = 9000) -> Reply {
   ask_for(client, size, "set", "lab", at(ready), at(deadline))
+}
+
+pub fn confirm(client: TestClient, id: Str, which: Str) -> Reply {
+  client.put("/transfers/{id}/copies/{which}", "")
+}
+
+pub fn withdraw(client: TestClient, id: Str, which: Str) -> Reply {
+  client.delete("/transfers/{id}/copies/{which}")
+}
+
+pub fn cancel(client: TestClient, id: Str) -> Reply { client.post("/transfers/{id}/cancel", "") }
+
+pub fn mark_missed(client: TestClient, id: Str, reason: Str = "cards never left the set") -> Reply {
+  client.post("/transfers/{id}/missed", json.object().put("reason", reason).finish())
+}
+
+pub fn postpone(client: TestClient, id: Str, due: Str) -> Reply {
+  client.post("/transfers/{id}/postpone", json.object().put("backups_due", due).finish())
+}
+
+// The error code of a reply that has to be a 409.
+pub fn conflict(reply: Reply) -> Text {
+  expect reply.status() == 409
+  reply.text_at("error")
+}
+
+// The bookings on one page of a list.
+pub fn ids_in(page: Reply) -> List<Text> {
+  List.filled_by(page.int_at("transfers.size"), i => page.text_at("transfers.{i}.id"))
 }
 
 // A booking as it's shown today, given the reply of a release that had no flexible bookings.

@@ -1,9 +1,5 @@
-import server/scenarios { Reply }
-import ./scene { open_lab, request_transfer, set_clock, with_server }
-
-fn ids_in(reply: Reply) -> List<Text> {
-  List.filled_by(reply.int_at("transfers.size"), i => reply.text_at("transfers.{i}.id"))
-}
+import server/scenarios
+import ./scene { ids_in, open_lab, request_transfer, set_clock, with_server }
 
 test "each list has its own bookings, in order and in pages" with scenarios {
   with_server(() => {
