@@ -2,7 +2,7 @@ import json
 import random
 import tasks
 import server/scenarios { Reply, TestClient, anonymous, power_loss, start }
-import ./main
+import ./old_data { before_withdrawals, with_old_data }
 import ./scene {
   accept_invitation, add_engineer, add_member, give_role, member_id, put_link, signed_in,
   with_server,
@@ -200,17 +200,9 @@ test "a leaked code can be replaced, though its invitee has the inviter's own ro
   })
 }
 
-// The last release in which nothing could be withdrawn wrote this data in a scene, as Ada invited
-// Bo and made Bo an admin. The reply is the invitation's. The journal's padding is left out.
-const old_state_0: [u8] = embed "../test/before_withdrawals/state.0"
-const old_state_1: [u8] = embed "../test/before_withdrawals/state.1"
-const old_reply: Str = embed "../test/before_withdrawals/reply.txt"
-
 test "a code from an earlier release still works, or can be replaced" with scenarios {
-  files = [("data/state.0", old_state_0), ("data/state.1", old_state_1)]
-  scenarios.run(main.main, files: files, () => {
-    invited = json.parse(old_reply)
-    (id, code) = (invited.at("id").text(), invited.at("code").text())
+  with_old_data(before_withdrawals, (_, replies) => {
+    (id, code) = (replies[0].id, json.parse(replies[0].body).at("code").text())
     if each(true, false) {
       check_code_is_replaced(signed_in("ada"), id, :admin, code)
     } else {

@@ -4,10 +4,10 @@ import json { Json }
 import tasks
 import server/scenarios { Reply, move_clock, power_loss, start }
 import ./lab { Lab, with_lab }
-import ./main
+import ./old_data { before_flexible, with_old_data }
 import ./scene {
   ask_for, at, cancel, confirm, conflict, mark_missed, put_disk, put_link, request_transfer,
-  second_of, set_clock, signed_in, with_flexible_fields,
+  second_of, set_clock,
 }
 
 fn id_of(reply: Reply) -> Text {
@@ -415,26 +415,9 @@ test "a booking that's canceled as it's asked to give way is either moved first 
   })
 }
 
-// The last release that had no flexible bookings wrote this data, and gave this reply, as A was
-// booked. The zeros that padded its journal are left out.
-const old_state_0: [u8] = embed "../test/before_flexible/state.0"
-const old_state_1: [u8] = embed "../test/before_flexible/state.1"
-const old_state_end: [u8] = embed "../test/before_flexible/state.end"
-const old_reply: Str = embed "../test/before_flexible/reply.txt"
-
 test "a booking from before any could be flexible doesn't give way" with scenarios {
-  // A scene can't check a password that was hashed outside it, so Eve is a new admin.
-  settings = ["ADMIN_NAME=eve", "ADMIN_PASSWORD=eve long password"]
-  files = [
-    ("data/state.0", old_state_0),
-    ("data/state.1", old_state_1),
-    ("data/state.end", old_state_end),
-  ]
-  scenarios.run(main.main, settings: settings, files: files, () => {
-    eve = signed_in("eve")
-    lab = Lab { admin: eve, engineer: eve, crew: eve, other_crew: eve }
+  with_old_data(before_flexible, (lab, replies) => {
     expect_too_late(lab.ask_for_u(), 40)
-    expect lab.show(json.parse(old_reply).at("id").text()).body
-      == with_flexible_fields(old_reply.trim())
+    expect lab.show(replies[0].id).body == replies[0].with_flexible_fields()
   })
 }

@@ -3,10 +3,10 @@ import json
 import tasks
 import server/scenarios { Reply, TestClient, power_loss, start }
 import ./lab { Lab, with_lab }
-import ./main
+import ./old_data { before_missed, with_old_data }
 import ./scene {
   at, cancel, confirm, conflict, give_role, mark_missed, member_id, moment_at, request_transfer,
-  set_clock, signed_in, with_flexible_fields,
+  set_clock,
 }
 
 fn book(client: TestClient) -> Reply { request_transfer(client, 100, ready: 0, deadline: 100) }
@@ -194,28 +194,13 @@ test "an engineer who is demoted while marking a booking is either in time or re
   })
 }
 
-// The last release that had no missed bookings wrote this data, and gave these replies, as Bo
-// booked A and B. The zeros that padded its journal are left out.
-const old_state_0: [u8] = embed "../test/before_missed/state.0"
-const old_state_1: [u8] = embed "../test/before_missed/state.1"
-const old_state_end: [u8] = embed "../test/before_missed/state.end"
-const old_replies: Str = embed "../test/before_missed/replies.txt"
-
 test "bookings from before any could be missed are shown as they were, and can be marked"
     with scenarios {
-  // A scene can't check a password that was hashed outside it, so Eve is a new admin.
-  settings = ["ADMIN_NAME=eve", "ADMIN_PASSWORD=eve long password"]
-  files = [
-    ("data/state.0", old_state_0),
-    ("data/state.1", old_state_1),
-    ("data/state.end", old_state_end),
-  ]
-  scenarios.run(main.main, settings: settings, files: files, () => {
-    eve = signed_in("eve")
-    replies = old_replies.lines()
-    ids = replies.map(reply => json.parse(reply).at("id").text())
-    lab = Lab { admin: eve, engineer: eve, crew: eve, other_crew: eve }
-    for i, id in ids { expect lab.show(id).body == with_flexible_fields(replies[i]) }
-    check_missing_a_frees_disk(lab, ids[0], ids[1])
+  with_old_data(before_missed, (lab, replies) => {
+    for reply in replies {
+      expect lab.show(reply.id).body == reply.with_flexible_fields()
+    }
+
+    check_missing_a_frees_disk(lab, replies[0].id, replies[1].id)
   })
 }

@@ -3,10 +3,10 @@ import json
 import tasks
 import server/scenarios { Reply, power_loss, start }
 import ./lab { Lab, with_lab }
-import ./main
+import ./old_data { before_postponed, with_old_data }
 import ./scene {
   ask_for, at, cancel, confirm, conflict, mark_missed, member_id, moment_at, postpone, put_disk,
-  put_link, request_transfer, second_of, set_clock, signed_in,
+  put_link, request_transfer, second_of, set_clock,
 }
 
 // The disk holds 400 bytes. The scene is given the id of the crew's booking of 300, which runs from
@@ -308,26 +308,9 @@ test "of two postponements that come at once, the later time stands" with scenar
   })
 }
 
-// The last release that had no postponements wrote this data as Bo booked A, and showed A with this
-// reply. The zeros that padded its journal are left out.
-const old_state_0: [u8] = embed "../test/before_postponed/state.0"
-const old_state_1: [u8] = embed "../test/before_postponed/state.1"
-const old_state_end: [u8] = embed "../test/before_postponed/state.end"
-const old_reply: Str = embed "../test/before_postponed/reply.txt"
-
 test "a booking from before any could be postponed is shown as it was, and can be" with scenarios {
-  // A scene can't check a password that was hashed outside it, so Eve is a new admin.
-  settings = ["ADMIN_NAME=eve", "ADMIN_PASSWORD=eve long password"]
-  files = [
-    ("data/state.0", old_state_0),
-    ("data/state.1", old_state_1),
-    ("data/state.end", old_state_end),
-  ]
-  scenarios.run(main.main, settings: settings, files: files, () => {
-    eve = signed_in("eve")
-    lab = Lab { admin: eve, engineer: eve, crew: eve, other_crew: eve }
-    a = json.parse(old_reply).at("id").text()
-    expect lab.show(a).body == old_reply.trim()
-    check_postponing_a_twice(lab, a, "eve")
+  with_old_data(before_postponed, (lab, replies) => {
+    expect lab.show(replies[0].id).body == replies[0].body
+    check_postponing_a_twice(lab, replies[0].id, "eve")
   })
 }

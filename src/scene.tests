@@ -119,10 +119,3 @@ pub fn conflict(reply: Reply) -> Text {
 pub fn ids_in(page: Reply) -> List<Text> {
   List.filled_by(page.int_at("transfers.size"), i => page.text_at("transfers.{i}.id"))
 }
-
-// A booking as it's shown today, given the reply of a release that had no flexible bookings.
-pub fn with_flexible_fields(old_reply: Str) -> Text {
-  old_reply
-    .replace(`,"start":`, `,"flexible":false,"start":`)
-    .replace(`,"route":`, `,"times_moved":0,"route":`)
-}
