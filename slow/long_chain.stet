@@ -2,12 +2,8 @@
 // that leave only short gaps on its disk. The store gives up on a change after about a second.
 // Making the bookings takes minutes, so AGENTS.md says how to run this by hand.
 import exec
-import json { Json }
 import web
-import /test/client { add_disk, add_link, log_in, start, year_2100 }
-
-data Plan is Json { id: Text, moved: List<Text> }
-data Refusal is Json { error: Text, earliest_completion: Moment? }
+import /test/client { add_disk, add_link, book, check_offer, form_for, log_in, start, year_2100 }
 
 const megabyte = 1_000_000
 const gigabyte = 1_000 * megabyte
@@ -29,48 +25,25 @@ fn describe_lab(api: web.Client, chain: Chain) {
   for site in ["h0", "lab"] { add_disk(api, site, 8_000 * gigabyte, 10 * gigabyte) }
 }
 
-fn form_for(
-  gigabytes: Int,
-  destination: Str,
-  ready: Moment,
-  deadline: Moment,
-  flexible: Bool = false,
-) -> Text {
-  form = json.object().put("size_bytes", gigabytes * gigabyte).put("source", "set")
-  form
-    .put("destination", destination)
-    .put("ready", ready)
-    .put("deadline", deadline)
-    .put("flexible", flexible)
-    .finish()
-}
-
-fn book(api: web.Client, form: Str) -> Plan { api.post_json<Plan>("/transfers", form) }
-
 fn check(api: web.Client, chain: Chain) {
   describe_lab(api, chain)
   for hour in 0..1_998 {
-    _ = book(api, form_for(200, "lab", year_2100 + 1h * hour, year_2100 + 1h * (hour + 1)))
+    ready = year_2100 + 1h * hour
+    _ = book(api, form_for(200 * gigabyte, "set", "lab", ready, ready + 1h))
   }
 
-  flexible = book(api, form_for(2_000, "h0", busy_until, busy_until + 10_000_000s, flexible: true))
+  much_later = busy_until + 10_000_000s
+  flexible =
+    book(api, form_for(2_000 * gigabyte, "set", "h0", busy_until, much_later, flexible: true))
+  size = 7_900 * gigabyte
   earliest = busy_until + 3h + 30m + 40s  // 2100-03-25T09:30:40Z
-  too_soon = web.Request {
-    method: "POST",
-    body: :json(form_for(7_900, "lab", year_2100, busy_until)),
-  }
-
   for _ in 0..8 {
     began = Clock.monotonic()
-    :response(reply) = api.send("/transfers", too_soon) else panic("there was no reply")
-    refusal = json.decode<Refusal>(reply.body)
-    Console.print("{chain}: {refusal.error} in {Clock.monotonic() - began}")
-    if refusal != (Refusal { error: "too_late", earliest_completion: earliest }) {
-      panic("the earliest completion wasn't offered")
-    }
+    check_offer(api, form_for(size, "set", "lab", year_2100, busy_until), earliest)
+    Console.print("{chain}: refused in {Clock.monotonic() - began}")
   }
 
-  if book(api, form_for(7_900, "lab", year_2100, earliest)).moved != [flexible.id] {
+  if book(api, form_for(size, "set", "lab", year_2100, earliest)).moved != [flexible.id] {
     panic("the wrong bookings were moved")
   }
 }

@@ -7,6 +7,21 @@ import web
 data Session is Json { token: Text }
 pub data Step { from: Moment, until: Moment, bytes_per_second: Int }
 
+pub data Plan {
+  id: Text,
+  route: List<Text>,
+  steps: List<Step>,
+  times_moved: Int,
+  moved: List<Text> = [],
+}
+
+pub Plan is Json
+data Refusal is Json { error: Text, earliest_completion: Moment? }
+
+pub fn Plan.bytes_sent(self) -> Int {
+  @steps.sum(step => step.bytes_per_second * (step.until - step.from).seconds())
+}
+
 pub const year_2100 = Moment.from_seconds(4_102_444_800)
 const password = "a long password"
 
@@ -47,4 +62,28 @@ pub fn log_in() -> web.Client {
   login = json.object().put("name", "ada").put("password", password).finish()
   api.auth = web.bearer_from_secret(copy api.post_json<Session>("/login", login).token, url)
   api
+}
+
+pub fn form_for(
+  size: Int,
+  source: Str,
+  destination: Str,
+  ready: Moment,
+  deadline: Moment,
+  flexible: Bool = false,
+) -> Text {
+  form = json.object().put("size_bytes", size).put("source", source).put("destination", destination)
+  form.put("ready", ready).put("deadline", deadline).put("flexible", flexible).finish()
+}
+
+pub fn book(api: web.Client, form: Str) -> Plan { api.post_json<Plan>("/transfers", form) }
+
+// Panics unless the request is too late, and is offered this completion.
+pub fn check_offer(api: web.Client, form: Str, earliest: Moment) {
+  request = web.Request { method: "POST", body: :json(form) }
+  :response(reply) = api.send("/transfers", request) else panic("there was no reply")
+  refusal = json.decode<Refusal>(reply.body)
+  if refusal != (Refusal { error: "too_late", earliest_completion: earliest }) {
+    panic("the earliest completion wasn't offered: {refusal}")
+  }
 }

@@ -2,12 +2,10 @@
 // nearly a petabyte, and has to fit between all of the others. It's only within the quota because
 // another has been marked missed, whose backups were first postponed past all of theirs.
 import exec
-import json { Json }
+import json
 import unix
 import web
-import ./client { Step, add_disk, add_link, log_in, start, year_2100 }
-
-data Plan is Json { id: Text, route: List<Text>, steps: List<Step> }
+import ./client { Plan, add_disk, add_link, book, form_for, log_in, start, year_2100 }
 
 const gigabyte = 1_000_000_000
 const petabyte = 1_000_000 * gigabyte
@@ -26,13 +24,8 @@ fn describe_lab(api: web.Client) {
   for site in ["hub0", "lab"] { add_disk(api, site, petabyte, gigabyte) }
 }
 
-fn book(api: web.Client, size: Int, destination: Str, ready: Moment) -> Plan {
-  form =
-    json.object().put("size_bytes", size).put("source", "truck0").put("destination", destination)
-  api.post_json<Plan>(
-    "/transfers",
-    form.put("ready", ready).put("deadline", ready + 1000h).finish(),
-  )
+fn book_from_truck(api: web.Client, size: Int, destination: Str, ready: Moment) -> Plan {
+  book(api, form_for(size, "truck0", destination, ready, ready + 1000h))
 }
 
 fn postpone(api: web.Client, plan: Plan) {
@@ -60,17 +53,19 @@ fn main() {
   api = log_in()
   describe_lab(api)
 
-  held_off = book(api, 1, "hub0", Clock.now())
-  for i in 0..1_999 { _ = book(api, 10 * gigabyte, "hub0", year_2100 + 2s * i) }
+  held_off = book_from_truck(api, 1, "hub0", Clock.now())
+  for i in 0..1_999 {
+    _ = book_from_truck(api, 10 * gigabyte, "hub0", year_2100 + 2s * i)
+  }
+
   while Clock.now() < held_off.steps[0].until { _ = Timer.sleep(100ms) }
   postpone(api, held_off)
   confirm_and_withdraw(api, held_off)
   mark_missed(api, held_off)
   size = petabyte - 1000 * gigabyte
-  plan = book(api, size, "lab", year_2100)
+  plan = book_from_truck(api, size, "lab", year_2100)
   if plan.steps.size != 1_999 { panic("the plan doesn't use every gap") }
-  moved = plan.steps.sum(step => step.bytes_per_second * (step.until - step.from).seconds())
-  if moved != size { panic("the plan doesn't match the footage's size") }
+  if plan.bytes_sent() != size { panic("the plan doesn't match the footage's size") }
 
   _ = exec.stop(server, :kill, 0s)
   server = start()
