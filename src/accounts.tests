@@ -64,54 +64,10 @@ test "a removed engineer can't come back by a code that they kept" with scenario
   })
 }
 
-type Inviter = ada | eve
-
-// What may happen while Bo has yet to join. Ada is the admin, and Eve starts as an engineer.
-type Event = invites(Inviter) | role_for_bo(Role) | role_for_eve(Role) | bo_removed | eve_removed
-type Events = List<Event> where it.size <= 8
-
-data Code { text: Text, made_by: Inviter, account: Text, is_withdrawn: Bool = false }
-
-// Returns each code that was handed out. The server may refuse an event.
-fn play(events: [Event]) -> List<Code> {
-  (ada, eve) = (signed_in("ada"), add_engineer("eve"))
-  eve_id = member_id("eve")
-  var codes = List<Code>()
-  for event in events {
-    bo_id = codes.last()?.account else "nobody"
-    match event {
-      :invites(made_by) => {
-        reply = invite_bo(if made_by is :ada { ada } else { eve })
-        if reply.status() != 201 { continue }
-        for edit code in codes { code.is_withdrawn = true }
-        codes.push(Code { text: reply.text_at("code"), made_by, account: reply.text_at("id") })
-      }
-      :role_for_bo(role) => _ = give_role(ada, bo_id, role)
-      :role_for_eve(role) => _ = give_role(ada, eve_id, role)
-      :bo_removed => if ada.delete("/members/{bo_id}").status() == 204 {
-        for edit code in codes { code.is_withdrawn = true }
-      }
-      :eve_removed => _ = ada.delete("/members/{eve_id}")
-    }
-  }
-
-  codes
-}
-
 // Returns none for someone who isn't a member.
 fn role_of(name: Str) -> Role? {
   listed = json.decode<MembersReply>(signed_in("ada").get("/members").body).members
   Role.from_name((try listed.first_where(member => member.name == name)).role)
-}
-
-test "a code works exactly while it stands and its maker may invite" (events: Events)
-    with scenarios {
-  with_server(() => {
-    for code in play([Event.invites(each(Inviter.all))] + events) {
-      is_good = not code.is_withdrawn and role_of(code.made_by.name) is some(:engineer | :admin)
-      expect accept_invitation("bo", code.text).status() == if is_good { 204 } else { 403 }
-    }
-  })
 }
 
 test "an engineer can't get a code to the account that the admin invited" with scenarios {
@@ -130,21 +86,6 @@ test "someone whom an engineer invited becomes an admin only after joining" with
     expect give_role(ada, invited.text_at("id"), :admin).status() == 409
     expect accept_invitation("bo", invited.text_at("code")).status() == 204
     expect give_role(ada, invited.text_at("id"), :admin).status() == 204
-  })
-}
-
-test "no code opens an account that outranks its maker, or that someone else invited" (
-  events: Events,
-) with scenarios {
-  with_server(() => {
-    codes = play([Event.invites(each(Inviter.all))] + events)
-    for code in codes {
-      if accept_invitation("bo", code.text).status() != 204 { continue }
-      expect role_of("bo") is some(role)
-        and role_of(code.made_by.name) is some(makers)
-        and role.rank <= makers.rank
-      expect codes.all(other => other.account != code.account or other.made_by == code.made_by)
-    }
   })
 }
 
@@ -276,19 +217,24 @@ test "if a code is used just as it's withdrawn, only one of the two succeeds" wi
 type Actor = ada | al | eve | ed
 type Deed = invite | give(Role) | remove
 
+data Code { text: Text, made_by: Actor, account: Text }
+
 // `inviter` is none once Bo has joined.
 data Bo { id: Text, role: Role, inviter: Actor?, code: Text }
-data Roster { ranks: Map<Actor, Int>, bo: Bo? = none, ended_codes: List<Text> = [] }
+
+// An actor who has been removed has no role. `codes` has every one that was handed out.
+data Roster { roles: Map<Actor, Role>, bo: Bo? = none, codes: List<Code> = [] }
 
 fn Roster.may_hand_out(self, actor: Actor, role: Role) -> Bool {
-  @ranks[actor] >= max(role.rank, Role.engineer.rank)
+  @roles.get(actor) is some(own) and own.rank >= max(role.rank, Role.engineer.rank)
 }
 
 fn Roster.status(self, actor: Actor, deed: Deed) -> Int {
-  if not @may_hand_out(actor, :crew) { return 403 }
+  own = @roles.get(actor) else return 401
+  if own is :crew { return 403 }
   bo = @bo else return if deed is :invite { 201 } else { 404 }
   if deed is :invite and bo.inviter is none { return 409 }
-  if bo.role.rank >= @ranks[actor] and bo.inviter != actor { return 403 }
+  if bo.role.rank >= own.rank and bo.inviter != actor { return 403 }
   match deed {
     :invite => if bo.inviter == actor { 201 } else { 409 }
     :give(role) if not @may_hand_out(actor, role) => 403
@@ -308,23 +254,50 @@ fn Roster.act(edit self, client: TestClient, actor: Actor, deed: Deed) {
 
   expect reply.status() == @status(actor, deed)
   if reply.status() >= 400 { return }
-  if deed is not :give(_) and was is some(bo) { @ended_codes.push(bo.code) }
   @bo = match deed {
     :invite => {
       expect was is none or reply.text_at("id") == id
-      role = was?.role else Role.crew
-      Bo { id: reply.text_at("id"), role, inviter: actor, code: reply.text_at("code") }
+      code = Code { text: reply.text_at("code"), made_by: actor, account: reply.text_at("id") }
+      @codes.push(code)
+      Bo { id: code.account, role: was?.role else Role.crew, inviter: actor, code: code.text }
     }
     :give(role) => was.map(bo => Bo { ..bo, role })
     :remove => none
   }
 }
 
-fn Roster.try_code(edit self) {
-  bo = copy @bo else return
-  is_good = bo.inviter is some(inviter) and @may_hand_out(inviter, bo.role)
-  expect accept_invitation("bo", bo.code).status() == if is_good { 204 } else { 403 }
-  if is_good { @bo = Bo { ..bo, inviter: none } }
+// Ada gives Eve this role, or removes her if it's none.
+fn Roster.change_eve(edit self, ada: TestClient, id: Str, role: Role?) {
+  reply = if role is some(given) { give_role(ada, id, given) } else { ada.delete("/members/{id}") }
+  was = @roles.get(:eve)
+  expect reply.status() == match was {
+    none => 404
+    some(:admin) => 403
+    some(:crew | :engineer) => 204
+  }
+
+  if reply.status() >= 400 { return }
+  if role is some(given) { @roles[:eve] = given } else { _ = @roles.swap_remove(:eve) }
+}
+
+// A code works exactly while it stands and its maker may invite.
+fn Roster.try_code(edit self, code: Code) {
+  status = accept_invitation("bo", code.text).status()
+  if status == 204 { expect_no_harm(code, @codes) }
+
+  stands = @bo is some(bo) and bo.code == code.text and bo.inviter is not none
+  is_good = stands and @may_hand_out(code.made_by, :crew)
+  expect status == if is_good { 204 } else { 403 }
+  if is_good { @bo = @bo.map(bo => Bo { ..bo, inviter: none }) }
+}
+
+// No code opens an account that outranks its maker, or that someone else invited. This goes by the
+// server's replies alone, so it doesn't share a mistake in the roster.
+fn expect_no_harm(used: Code, codes: [Code]) {
+  expect role_of("bo") is some(role)
+    and role_of(used.made_by.name) is some(makers)
+    and role.rank <= makers.rank
+  expect codes.all(other => other.account != used.account or other.made_by == used.made_by)
 }
 
 test "an inviter has a say over their invitee until they join, and all else goes by rank" (
@@ -334,25 +307,29 @@ test "an inviter has a say over their invitee until they join, and all else goes
     clients = [signed_in("ada"), add_member("al"), add_engineer("eve"), add_engineer("ed")]
     expect give_role(clients[0], member_id("al"), :admin).status() == 204
     eve_id = member_id("eve")
-    ranks = Map.of(Actor.all, actor => (actor, if actor is :ada | :al { 2 } else { 1 }))
-    var rng = random.new(seed), roster = Roster { ranks }
-    for _ in 0..30 {
+    roles = Map.of(Actor.all, it => (it, if it is :ada | :al { Role.admin } else { Role.engineer }))
+    var rng = random.new(seed), roster = Roster { roles }
+
+    // A few events leave the first code standing more often, and many reach the rarer states.
+    (first_inviter, events) = (each(Actor.ada, Actor.eve), each(4, 8, 40))
+    roster.act(clients[Int(first_inviter)], first_inviter, :invite)
+    for _ in 0..events {
       (anyone, role) = (Actor.all[rng.below(4)], Role.all[rng.below(3)])
+      if rng.below(events) < 2 {
+        roster.change_eve(clients[0], eve_id, if rng.below(4) == 0 { none } else { role })
+        continue
+      }
+
       actor = if rng.below(2) == 0 { anyone } else { roster.bo?.inviter else anyone }
-      match rng.below(12) {
-        0 => roster.try_code()
-        1 if role is not :admin => {
-          expect give_role(clients[0], eve_id, role).status() == 204
-          roster.ranks[:eve] = role.rank
-        }
-        2..=3 => roster.act(clients[Int(actor)], actor, :remove)
-        4..=7 => roster.act(clients[Int(actor)], actor, :invite)
+      match rng.below(11) {
+        0 => roster.try_code(roster.codes[roster.codes.size - 1])
+        1..=2 => roster.act(clients[Int(actor)], actor, :remove)
+        3..=6 => roster.act(clients[Int(actor)], actor, :invite)
         else => roster.act(clients[Int(actor)], actor, :give(role))
       }
     }
 
-    for code in roster.ended_codes { expect accept_invitation("bo", code).status() == 403 }
-    roster.try_code()
+    for code in copy roster.codes { roster.try_code(code) }
     expect role_of("bo") == roster.bo?.role
   })
 }
