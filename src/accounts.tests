@@ -1,7 +1,7 @@
 import json
 import random
 import tasks
-import server/scenarios { Reply, TestClient, anonymous, power_loss, start }
+import server/scenarios { Reply, TestClient, anonymous, power_loss, start, wait }
 import ./old_data { before_withdrawals, with_old_data }
 import ./scene {
   accept_invitation, add_engineer, add_member, give_role, member_id, put_link, signed_in,
@@ -37,6 +37,16 @@ test "a removed member is shut out" with scenarios {
     bo = add_member("bo")
     expect signed_in("ada").delete("/members/{member_id("bo")}").status() == 204
     expect bo.get("/links").status() == 401
+  })
+}
+
+test "logging out ends that session and no other, also after a restart" with scenarios {
+  with_server(() => {
+    (first, second) = (signed_in("ada"), signed_in("ada"))
+    expect second.post("/logout", "").status() == 204
+    expect second.get("/links").status() == 401 and first.get("/links").status() == 200
+    start([])
+    expect second.get("/links").status() == 401 and first.get("/links").status() == 200
   })
 }
 
@@ -106,6 +116,20 @@ fn outcome(reply: Reply) -> Text {
   } else {
     "{reply.status()} {reply.text_at("error")}"
   }
+}
+
+test "a code lapses after a week, and can then be replaced" with scenarios {
+  with_server(() => {
+    (bo, cy) = (invite_bo(signed_in("ada")), signed_in("ada").post("/members", `{"name":"cy"}`))
+    wait(167h)
+    expect accept_invitation("bo", bo.text_at("code")).status() == 204
+    wait(2h)
+    expect outcome(accept_invitation("cy", cy.text_at("code"))) == "403 bad_code"
+
+    again = signed_in("ada").post("/members", `{"name":"cy"}`)
+    expect again.status() == 201 and again.text_at("id") == cy.text_at("id")
+    expect accept_invitation("cy", again.text_at("code")).status() == 204
+  })
 }
 
 // What comes of inviting Bo again, then making Bo crew, and then removing Bo.

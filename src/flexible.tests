@@ -6,8 +6,8 @@ import server/scenarios { Reply, move_clock, power_loss, start }
 import ./lab { Lab, with_lab }
 import ./old_data { before_flexible, with_old_data }
 import ./scene {
-  ask_for, at, cancel, confirm, conflict, mark_missed, put_disk, put_link, request_transfer,
-  second_of, set_clock,
+  ask_for, at, cancel, confirm, conflict, mark_missed, moment_at, put_disk, put_link,
+  request_transfer, second_of, set_clock,
 }
 
 fn id_of(reply: Reply) -> Text {
@@ -326,6 +326,18 @@ test "a booking isn't moved in its last second, or for a deadline that's no earl
     move_clock(500ms)
     expect_too_late(lab.ask_for_u(size: 10, deadline: 31), 32)
     expect lab.plan(a) == "0-29 30-31, due 61"
+  })
+}
+
+test "deadlines in the same second are compared as they were sent" with scenarios {
+  with_lab(disk: 400, lab => {
+    expect put_link(lab.admin, "radio", "truck", "set", 4).status() == 200
+    (sooner, later) = ("{moment_at(30) + 200ms}", "{moment_at(30) + 500ms}")
+    a = id_of(ask_for(lab.crew, 100, "set", "lab", at(0), later, flexible: true))
+    expect_too_late(ask_for(lab.other_crew, 120, "truck", "lab", at(0), later), 40)
+
+    u = expect_moved(ask_for(lab.other_crew, 120, "truck", "lab", at(0), sooner), [a])
+    expect lab.plan(u) == "0-30@4, due 42" and lab.plan(a) == "0-17@6, due 27"
   })
 }
 

@@ -1,5 +1,6 @@
 import server/scenarios { anonymous, power_loss, start }
-import ./scene { open_lab, put_link, request_transfer, set_clock, signed_in, with_server }
+import ./lab { with_lab }
+import ./scene { open_lab, put_disk, put_link, request_transfer, set_clock, signed_in, with_server }
 
 test "a link is described, changed and kept through a power loss" with scenarios {
   with_server(() => {
@@ -24,6 +25,19 @@ test "a link that makes no sense is refused" with scenarios {
     }
 
     expect ada.get("/links").int_at("links.size") == 0
+  })
+}
+
+test "a name in a path has up to 64 lower-case letters, and any other gets 404" with scenarios {
+  with_lab(disk: 400, lab => {
+    expect put_link(lab.admin, "a".repeat(64), "set", "lab", 10).status() == 200
+    for bad in ["a".repeat(65), "Fiber"] {
+      expect put_link(lab.admin, bad, "set", "lab", 10).status() == 404
+    }
+
+    expect put_disk(lab.admin, "Lab", 400, 20).status() == 404
+    expect lab.admin.get("/links").int_at("links.size") == 2
+    expect lab.admin.get("/disks").int_at("disks.size") == 1
   })
 }
 

@@ -1,5 +1,6 @@
 import server/scenarios
-import ./scene { ids_in, open_lab, request_transfer, set_clock, with_server }
+import ./lab { with_lab }
+import ./scene { at, ids_in, open_lab, request_transfer, set_clock, with_server }
 
 test "each list has its own bookings, in order and in pages" with scenarios {
   with_server(() => {
@@ -19,6 +20,26 @@ test "each list has its own bookings, in order and in pages" with scenarios {
     expect ids_in(first_page) == [dropped, sooner]
     last_page = ada.get("/transfers?show=history&from={first_page.text_at("next")}")
     expect ids_in(last_page) == [later] and last_page.json_at("next") == "null"
+  })
+}
+
+test "a page has 50 bookings, unless its limit is another number from 1 to 200" with scenarios {
+  with_lab(disk: 400, lab => {
+    made = List.filled_by(51, i => request_transfer(lab.crew, 10, ready: 50 - i, deadline: 100))
+    by_start = made.reversed().map(reply => reply.text_at("id"))
+    first_page = lab.crew.get("/transfers")
+    expect ids_in(first_page) == by_start[..50]
+
+    last_page = lab.crew.get("/transfers?from={first_page.text_at("next")}")
+    expect ids_in(last_page) == [by_start[50]] and last_page.json_at("next") == "null"
+    expect last_page.text_at("transfers.0.start") == at(50)
+
+    expect ids_in(lab.crew.get("/transfers?limit=200")) == by_start
+    for limit in [0, 201] {
+      expect lab.crew.get("/transfers?limit={limit}").status() == 400
+    }
+
+    expect lab.crew.get("/transfers?from=made-up").status() == 200
   })
 }
 

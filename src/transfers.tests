@@ -1,8 +1,9 @@
 import tasks
 import server/scenarios { Reply, TestClient, power_loss, start }
+import ./lab { with_lab }
 import ./scene {
-  add_member, ask_for, at, member_id, open_lab, put_disk, put_link, request_transfer, set_clock,
-  signed_in, with_server,
+  add_member, ask_for, at, conflict, member_id, open_lab, put_disk, put_link, request_transfer,
+  set_clock, signed_in, with_server,
 }
 
 test "a transfer's speed steps around an earlier booking on a shared link" with scenarios {
@@ -212,6 +213,22 @@ test "its owner or an engineer can cancel a booking, which frees the link and th
 
     set_clock(100)
     expect bo.put("{path}/copies/first", "").text_at("error") == "not_arrived"
+  })
+}
+
+test "a removed member's booking stays, and isn't theirs if they're invited afresh" with scenarios {
+  with_lab(disk: 400, lab => {
+    (bo, id) = (member_id("bo"), request_transfer(lab.crew, 300, 0, deadline: 100).text_at("id"))
+    before = lab.show(id)
+    expect lab.admin.delete("/members/{bo}").status() == 204
+    expect lab.show(id).body == before.body and before.text_at("booked_by") == bo
+    late = request_transfer(lab.other_crew, 100, ready: 0, deadline: 39)
+    expect conflict(late) == "too_late" and late.text_at("earliest_completion") == at(40)
+
+    refused = scene.cancel(add_member("bo"), id)
+    expect member_id("bo") != bo
+    expect refused.status() == 403 and refused.text_at("error") == "not_yours"
+    expect scene.cancel(lab.admin, id).status() == 200
   })
 }
 
