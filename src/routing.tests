@@ -1,60 +1,10 @@
 import random
+import ./schedule
+import ./spans { random_free, random_ledger }
 
-// It has this many bookings, all over by the second 300.
-fn random_ledger(edit rng: random.Rng, bookings: Int) -> Ledger {
-  var ledger = Ledger { capacity: 1 + rng.below(20) }
-  for _ in 0..bookings {
-    from = rng.below(290)
-    ledger.booked.push(Span { from, until: from + 1 + rng.below(9), amount: 1 + rng.below(5) })
-  }
-
-  ledger
-}
-
-fn random_free(edit rng: random.Rng, bookings: Int) -> List<Span> {
-  random_ledger(edit rng, bookings).free()
-}
-
-test "the search expects a route to finish just when its schedule would" (seed: u32) {
-  var rng = random.new(seed)
-  (first, second) =
-    (random_free(edit rng, rng.below(80)), random_free(edit rng, rng.below(each(3, 80))))
-  windows = random_free(edit rng, rng.below(40)).filter(_ => rng.below(2) == 0)
-  for size in [1, 1 + rng.below(50), 1 + rng.below(2_000), 1_000_000_000_000_000] {
-    steps = schedule.earliest_steps(schedule.narrowest(first, second), windows, size)
-    finish = steps.map(found => Int(found[found.size - 1].until)) else Int.max_value()
-    expect finish_time(first, second, windows, size) == finish
-
-    // These leave out the times at which nothing is free.
-    (a, b) = (schedule.narrowest(first, first), schedule.narrowest(second, second))
-    expect finish_time(b, a, windows, size) == finish
-  }
-}
-
-expect finish_time(unlimited(), unlimited(), unlimited(), 1_000_000_000_000_000) == 1
-
-test "a route's speeds are the same in whatever order its links are combined" (seed: u32) {
-  var rng = random.new(seed), plain: List<Span> = copy unlimited()[..]
-  var speeds = Speeds {}, effort = Effort { work: 30_000_000 }
-  links = List.filled_by(2 + rng.below(8), _ => random_free(edit rng, [0, 1, 80][rng.below(3)]))
-  for free in links {
-    plain = schedule.narrowest(plain, free)
-    speeds = speeds.through(free, edit effort)
-  }
-
-  expect schedule.narrowest(speeds.many, speeds.few else unlimited()) == plain
-  expect schedule.narrowest_of(links) == plain
-}
-
+// A search that begins with these is at the single pace, and in a hurry.
 const late = Effort { work: 30_000_000 }
 const hurried = Effort { ..late, reads: 30_000_000, has_left_out: true }
-
-expect [Effort {}, late, hurried].map(effort => effort.pace())[..] == [:full, :single, :hurried]
-
-// However much has been read, that takes nothing from a search that has left no route out.
-expect Effort { work: 5_000_000, reads: 30_000_000 }.pace() is :full
-expect Effort { work: 20_000_000, reads: 30_000_000 }.pace() is :narrow
-expect Effort { ..hurried, has_left_out: false }.pace() is :single
 
 fn random_link(edit rng: random.Rng, from: Int, to: Int) -> BookedLink {
   BookedLink {
@@ -120,5 +70,5 @@ test "in a hurry, the search still takes the quicker of two links" {
     ledger: Ledger { capacity },
   })
 
-  expect search(links, "0", "3", unlimited(), 100, hurried) == [0, 2, 3]
+  expect search(links, "0", "3", finishing.no_limit, 100, hurried) == [0, 2, 3]
 }

@@ -49,6 +49,10 @@ pub fn disk_windows(disk: Ledger, job: Job) -> List<Span> {
   windows
 }
 
+// A busy link's spans don't fit in the cache. A loop over them asks for the one that's this far
+// ahead, which is a few kilobytes, so that it has arrived by the time it's read.
+pub const prefetch_distance = 128
+
 // The speeds that are free on a route, given those of two parts of it. Times at which either has
 // nothing free are left out.
 pub fn narrowest(first: [Span], second: [Span]) -> List<Span> {
@@ -70,8 +74,10 @@ pub fn narrowest(first: [Span], second: [Span]) -> List<Span> {
     (from, until, amount) = (max(a.from, b.from), min(a.until, b.until), min(a.amount, b.amount))
     if from < until and amount > 0 { push_joined(edit speeds, Span { from, until, amount }) }
     if a.until <= b.until {
-      // Being here, this also keeps the branch, which is twice as fast if `first` is far longer.
-      first.prefetch(i + 128)
+      // Keep the prefetch inside this branch. With only the two additions, the `if` compiles to
+      // code that has no branch to predict, which takes twice as long if `first` is far the longer
+      // list.
+      first.prefetch(i + prefetch_distance)
       i += 1
     } else {
       j += 1
