@@ -38,7 +38,8 @@ fn check_search(edit rng: random.Rng, links: [BookedLink], effort: Effort, max_l
     schedule.earliest_steps(speeds, windows, size)?.last()?.until else panic("it's free in the end")
   })
 
-  found = search(links, "0", "5", windows, size, effort) else {
+  var search = Search { effort }
+  found = search.run(Query(links, "0", "5", windows, size)) else {
     expect routes.is_empty()
     return
   }
@@ -70,5 +71,6 @@ test "in a hurry, the search still takes the quicker of two links" {
     ledger: Ledger { capacity },
   })
 
-  expect search(links, "0", "3", finishing.no_limit, 100, hurried) == [0, 2, 3]
+  var search = Search { effort: hurried }
+  expect search.run(Query(links, "0", "3", finishing.no_limit, 100)) == [0, 2, 3]
 }
