@@ -1,4 +1,4 @@
-// What booking a transfer does to the stored rows, as making_room.stet claims it. The proofs of the
+// What booking a transfer does to the stored rows, as requests.stet claims it. The proofs of the
 // rules in rules.stet rest on these.
 import ./affected { lacks_room }
 import ./booking { Booking, Transfer }

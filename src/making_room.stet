@@ -1,132 +1,67 @@
-// Books a transfer. If it would be too late, flexible bookings with later deadlines give way to it.
-import error
+// Has flexible bookings with later deadlines give way to a request that would be too late.
 import time { Timestamp }
-import ./affected { flags_nobody, lacks_room }
-import ./capacity { all_fits, keeps_disks_fitting, link_fits }
+import ./affected { flags_nobody }
 import ./booking { Booking, Reservation, Transfer }
+import ./capacity { all_fits, keeps_disks_fitting, link_fits }
 import ./changes { books, gave_way, only_moves, uses_no_missing_link }
 import ./moving { next_second }
 import ./promises
 import ./quotas
-import ./reserving { Refusal, is_after, reserve }
+import ./reserving { is_after }
 import ./state { State }
 import ./timeline { Span, is_in_order }
-import ./totals { space_held, speed_booked }
+import ./totals { space_held }
 import ./traffic { Traffic }
 import ./usage
 
 const max_moves = 20
 
-// Returns the ids of the bookings that were moved, in the order of their turns.
-pub fn book(edit state: State, id: Str, transfer: Transfer, owner: Str, now: Moment) -> List<Text> {
-  claim if fails { identical(state, old state) }
-  claim if succeeds { books(old state, state, id, transfer, owner, result, now) }
-  claim if all_fits(old state, now) { all_fits(state, now) }
-  claim flags_nobody(old state, state, now)
-  claim if fails Refusal(refusal) { is_after(refusal.earliest_completion, transfer.deadline) }
+// `made` has the lab as it would then be, so an attempt that's given up changes nothing. Its
+// `moved` is in the order of their turns. `still_too_late` has the request's completion with the
+// movable bookings all out of its way.
+pub type Attempt =
+  | made(after: State, moved: List<Text>)
+  | nothing_movable
+  | impossible
+  | still_too_late(Timestamp)
+  | cannot_give_way
+  | too_many_moves
+  | link_was_overbooked
+  | over_quota
 
-  reserved = reserve(state, state, transfer, owner, now) catch Refusal(refusal) {
-    usual = refusal.earliest_completion else fail refusal
-    match take make_room(state, id, transfer, owner, now) {
-      :made(after, moved) => {
-        state = after
-        return moved
-      }
-      :over_quota => fail error.conflict("{quotas.refusal}")
-      :too_late(offer) => {
-        is_better = offer is some(time)
-          and time.moment() < usual.moment()
-          and would_make_room(
-            state,
-            id,
-            Transfer { ..transfer, deadline: time.moment() },
-            owner,
-            now,
-          )
-        fail Refusal { ..refusal, earliest_completion: if is_better { offer } else { usual } }
-      }
-    }
-  }
-
-  if quotas.is_too_large(reserved) { fail error.conflict("{quotas.refusal}") }
-  add(edit state, id, reserved, now)
-  []
-}
-
-fn add(edit state: State, id: Str, reserved: Reservation, now: Moment) {
-  proved require promises.is_covered(reserved) and promises.is_in_time(reserved)
-  proved require promises.holds_footage(state, reserved) and promises.joins_sites(state, reserved)
-  proved require promises.is_to_come(reserved, now)
-  proved require capacity.disk_has_room(state, reserved, now.seconds())
-  claim books(old state, state, id, reserved.transfer, reserved.owner, [], now)
-  claim flags_nobody(old state, state, now)
-  claim keeps_disks_fitting(old state, state)
-  claim uses_no_missing_link(old state, state)
-  claim if capacity.links_have_room(old state, reserved) {
-    every name: Text {
-      not link_fits(old state, name, now) or link_fits(state, name, now)
-    }
-  }
-
-  proof capacity.uses_stored_links(state, reserved)
-  proof capacity.overdue_holds_only_add(state, now.seconds())
-  state.bookings.insert(id, Booking { reserved })
-
-  spec site = reserved.transfer.destination
-  prove every second in reserved.hold.from..reserved.hold.until {
-    space_held(state, site, now.seconds(), second) <= totals.disk_capacity(state, site)
-  }
-
-  prove every other: Text, second: Int, at: Int {
-    if at == 0 or at == now.seconds() {
-      (other == site and reserved.hold.from <= second < reserved.hold.until)
-        or space_held(state, other, at, second) == space_held(old state, other, at, second)
-    }
-  }
-}
-
-// `made` has the lab as it would then be, so an attempt that's given up changes nothing.
-// `too_late` has the request's completion with the movable bookings all out of its way, if even
-// that misses the deadline.
-type Attempt = made(after: State, moved: List<Text>) | over_quota | too_late(Timestamp?)
-
-// Another deadline changes which bookings are movable, so only trying it shows whether it would do.
-fn would_make_room(state: State, id: Str, transfer: Transfer, owner: Str, now: Moment) -> Bool {
-  make_room(state, id, transfer, owner, now) is :made(_, _)
-}
-
-fn make_room(state: State, id: Str, transfer: Transfer, owner: Str, now: Moment) -> Attempt {
+pub fn make_room(state: State, id: Str, transfer: Transfer, owner: Str, now: Moment) -> Attempt {
   claim if result is :made(after, moved) { books(state, after, id, transfer, owner, moved, now) }
   claim if result is :made(after, _) { flags_nobody(state, after, now) }
   claim if result is :made(after, _) and all_fits(state, now) { all_fits(after, now) }
-  claim if result is :too_late(offer) { is_after(offer, transfer.deadline) }
+  claim if result is :still_too_late(earliest) { is_after(earliest, transfer.deadline) }
 
   movable = movable_bookings(state, transfer.deadline, now)
-  if movable.is_empty() { return :too_late(none) }
+  if movable.is_empty() { return :nothing_movable }
 
   var fixed = without(state, movable)
-  reserved = reserve(state, fixed, transfer, owner, now) catch refusal {
-    return :too_late(refusal.earliest_completion)
+  reserved = match take reserving.reserve(state, fixed, transfer, owner, now) {
+    :planned(plan) => plan
+    :too_late(earliest) => return :still_too_late(earliest)
+    :impossible(_) => return :impossible
   }
 
   if quotas.is_too_large(reserved) { return :over_quota }
 
-  var after = copy state
-  add(edit after, id, reserved, now)
+  var overbooked = copy state
+  reserving.add(edit overbooked, id, reserved, now)
 
   // allow(lost-edit): this copy is only planned against.
   fixed.bookings.insert(id, Booking { reserved })
   traffic = Traffic(usage.booked_links(fixed), movable.map(row => row.1.reserved), next_second(now))
-  moved = take_turns(edit after, movable, traffic, id, now) catch reason {
-    return if reason is :over_quota { :over_quota } else { :too_late(none) }
-  }
+  attempt = take_turns(overbooked, movable, traffic, id, now)
+  :made(after, _) = attempt else return attempt
 
   if not links_fit(after, now) {
     if links_fit(state, now) { panic("the moves overbook a link") }
-    return :too_late(none)  // The clock has been set back to before a link was cut.
+    return :link_was_overbooked  // The clock has been set back to before a link was cut.
   }
 
-  if quotas.are_kept(after) { :made(after, moved) } else { :over_quota }
+  if quotas.are_kept(after) { attempt } else { :over_quota }
 }
 
 // In order of deadline, and then of booking, which is the order of their ids.
@@ -154,29 +89,28 @@ fn without(state: State, rows: [(Text, Booking)]) -> State {
   rest
 }
 
-type Stuck = no_plan | too_many | over_quota
-
-// Moves those that no longer fit beside the new booking, `urgent`, and returns their ids.
+// Moves those that no longer fit beside the new booking, `urgent`.
 fn take_turns(
-  edit state: State,
+  take state: State,
   movable: [(Text, Booking)],
   take traffic: Traffic,
   urgent: Str,
   now: Moment,
-) -> List<Text> {
-  claim if succeeds {
-    result.size <= max_moves and only_moves(old state, state, result, urgent, now)
+) -> Attempt {
+  claim result is not :still_too_late(_)
+  claim if result is :made(after, ids) {
+    ids.size <= max_moves and only_moves(old state, after, ids, urgent, now)
   }
 
-  claim if succeeds {
-    every id in result {
+  claim if result is :made(_, ids) {
+    every id in ids {
       any row in movable { row.0 == id }
     }
   }
 
-  claim if succeeds { flags_nobody(old state, state, now) }
-  claim if succeeds { keeps_disks_fitting(old state, state) }
-  claim if succeeds { uses_no_missing_link(old state, state) }
+  claim if result is :made(after, _) { flags_nobody(old state, after, now) }
+  claim if result is :made(after, _) { keeps_disks_fitting(old state, after) }
+  claim if result is :made(after, _) { uses_no_missing_link(old state, after) }
 
   var moved = List<Text>(), new_steps = 0
   while traffic.first_misfit() is some(position) {
@@ -186,23 +120,23 @@ fn take_turns(
     id = movable[position].0
     was = state.bookings.get(id) else panic("a movable booking is stored")
     if moved.has(id) { panic("a booking that was moved still doesn't fit") }
-    if moved.size == max_moves { fail Stuck.too_many }
+    if moved.size == max_moves { return :too_many_moves }
 
     // Its links can only have changed if the clock has been set back.
-    if not promises.joins_sites(state, was.reserved) { fail Stuck.no_plan }
+    if not promises.joins_sites(state, was.reserved) { return :cannot_give_way }
 
     proof capacity.uses_stored_links(state, was.reserved)
     speeds = traffic.speeds_for(position, was.reserved.route)
-    plan = give_way(edit state, id, speeds, urgent, now) else fail Stuck.no_plan
+    plan = give_way(edit state, id, speeds, urgent, now) else return :cannot_give_way
     proof capacity.uses_stored_links(state, plan)
     new_steps += quotas.link_steps(plan)
-    if new_steps > quotas.max_link_steps { fail Stuck.over_quota }
+    if new_steps > quotas.max_link_steps { return :over_quota }
 
     traffic.move(position, plan)
     moved.push(id)
   }
 
-  moved
+  :made(state, moved)
 }
 
 // Moves one booking for the new one, `urgent`. Returns none if it can't be moved in time.

@@ -1,4 +1,7 @@
 // Tests of making room at the quotas, which are too large to fill through the server's routes.
+import error
+import ./requests { book }
+import ./reserving { Refusal }
 import ./state { Link, StagingDisk }
 
 // 100 links lead from "0" to "100", at 10 bytes a second.

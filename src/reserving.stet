@@ -1,12 +1,15 @@
-// Plans a request around the stored bookings, or says why it can't be.
+// Plans a request around the stored bookings as they stand, and adds a plan to them.
 import json { Json }
 import time { Timestamp }
-import ./booking { Reservation, Transfer }
-import ./capacity
+import ./affected { flags_nobody }
+import ./booking { Booking, Reservation, Transfer }
+import ./capacity { keeps_disks_fitting, link_fits }
+import ./changes { books, uses_no_missing_link }
 import ./planner
 import ./promises
 import ./schedule { Job }
 import ./state { State }
+import ./totals { space_held }
 import ./transfer_replies { timestamp }
 import ./units { Second }
 import ./usage
@@ -23,17 +26,27 @@ const no_route = Refusal {
   message: "no links lead from the source to the destination",
 }
 
-const too_late = Refusal { error: "too_late", message: "no plan was found that meets the deadline" }
-
 const no_room = Refusal {
   error: "no_room",
   message: "overdue backups hold the disk space, or the work would outlast the year 9999",
+}
+
+pub fn too_late(earliest_completion: Timestamp) -> Refusal {
+  Refusal {
+    error: "too_late",
+    message: "no plan was found that meets the deadline",
+    earliest_completion,
+  }
 }
 
 // Any completion that's offered is after the deadline.
 pub spec fn is_after(offer: Timestamp?, deadline: Moment) -> Bool {
   if offer is some(time) { time.moment() > deadline } else { true }
 }
+
+// `too_late` has the earliest completion that was found. `impossible` means that no deadline would
+// do.
+pub type Outcome = planned(Reservation) | too_late(Timestamp) | impossible(Refusal)
 
 // Only the bookings in `counted` take up speed, though all of those in `state` take up space.
 pub fn reserve(
@@ -42,26 +55,25 @@ pub fn reserve(
   transfer: Transfer,
   owner: Str,
   now: Moment,
-) -> Reservation {
+) -> Outcome {
   proved require identical(counted.links, state.links)
-  claim if succeeds { result.owner == owner and result.transfer == transfer }
-  claim if succeeds { promises.is_covered(result) }
-  claim if succeeds {
-    promises.is_in_time(result) and promises.is_to_come(result, now)
-  }
-
-  claim if succeeds { promises.holds_footage(state, result) }
-  claim if succeeds { promises.joins_sites(state, result) }
-  claim if succeeds { capacity.links_have_room(counted, result) }
-  claim if succeeds { capacity.disk_has_room(state, result, now.seconds()) }
-  claim if fails Refusal(refusal) { is_after(refusal.earliest_completion, transfer.deadline) }
+  claim if result is :planned(plan) { plan.owner == owner and plan.transfer == transfer }
+  claim if result is :planned(plan) { promises.is_covered(plan) }
+  claim if result is :planned(plan) { promises.is_in_time(plan) and promises.is_to_come(plan, now) }
+  claim if result is :planned(plan) { promises.holds_footage(state, plan) }
+  claim if result is :planned(plan) { promises.joins_sites(state, plan) }
+  claim if result is :planned(plan) { capacity.links_have_room(counted, plan) }
+  claim if result is :planned(plan) { capacity.disk_has_room(state, plan, now.seconds()) }
+  claim if result is :too_late(earliest) { is_after(earliest, transfer.deadline) }
+  claim if result is :impossible(refusal) { refusal.earliest_completion is none }
 
   Transfer { size, source, destination, .. } = transfer
-  disk = state.disks.get(destination) else fail no_disk
-  if size > disk.capacity { fail too_large }
+  disk = state.disks.get(destination) else return :impossible(no_disk)
+  if size > disk.capacity { return :impossible(too_large) }
 
   // Plans are in whole seconds, so the ready time is rounded up and the deadline down.
-  ready = Second.of(max(transfer.ready, now).round_up(1s).seconds()) else fail no_room
+  ready =
+    Second.of(max(transfer.ready, now).round_up(1s).seconds()) else return :impossible(no_room)
   job = Job { size, ready, backup_seconds: disk.backup_seconds(size) }
   wanted = planner.Wanted { source, destination, job, deadline: transfer.deadline.seconds() }
 
@@ -76,10 +88,42 @@ pub fn reserve(
       route = plan.route.map(i => links[i].name)
       reserved = Reservation { owner, transfer, route, steps: plan.steps, hold: plan.hold }
       proof capacity.room_on_each_link(counted, reserved)
-      reserved
+      :planned(reserved)
     }
-    :too_late(finish) => fail Refusal { ..too_late, earliest_completion: timestamp(finish) }
-    :no_route => fail no_route
-    :no_room => fail no_room
+    :too_late(finish) => :too_late(timestamp(finish))
+    :no_route => :impossible(no_route)
+    :no_room => :impossible(no_room)
+  }
+}
+
+pub fn add(edit state: State, id: Str, reserved: Reservation, now: Moment) {
+  proved require promises.is_covered(reserved) and promises.is_in_time(reserved)
+  proved require promises.holds_footage(state, reserved) and promises.joins_sites(state, reserved)
+  proved require promises.is_to_come(reserved, now)
+  proved require capacity.disk_has_room(state, reserved, now.seconds())
+  claim books(old state, state, id, reserved.transfer, reserved.owner, [], now)
+  claim flags_nobody(old state, state, now)
+  claim keeps_disks_fitting(old state, state)
+  claim uses_no_missing_link(old state, state)
+  claim if capacity.links_have_room(old state, reserved) {
+    every name: Text {
+      not link_fits(old state, name, now) or link_fits(state, name, now)
+    }
+  }
+
+  proof capacity.uses_stored_links(state, reserved)
+  proof capacity.overdue_holds_only_add(state, now.seconds())
+  state.bookings.insert(id, Booking { reserved })
+
+  spec site = reserved.transfer.destination
+  prove every second in reserved.hold.from..reserved.hold.until {
+    space_held(state, site, now.seconds(), second) <= totals.disk_capacity(state, site)
+  }
+
+  prove every other: Text, second: Int, at: Int {
+    if at == 0 or at == now.seconds() {
+      (other == site and reserved.hold.from <= second < reserved.hold.until)
+        or space_held(state, other, at, second) == space_held(old state, other, at, second)
+    }
   }
 }

@@ -7,8 +7,8 @@ import server/http { Request, Response, SignedIn, Staff }
 import server/verbs { Verbs }
 import ./access
 import ./booking { Act, BackupCopy, Booking, Miss, MissRefusal, Reason, Transfer }
-import ./making_room
 import ./postponing { DueTime }
+import ./requests
 import ./reserving { Refusal }
 import ./state { database }
 import ./transfer_replies { Details, details }
@@ -71,7 +71,7 @@ fn book(caller: SignedIn<Text>, request: Request, form: TransferForm) -> Respons
 
   database.write(request, caller, (state, tx) => {
     id = tx.new_id()
-    moved = making_room.book(edit state, id, transfer, tx.user_id, tx.now) catch Refusal(refusal) {
+    moved = requests.book(edit state, id, transfer, tx.user_id, tx.now) catch Refusal(refusal) {
       return http.json(409, json.encode(refusal))
     }
 

@@ -2,7 +2,7 @@
 // from "set" to "lab", through hubs that are numbered from 0.
 import random { Rng }
 import /src/booking { Booking, Reservation, Transfer }
-import /src/making_room
+import /src/requests
 import /src/routing { BookedLink }
 import /src/state { Link, StagingDisk, State }
 import /src/timeline { Ledger, Span }
@@ -103,7 +103,7 @@ fn store(
 }
 
 fn book(edit lab: State, id: Str, transfer: Transfer) {
-  _ = making_room.book(edit lab, id, transfer, "bo", Moment.epoch())
+  _ = requests.book(edit lab, id, transfer, "bo", Moment.epoch())
 }
 
 // The last link is full for the first 21 seconds, with a flexible booking in each. The other

@@ -3,8 +3,8 @@
 // over those steps, of which 1,500 take about that long. The limits leave half of it to spare.
 import random
 import unix
-import /src/making_room
 import /src/planner
+import /src/requests
 import /src/reserving { Refusal }
 import /src/routing { BookedLink }
 import /src/schedule { Job }
@@ -77,13 +77,7 @@ fn offer_for(lab: State, size: Int, deadline: Int) -> Int {
   transfer = labs.transfer_to("lab", size, deadline)
 
   // allow(lost-edit): the request is refused.
-  _ = making_room.book(
-    edit state,
-    "urgent",
-    transfer,
-    "cy",
-    Moment.epoch(),
-  ) catch Refusal(refusal) {
+  _ = requests.book(edit state, "urgent", transfer, "cy", Moment.epoch()) catch Refusal(refusal) {
     return refusal.earliest_completion?.moment().seconds() else panic("no completion was offered")
   }
 
