@@ -56,6 +56,20 @@ pub BackupCopy is Json
 
 pub type Status = scheduled | transferring | backing_up | overdue | backed_up | canceled | missed
 
+// Why something can't be done to a booking. Each action fails with the first of its own that
+// applies, and then changes nothing.
+pub type Objection =
+  | not_arrived
+  | closed
+  | canceled
+  | missed
+  | arrived
+  | has_copy
+  | too_early_to_miss
+  | too_early_to_postpone
+  | not_later
+  | no_room
+
 // An open booking is one that still has its disk space.
 pub fn Booking.is_open(self) -> Bool {
   @canceled is none and @missed is none and (@first_copy is none or @second_copy is none)
@@ -111,12 +125,12 @@ pub fn Booking.held_space(self, now: Moment) -> Span? {
   }
 }
 
-// Returns false if there's no footage to have copied. A repeat keeps the first confirmation.
-pub fn Booking.confirm(edit self, which: BackupCopy, act: Act) -> Bool {
+// There has to be footage to have copied. A repeat keeps the first confirmation.
+pub fn Booking.confirm(edit self, which: BackupCopy, act: Act) {
   // A copy can be confirmed from the planned completion on, and then it's the one that was named.
-  claim result
+  claim succeeds
     == (@canceled is none and @missed is none and act.at.seconds() >= @reserved.completion())
-  claim if result {
+  claim if succeeds {
     if which is :first { @first_copy is not none } else { @second_copy is not none }
   }
 
@@ -127,81 +141,79 @@ pub fn Booking.confirm(edit self, which: BackupCopy, act: Act) -> Bool {
     @first_copy == old @first_copy
   }
 
-  if @canceled is not none or @missed is not none or not @has_arrived(act.at) { return false }
+  if @canceled is not none or @missed is not none or not @has_arrived(act.at) {
+    fail Objection.not_arrived
+  }
+
   match which {
     :first => if @first_copy is none { @first_copy = act }
     :second => if @second_copy is none { @second_copy = act }
   }
-
-  true
 }
 
-// Returns false if the booking is closed, since its space may have been given to someone else.
-pub fn Booking.withdraw(edit self, which: BackupCopy) -> Bool {
-  claim result == old @is_open()
+// The booking has to be open, since a closed one's space may have been given to someone else.
+pub fn Booking.withdraw(edit self, which: BackupCopy) {
+  claim succeeds == old @is_open()
 
   // It's as if the copy that was named had never been confirmed.
-  claim if result and which is :first { self == Booking { ..old self, first_copy: none } }
-  claim if result and which is :second { self == Booking { ..old self, second_copy: none } }
-  claim result or self == old self
+  claim if succeeds and which is :first { self == Booking { ..old self, first_copy: none } }
+  claim if succeeds and which is :second { self == Booking { ..old self, second_copy: none } }
+  claim succeeds or self == old self
 
-  if not @is_open() { return false }
+  if not @is_open() { fail Objection.closed }
   match which {
     :first => @first_copy = none
     :second => @second_copy = none
   }
-
-  true
 }
 
-// Returns false if the booking is missed, or the footage has arrived. A confirmed copy shows that
-// it has, even if the clock has been set back since.
-pub fn Booking.cancel(edit self, act: Act) -> Bool {
-  // It can be canceled until it arrives, and true means that it has been.
-  claim result == (@canceled is not none)
+// A confirmed copy shows that the footage has arrived, even if the clock has been set back since. A
+// repeat keeps the first record.
+pub fn Booking.cancel(edit self, act: Act) {
+  // It can be canceled until it arrives, and succeeding means that it has been.
+  claim succeeds == (@canceled is not none)
   claim if act.at.seconds() < @reserved.completion()
       and @missed is none
       and @first_copy is none
       and @second_copy is none {
-    result
+    succeeds
   }
 
   // Canceling is no way to free the space of footage that's on the disk.
   claim if act.at.seconds() >= @reserved.completion() { self == old self }
 
-  if @canceled is not none { return true }
-  if @missed is not none { return false }
-  if @has_arrived(act.at) or @first_copy is not none or @second_copy is not none { return false }
+  if @canceled is not none { return }
+  if @missed is not none { fail Objection.missed }
+  if @has_arrived(act.at) or @first_copy is not none or @second_copy is not none {
+    fail Objection.arrived
+  }
+
   @canceled = act
-  true
 }
 
-pub type MissRefusal = canceled | arrived | too_early
-
-// Returns why it can't be marked, if it can't. A repeat keeps the first record.
-pub fn Booking.mark_missed(edit self, miss: Miss) -> MissRefusal? {
+// A repeat keeps the first record.
+pub fn Booking.mark_missed(edit self, miss: Miss) {
   // It can be marked from the planned completion on, unless it's canceled or has a confirmed copy.
   claim if old @missed is none {
-    (result is none)
+    succeeds
       == (miss.at.seconds() >= @reserved.completion()
         and @canceled is none
         and @first_copy is none
         and @second_copy is none)
   }
 
-  claim if old @missed is not none { result is none }
+  claim if old @missed is not none { succeeds }
 
   // Only the first mark changes anything, and it's kept as it was given.
-  claim if result is none and old @missed is none {
+  claim if succeeds and old @missed is none {
     self == Booking { ..old self, missed: miss }
   } else {
     self == old self
   }
 
-  if @missed is not none { return none }
-  if @canceled is not none { return :canceled }
-  if @first_copy is not none or @second_copy is not none { return :arrived }
-  if not @has_arrived(miss.at) { return :too_early }
+  if @missed is not none { return }
+  if @canceled is not none { fail Objection.canceled }
+  if @first_copy is not none or @second_copy is not none { fail Objection.has_copy }
+  if not @has_arrived(miss.at) { fail Objection.too_early_to_miss }
   @missed = miss
-  none
 }

@@ -1,5 +1,5 @@
 // Gives a booking's backups a later due time, and reserves its disk space until then.
-import ./booking { Act, Booking, Postponement }
+import ./booking { Act, Booking, Objection, Postponement }
 import ./state { State }
 import ./timeline { Span }
 import ./totals { disk_capacity, is_closed, space_held }
@@ -9,34 +9,30 @@ import ./usage
 // In seconds since the start of 1970. An earlier time can be asked for, though it's never later.
 pub type DueTime = Int where it <= end_of_time
 
-pub type Refusal = closed | too_early | not_later | no_room
-
-// Returns the booking as it should be saved, or fails with the first refusal that applies.
-pub fn postpone(state: State, was: Booking, due: DueTime, act: Act) -> Booking {
+// `state` has the booking as it was, and is only read for the room on its disk.
+pub fn postpone(edit booking: Booking, state: State, due: DueTime, act: Act) {
   claim succeeds
-    == (not is_closed(was)
-      and act.at.seconds() >= was.reserved.completion()
+    == (not is_closed(old booking)
+      and act.at.seconds() >= (old booking).reserved.completion()
       and due * 1_000_000 > act.at.micros()
-      and due > was.reserved.hold.until
-      and has_room_until(state, was, due))
-  claim if succeeds { result.reserved.hold.until == due }
+      and due > old booking.reserved.hold.until
+      and has_room_until(state, old booking, due))
+  claim if succeeds { booking.reserved.hold.until == due }
 
-  hold = was.reserved.hold
-  if not was.is_open() { fail Refusal.closed }
-  if not was.has_arrived(act.at) { fail Refusal.too_early }
-  if due <= act.at.seconds() or due <= hold.until { fail Refusal.not_later }
+  hold = booking.reserved.hold
+  if not booking.is_open() { fail Objection.closed }
+  if not booking.has_arrived(act.at) { fail Objection.too_early_to_postpone }
+  if due <= act.at.seconds() or due <= hold.until { fail Objection.not_later }
 
   // Nothing is overdue at the epoch, so this has each hold just as it's reserved.
-  disk = usage.disk_ledger(state, was.reserved.transfer.destination, Moment.epoch())
+  disk = usage.disk_ledger(state, booking.reserved.transfer.destination, Moment.epoch())
   crowded = disk.free().filter(span => span.amount < hold.amount)
   added = Span { ..hold, from: hold.until, until: due }
-  if timeline.any_overlap(crowded, [added]) { fail Refusal.no_room }
+  if timeline.any_overlap(crowded, [added]) { fail Objection.no_room }
 
-  first_due = was.postponed?.first_due else hold.until
-  var booking = was
+  first_due = booking.postponed?.first_due else hold.until
   booking.reserved.hold.until = due
   booking.postponed = Postponement { member: act.member, at: act.at, first_due }
-  booking
 }
 
 // The booking fits beside what's reserved on its disk, from its present due time to the new one.

@@ -4,13 +4,14 @@ import format { Flat }
 import json { Json }
 import time { Timestamp }
 import server/http { Request, Response, SignedIn, Staff }
+import server/saved_state { Author, Tx }
 import server/verbs { Verbs }
 import ./access
-import ./booking { Act, BackupCopy, Booking, Miss, MissRefusal, Reason, Transfer }
+import ./booking { Act, BackupCopy, Booking, Miss, Objection, Reason, Transfer }
 import ./postponing { DueTime }
 import ./requests
 import ./reserving { Refusal }
-import ./state { database }
+import ./state { State, database }
 import ./transfer_replies { Details, details }
 import ./units { ByteCount, Name }
 
@@ -85,75 +86,74 @@ fn show(_: SignedIn<Text>, request: Request, id: Str) -> Details {
   database.read(request, state => details(state, id, error.found(state.bookings.get(id)), now))
 }
 
-// Any member may confirm a copy, since backups often finish on someone else's shift.
-fn confirm_copy(caller: SignedIn<Text>, request: Request, id: Str, which: BackupCopy) -> Response {
+// Loads a booking, has the action edit it, saves it and replies with it, all in one change.
+fn act_on(
+  request: Request,
+  caller: any Author,
+  id: Str,
+  action: pure fn(edit Booking, State, Tx) fails Objection | error.Error,
+) -> Response {
   database.write(request, caller, (state, tx) => {
     var booking = error.found(state.bookings.get(id))
-    if not booking.confirm(which, Act { member: tx.user_id, at: tx.now }) {
-      fail error.conflict("the footage hasn't arrived", code: "not_arrived")
-    }
-
+    action(edit booking, state, tx) catch Objection(objection) { fail conflict_for(objection) }
     state.bookings.put(id, booking)
     http.json_of(200, details(state, id, booking, tx.now))
   })
+}
+
+fn conflict_for(objection: Objection) -> error.Error {
+  match objection {
+    :not_arrived => error.conflict("the footage hasn't arrived", code: "not_arrived")
+    :closed => error.conflict("the booking is canceled, missed or backed up", code: "closed")
+    :canceled => error.conflict("the booking is canceled", code: "canceled")
+    :missed => error.conflict("the transfer has been marked as missed", code: "missed")
+    :arrived => error.conflict(
+      "the footage has arrived, so confirm both copies instead. An engineer can mark a transfer that never arrived as missed",
+      code: "arrived",
+    )
+    :has_copy => error.conflict("a copy is confirmed, so the footage has arrived", code: "arrived")
+    :too_early_to_miss =>
+      error.conflict("it isn't due yet, so cancel it instead", code: "too_early")
+    :too_early_to_postpone =>
+      error.conflict("its planned completion is still to come", code: "too_early")
+    :not_later => error.conflict(
+      "the time has to be after both now and the present due time",
+      code: "not_later",
+    )
+    :no_room => error.conflict(
+      "other bookings have reserved the disk space that it would need",
+      code: "no_room",
+    )
+  }
+}
+
+fn act_of(tx: Tx) -> Act { Act { member: tx.user_id, at: tx.now } }
+
+// Any member may confirm a copy, since backups often finish on someone else's shift.
+fn confirm_copy(caller: SignedIn<Text>, request: Request, id: Str, which: BackupCopy) -> Response {
+  act_on(request, caller, id, (booking, _, tx) => booking.confirm(which, act_of(tx)))
 }
 
 fn withdraw_copy(engineer: Staff<Text>, request: Request, id: Str, which: BackupCopy) -> Response {
-  database.write(request, engineer, (state, tx) => {
-    var booking = error.found(state.bookings.get(id))
-    if not booking.withdraw(which) { fail closed_conflict() }
-
-    state.bookings.put(id, booking)
-    http.json_of(200, details(state, id, booking, tx.now))
-  })
-}
-
-fn closed_conflict() -> error.Error {
-  error.conflict("the booking is canceled, missed or backed up", code: "closed")
+  act_on(request, engineer, id, (booking, _, _) => booking.withdraw(which))
 }
 
 fn cancel(caller: SignedIn<Text>, request: Request, id: Str) -> Response {
-  database.write(request, caller, (state, tx) => {
-    var booking = error.found(state.bookings.get(id))
+  act_on(request, caller, id, (booking, _, tx) => {
     if not access.may_cancel(tx, booking) {
       fail error.forbidden("only its owner or an engineer can cancel a booking", code: "not_yours")
     }
 
-    if not booking.cancel(Act { member: tx.user_id, at: tx.now }) {
-      if booking.missed is not none {
-        fail error.conflict("the transfer has been marked as missed", code: "missed")
-      }
-
-      fail error.conflict(
-        "the footage has arrived, so confirm both copies instead. An engineer can mark a transfer that never arrived as missed",
-        code: "arrived",
-      )
-    }
-
-    state.bookings.put(id, booking)
-    http.json_of(200, details(state, id, booking, tx.now))
+    booking.cancel(act_of(tx))
   })
 }
 
 data MissForm is Json { reason: Reason }
 
 fn mark_missed(engineer: Staff<Text>, request: Request, id: Str, form: MissForm) -> Response {
-  database.write(request, engineer, (state, tx) => {
-    var booking = error.found(state.bookings.get(id))
-    miss = Miss { member: tx.user_id, at: tx.now, reason: form.reason }
-    if booking.mark_missed(miss) is some(refusal) { fail conflict_for(refusal) }
-
-    state.bookings.put(id, booking)
-    http.json_of(200, details(state, id, booking, tx.now))
+  act_on(request, engineer, id, (booking, _, tx) => {
+    booking.mark_missed(Miss { member: tx.user_id, at: tx.now, reason: form.reason })
   })
-}
-
-fn conflict_for(refusal: MissRefusal) -> error.Error {
-  match refusal {
-    :canceled => error.conflict("the booking is canceled", code: "canceled")
-    :arrived => error.conflict("a copy is confirmed, so the footage has arrived", code: "arrived")
-    :too_early => error.conflict("it isn't due yet, so cancel it instead", code: "too_early")
-  }
 }
 
 data PostponeForm is Json { backups_due: Timestamp }
@@ -171,29 +171,7 @@ fn PostponeForm.due(self) -> DueTime? {
 
 fn postpone(engineer: Staff<Text>, request: Request, id: Str, form: PostponeForm) -> Response {
   due = error.check_field("backups_due", form.due(), "must not round up past the year 9999")
-  database.write(request, engineer, (state, tx) => {
-    was = error.found(state.bookings.get(id))
-    act = Act { member: tx.user_id, at: tx.now }
-    booking = postponing.postpone(state, was, due, act) catch refusal {
-      fail postponement_conflict(refusal)
-    }
-
-    state.bookings.put(id, booking)
-    http.json_of(200, details(state, id, booking, tx.now))
+  act_on(request, engineer, id, (booking, state, tx) => {
+    postponing.postpone(edit booking, state, due, act_of(tx))
   })
-}
-
-fn postponement_conflict(refusal: postponing.Refusal) -> error.Error {
-  match refusal {
-    :closed => closed_conflict()
-    :too_early => error.conflict("its planned completion is still to come", code: "too_early")
-    :not_later => error.conflict(
-      "the time has to be after both now and the present due time",
-      code: "not_later",
-    )
-    :no_room => error.conflict(
-      "other bookings have reserved the disk space that it would need",
-      code: "no_room",
-    )
-  }
 }
