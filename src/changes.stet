@@ -19,7 +19,7 @@ pub spec fn books(
   now: Moment,
 ) -> Bool {
   only_counts_moves(before, after, moved.size)
-    and moved.size <= 20
+    and moved.size <= rules.max_moves
     and before.bookings.row(id) is none
     and after.bookings.row(id) is some(new)
     and is_new(before, new, transfer, owner, now)

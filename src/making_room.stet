@@ -61,7 +61,7 @@ pub fn make_room(state: State, id: Str, transfer: Transfer, owner: Str, now: Mom
     return :link_was_overbooked  // The clock has been set back to before a link was cut.
   }
 
-  if quotas.are_kept(after) { attempt } else { :over_quota }
+  if quotas.allow_bookings(after) { attempt } else { :over_quota }
 }
 
 // In order of deadline, and then of booking, which is the order of their ids.

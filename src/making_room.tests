@@ -78,7 +78,7 @@ test "the quota counts the steps as they'd be after the moves" {
   expect answer(state, transfer_to("1", 100, 10, 15)) == "too_late 20"
 
   add_comb(edit state, "other", 1_000, 200_000 - 200)
-  expect answer(state, transfer_to("1", 100, 10, 25)).contains(quotas.refusal)
+  expect answer(state, transfer_to("1", 100, 10, 25)).contains(quotas.too_many_bookings)
   expect answer(state, transfer_to("1", 100, 10, 15)) == "too_late 40"
   expect answer(state, transfer_to("1", 100, 0, 25)) == "moved a"
 }
@@ -89,7 +89,7 @@ test "no room is made or offered once 2,000 bookings are open" {
   expect answer(state, transfer_to("1", 100, 10, 25)) == "moved a"
 
   add_comb(edit state, "last", 9_000, 1)
-  expect answer(state, transfer_to("1", 100, 10, 25)).contains(quotas.refusal)
+  expect answer(state, transfer_to("1", 100, 10, 25)).contains(quotas.too_many_bookings)
   expect answer(state, transfer_to("1", 100, 10, 15)) == "too_late 40"
 }
 
@@ -98,13 +98,13 @@ test "a request or a move whose own steps would pass the quota is refused for th
   long = Transfer { ..transfer_to("100", 30_000, 0, 100_000), flexible: true }
   _ = book(edit state, "a", long, "bo", Moment.epoch())
   add_comb(edit state, "other", 3_000, 10_000)
-  expect answer(state, transfer_to("1", 30_000, 0, 3_000)).contains(quotas.refusal)
-  expect answer(state, transfer_to("100", 60_000, 0, 10_000)).contains(quotas.refusal)
+  expect answer(state, transfer_to("1", 30_000, 0, 3_000)).contains(quotas.too_many_bookings)
+  expect answer(state, transfer_to("100", 60_000, 0, 10_000)).contains(quotas.too_many_bookings)
 }
 
 test "a request that needs no room made is refused too, if its own steps would pass the quota" {
   var state = chain()
   add_comb(edit state, "other", 0, 2_001)
   expect answer(state, transfer_to("100", 20_000, 0, 10_000)) == "moved "
-  expect answer(state, transfer_to("100", 20_010, 0, 10_000)).contains(quotas.refusal)
+  expect answer(state, transfer_to("100", 20_010, 0, 10_000)).contains(quotas.too_many_bookings)
 }

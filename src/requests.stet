@@ -59,4 +59,4 @@ fn would_make_room(
     is :made(_, _)
 }
 
-fn over_quota() -> error.Error { error.conflict("{quotas.refusal}") }
+fn over_quota() -> error.Error { error.conflict("{quotas.too_many_bookings}") }

@@ -1,6 +1,9 @@
-// The rules that every change has to pass, whichever route made it. If one is broken, nothing is
-// saved. A rule with a message is a refusal, which the caller gets as a 409. The others only fail
-// if a route has a bug, and a `proved require` proves that none has.
+// The rules that every change has to pass, whichever route made it. Each is checked on every
+// change, and if one is broken, nothing is saved. They come in three kinds:
+// - A `keeps_rule` is also proved, by the `proved require` after it, so no route can break it.
+// - A `guard_rule` with a message is a refusal, which the caller gets as a 409.
+// - A `guard_rule` without one is only checked. It fails, with a 500, if a route has a bug.
+// A `proved require` that stands alone is proved of every change, and never runs.
 import server/saved_state { Tx }
 import ./access { Role }
 import ./affected
@@ -8,8 +11,9 @@ import ./booking { Act, Booking, Reservation }
 import ./capacity { all_fits, disk_fits, has_no_negative_amounts, link_fits }
 import ./promises
 import ./quotas
+import ./routing { BookedLink }
 import ./state { Link, State }
-import ./timeline { Ledger }
+import ./timeline { Ledger, Span }
 import ./totals { space_of }
 import ./usage
 
@@ -28,12 +32,6 @@ pub fn guard_links(before: State, after: State, edit tx: Tx) {
   proved require if has_room and all_fits(before, tx.now) {
     every name: Text { link_fits(after, name, tx.now) }
   }
-
-  tx.guard_rule(
-    "the quota of links",
-    after.links.size() <= 200,
-    message: "A lab can have at most 200 links.",
-  )
 }
 
 // This compares every link, since a proof learns nothing from `all_changes` being true.
@@ -83,12 +81,6 @@ pub fn guard_disks(before: State, after: State, edit tx: Tx) {
   proved require if has_room and all_fits(before, tx.now) {
     every site: Text { disk_fits(after, site) }
   }
-
-  tx.guard_rule(
-    "the quota of disks",
-    after.disks.size() <= 200,
-    message: "A lab can have at most 200 disks.",
-  )
 }
 
 fn disks_keep_bookings(before: State, after: State, now: Moment) -> Bool {
@@ -175,6 +167,9 @@ fn all_new(before: State, after: State, rule: fn(Booking) -> Bool) -> Bool {
   })
 }
 
+// making_room.stet has a limit of its own, so that a slip there can't raise this one.
+pub const max_moves = 20
+
 // This is the one exception to the rule that a booking is never moved.
 pub fn guard_moves(before: State, after: State, edit tx: Tx) {
   are_movable = all_moves(before, after, (was, _) => {
@@ -210,7 +205,7 @@ pub fn guard_moves(before: State, after: State, edit tx: Tx) {
   kept_counted = tx.keeps_rule("every move is counted", are_counted)
   proved require kept_counted
 
-  are_few = after.bookings.total_change(before.bookings, moves_of) <= 20
+  are_few = after.bookings.total_change(before.bookings, moves_of) <= max_moves
   kept_few = tx.keeps_rule("a change moves 20 bookings at most", are_few)
   proved require kept_few
 }
@@ -370,10 +365,6 @@ fn is_complete(booking: Booking, now: Moment) -> Bool {
 pub fn guard_misses(before: State, after: State, edit tx: Tx) {
   bookings = after.bookings
 
-  are_kept = bookings.all_old_rows(before.bookings, was => was.missed is none)
-  kept_misses = tx.keeps_rule("a missed booking never changes", are_kept)
-  proved require kept_misses
-
   have_no_copy =
     bookings.all_changes(before.bookings, (_, _, now) => now?.missed is none or copies(now) == 0)
   kept_no_copy = tx.keeps_rule("a missed booking has no confirmed copy", have_no_copy)
@@ -401,7 +392,7 @@ pub fn guard_misses(before: State, after: State, edit tx: Tx) {
 pub fn guard_closing(before: State, after: State, edit tx: Tx) {
   bookings = after.bookings
 
-  // Its space may have been given to someone else since.
+  // Its space may have been given to someone else since. This also keeps a missed booking's record.
   stays_closed = bookings.all_old_rows(before.bookings, was => was.is_open())
   kept_closed = tx.keeps_rule("a closed booking never changes", stays_closed)
   proved require kept_closed
@@ -435,30 +426,37 @@ pub fn guard_closing(before: State, after: State, edit tx: Tx) {
   }
 }
 
-pub fn guard_room(before: State, after: State, edit tx: Tx) {
-  var plans = List<Reservation>()
-  _ = all_plans(before, after, reserved => {
-    plans.push(reserved)
-    true
-  })
-
-  if plans.is_empty() { return }
-  has_room =
-    fit_links(after, plans, tx.now) and plans.all(reserved => fits_disk(after, reserved, tx.now))
-  tx.guard_rule("a plan overbooks no link or disk", has_room)
+// A move needs a new booking to give way to, so no other change makes or moves a plan, or uses up
+// any of the bookings' quotas. That spares those changes from reading every open booking.
+fn adds_booking(before: State, after: State) -> Bool {
+  after.bookings.size() > before.bookings.size()
 }
 
-// A link may have been slowed since a moved booking's earlier steps, so the past is left out.
-fn fit_links(state: State, plans: [Reservation], now: Moment) -> Bool {
-  links = usage.booked_links(state)
-  Set.of(plans.flat_map(reserved => reserved.route)).all(name => {
-    link = links.get(name) else return false
-    shortages = link.ledger.shortages().filter(shortage => shortage.until > now.seconds())
-    plans.all(
-      reserved => not reserved.route.has(name)
-        or not timeline.any_overlap(shortages, reserved.steps)
-    )
+pub fn guard_room(before: State, after: State, edit tx: Tx) {
+  if not adds_booking(before, after) { return }
+  var network = Network { links: usage.booked_links(after), now: tx.now }
+  have_room = all_plans(before, after, reserved => {
+    network.has_room_for(reserved) and fits_disk(after, reserved, tx.now)
   })
+
+  tx.guard_rule("a plan overbooks no link or disk", have_room)
+}
+
+// The plans of one change mostly share their links, so each link's shortages are worked out once.
+data Network { links: Map<Text, BookedLink>, now: Moment, shortages: Map<Text, List<Span>> = Map() }
+
+// A link may have been slowed since a moved booking's earlier steps, so the past is left out.
+fn Network.has_room_for(edit self, reserved: Reservation) -> Bool {
+  for name in reserved.route {
+    if not @shortages.has(name) {
+      link = @links.get(name) else return false
+      @shortages[name] = link.ledger.shortages().filter(span => span.until > @now.seconds())
+    }
+
+    if timeline.any_overlap(@shortages[name], reserved.steps) { return false }
+  }
+
+  true
 }
 
 fn fits_disk(state: State, reserved: Reservation, now: Moment) -> Bool {
@@ -466,9 +464,15 @@ fn fits_disk(state: State, reserved: Reservation, now: Moment) -> Bool {
   not timeline.any_overlap(disk.shortages(), [reserved.hold])
 }
 
-pub fn guard_booking_quotas(before: State, after: State, edit tx: Tx) {
-  if after.bookings.size() <= before.bookings.size() { return }
-  tx.guard_rule("the quota of open bookings", quotas.are_kept(after), message: quotas.refusal)
+pub fn guard_quotas(before: State, after: State, edit tx: Tx) {
+  tx.guard_rule("the quota of links", quotas.allow_links(after), message: quotas.too_many_links)
+  tx.guard_rule("the quota of disks", quotas.allow_disks(after), message: quotas.too_many_disks)
+  if not adds_booking(before, after) { return }
+  tx.guard_rule(
+    "the quota of open bookings",
+    quotas.allow_bookings(after),
+    message: quotas.too_many_bookings,
+  )
 }
 
 pub fn guard_invitees(before: State, after: State, edit tx: Tx) {

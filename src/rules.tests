@@ -420,22 +420,23 @@ test "a missed booking has no confirmed copy, whichever came first" {
     :admin,
     20,
     state => set_copy(edit state, "first", which, by_bo_at(20)),
-  ) == "a missed booking never changes"
+  ) == "a missed booking has no confirmed copy"
 }
 
 test "who marked a booking missed, when and why, never changes" {
-  var before = lab()
-  miss = miss_at(20)
-  set_missed(edit before, miss)
-  replacement = each(
-    none,
-    some(Miss { ..miss, member: "ann" }),
-    some(miss_at(21)),
-    some(Miss { ..miss, reason: "the link was down" }),
+  // Each replacement is a mark that Bo could make now, so no other rule is broken first.
+  fair = miss_at(21)
+  (miss, replacement) = each<(Miss, Miss?)>(
+    (fair, none),
+    (Miss { ..fair, member: "ann" }, fair),
+    (miss_at(20), fair),
+    (Miss { ..fair, reason: "the link was down" }, fair),
   )
 
+  var before = lab()
+  set_missed(edit before, miss)
   expect broken_from(before, :admin, 21, state => set_missed(edit state, replacement))
-    == "a missed booking never changes"
+    == "a closed booking never changes"
 }
 
 test "a missed booking says who marked it, and when" {

@@ -60,7 +60,7 @@ pub State is saved_state.Stored {
     rules.guard_confirmations(before, after, edit tx)
     rules.guard_misses(before, after, edit tx)
     rules.guard_closing(before, after, edit tx)
-    rules.guard_booking_quotas(before, after, edit tx)
+    rules.guard_quotas(before, after, edit tx)
     rules.guard_invitees(before, after, edit tx)
 
     is_kept = bookings.all_changes(before.bookings, (_, _, now) => now is not none)
