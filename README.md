@@ -1,24 +1,55 @@
 # Footage transfer reservations
 
-An HTTP service that reserves a film lab's network links and staging disks. Given a transfer's size,
-source, destination, ready time and deadline, it finds a route, builds a stepped schedule of speeds
-around earlier bookings, and holds disk space until both backup copies should be finished. It only
-keeps the bookings, and moves no footage itself.
+The people who copy a film's daily footage share network links and a limited staging disk. This HTTP
+service reserves both for them. Given a transfer's size, source, destination, ready time and deadline,
+it finds a route, builds a stepped schedule of speeds around earlier bookings, and holds disk space
+until both backup copies should be finished. It only keeps the bookings, and moves no footage itself.
 
-## Running it
+## From an empty lab to a backed-up transfer
+
+Build the server and start it:
 
     stet build
     ADMIN_NAME=ada ADMIN_PASSWORD='a long password' tmp/main
 
 It listens on `HOST` and `PORT` (127.0.0.1:8080), and keeps its data in the folder `DATA` (data).
-Log in, describe a link and a disk, and book two terabytes:
+In another shell, log in, and describe a link and a disk:
 
+    field() { sed "s/.*\"$1\":\"\([^\"]*\)\".*/\1/"; }
     TOKEN=$(curl -s 127.0.0.1:8080/login --json '{"name":"ada","password":"a long password"}' |
-      sed 's/.*"token":"\([^"]*\)".*/\1/')
-    api() { curl -s -X "$1" "127.0.0.1:8080$2" -H "Authorization: Bearer $TOKEN" --json "$3"; }
+      field token)
+    api() { curl -s -X "$1" "127.0.0.1:8080$2" -H "Authorization: Bearer $TOKEN" --json "$3"; echo; }
 
     api PUT /links/fiber '{"from":"set","to":"lab","bytes_per_second":1000000000}'
     api PUT /disks/lab '{"capacity_bytes":8000000000000,"backup_bytes_per_second":400000000}'
+
+Book two gigabytes, and look at the plan. A ready time that has passed means now.
+
+    book_now() {
+      api POST /transfers '{"size_bytes":2000000000,"source":"set","destination":"lab",
+        "ready":"2020-01-01T00:00:00Z","deadline":"2040-01-01T00:00:00Z"}' | field id
+    }
+    ID=$(book_now)
+    api GET /transfers/$ID
+
+Its `steps` say how fast to send and when, which here is at full speed for two seconds. Its
+`backups_due` is ten seconds after its `completion`, since that's how long the two copies should take,
+one after the other. Once the footage has arrived, make each copy and confirm it:
+
+    sleep 4
+    api PUT /transfers/$ID/copies/first
+    api PUT /transfers/$ID/copies/second
+
+The last reply has `"status":"backed_up"`, and the disk space is free again. Had the copies not been
+confirmed by `backups_due`, the booking would be `overdue`. It would keep its space, and any booking
+that needed that space would be `flagged`.
+
+The commands in the rest of this page go on in the same shell, with the same link and disk.
+
+## If a deadline can't be met
+
+Book two terabytes for an evening in 2040:
+
     api POST /transfers '{"size_bytes":2000000000000,"source":"set","destination":"lab",
       "ready":"2040-05-01T20:00:00Z","deadline":"2040-05-01T21:00:00Z"}'
 
@@ -34,8 +65,11 @@ A second such transfer can't make the deadline, so it gets 409 and nothing is bo
     {"error": "too_late", "message": "no plan was found that meets the deadline",
      "earliest_completion": "2040-05-01T21:06:40Z"}
 
-If there's no completion to offer, that field is null, and the error is `no_route`, `no_disk`,
-`too_large` or `no_room`. The last usually means that overdue backups hold the disk. To retry a
+That completion isn't held for you, and can be stale a second later, so ask again with time to spare.
+If there's no completion to offer, the field is null, and the error is `no_route`, `no_disk`,
+`too_large` or `no_room`. The last usually means that overdue backups hold the disk.
+
+Near the quota of steps, a slow machine can answer 422 `over_cpu`, which saves nothing. To retry a
 request without booking twice, send an `Idempotency-Key` header, which is remembered for a day.
 
 ## Footage that can wait
@@ -87,12 +121,16 @@ Keep the camera cards, and **never confirm a copy that doesn't exist.** Two conf
 booking as `backed_up`, which can't be undone, and while it has even one it can't be marked missed.
 
 - **Before the planned completion,** delete any partial files, cancel the booking and book again.
+  Canceling frees its space at once, even while it's being sent.
 - **From then on,** it can't be canceled. Delete any partial files, ask an engineer to mark it missed,
   and then book again. Until it's marked, it holds its space, and can flag or block other bookings.
 - **If the footage did arrive, only late,** it isn't missed. Make both copies and confirm them.
 
-By marking it, the engineer says that the footage didn't arrive and that none is left on the disk:
+By marking it, the engineer says that the footage didn't arrive and that none is left on the disk.
+The command needs a booking that's past its planned completion and has no confirmed copy, so this
+makes a new one:
 
+    ID=$(book_now); sleep 4
     api POST /transfers/$ID/missed '{"reason":"cards never left the set"}'
 
 The reason is 1 to 200 characters, and not all spaces. The booking's `status` becomes `missed`, and it
@@ -105,8 +143,11 @@ confirmed, or `too_early` before the planned completion.
 
 ## If a copy was confirmed by mistake
 
-Ask an engineer to withdraw the confirmation, before anyone confirms the other copy:
+Ask an engineer to withdraw the confirmation, before anyone confirms the other copy. The command
+needs an open booking with one confirmed copy, so this makes a new one:
 
+    ID=$(book_now); sleep 4
+    api PUT /transfers/$ID/copies/first
     api DELETE /transfers/$ID/copies/first
 
 That gets 200 and the booking, as if that copy had never been confirmed, also when it wasn't. Nothing
@@ -117,15 +158,18 @@ the booking marked missed if its footage never came. A booking that's canceled, 
 ## If the backups are slow
 
 An overdue backup holds its space for all time to come, so it can block and flag bookings that are
-weeks away. An engineer who knows when the copies will be done can give them a new due time:
+weeks away. An engineer who knows when the copies will be done can give them a new due time. The
+command needs an open booking that's past its planned completion, such as the one in the last section.
+This uses GNU `date` to allow two more hours:
 
-    api POST /transfers/$ID/postpone '{"backups_due":"2040-05-02T11:22:00Z"}'
+    DUE=$(date -u -d '+2 hours' +%FT%TZ)
+    api POST /transfers/$ID/postpone "{\"backups_due\":\"$DUE\"}"
 
-The time is rounded up to a whole second. That gets 200 and the booking, which now has:
+**Check the time before you send it,** since a mistyped postponement can't be shortened. It's rounded up
+to a whole second. The reply is 200 and the booking, which now has:
 
-    "status": "backing_up", "backups_due": "2040-05-02T11:22:00Z",
-    "postponed": {"member": "…the engineer's id…", "at": "2040-05-02T01:05:12.345Z",
-                  "first_due": "2040-05-01T23:20:00Z"}
+    "status": "backing_up", "backups_due": "…the new time…",
+    "postponed": {"member": "…the engineer's id…", "at": "…now…", "first_due": "…the old time…"}
 
 Its space is reserved until then, and it's `overdue` only from then on. Flags, lists and new requests
 follow at once. Its steps, completion and `times_moved` don't change, and confirming both copies or
@@ -175,10 +219,26 @@ unless a copy is confirmed, and a link that was cut since can be overbooked with
 
 ## What's proved, and what isn't
 
-The proofs take the word of Stet's store for what its tables and indexes do. Below, "an engineer"
-includes an admin, and a booking is open until it's canceled or missed, or both copies are confirmed.
+The brief, SPEC.md, makes five promises. The first four are proved, and the last is mostly tested.
 
-**Proved of every change,** whichever route makes it:
+1. **A plan's speeds multiplied by their durations cover the whole footage.**
+2. **No link or disk is booked beyond its capacity.** For moved bookings, and for cuts to a link or a
+   disk, the proof rests on a check that's made each time. It trusts the machine's clock, and an overdue
+   backup can still leave a disk short, which is what flags are for.
+3. **An overdue backup keeps its disk space** until both copies are confirmed, or an engineer marks the
+   booking missed.
+4. **An open booking is flagged exactly if its disk is short of space** during its transfer.
+5. **A request gets a plan, or the earliest completion that could be found.** It's proved that a plan
+   meets its deadline, and that an offered completion is after it. That a plan is found when there is
+   one, and that it's the earliest, is only tested. On a large network the search can miss a long route.
+
+`stet prove` checks the proofs, and `stet test --scripts` runs the tests. The proofs take the word of
+Stet's store for what its tables and indexes do. In the detail below, "an engineer" includes an admin,
+and a booking is open until it's canceled or missed, or both copies are confirmed.
+
+### Proved of every change
+
+These hold whichever route makes the change.
 - A new or moved booking's speeds multiplied by their durations cover its size, and every step lies
   between its ready time and its deadline. A new booking never starts in the past.
 - Its route is made of stored links that lead from its source to its destination. That rests on a
@@ -211,7 +271,9 @@ includes an admin, and a booking is open until it's canceled or missed, or both 
   now and their present due time. That changes nothing else in the booking.
 - A postponed booking keeps who last postponed it and when, and when its backups were first due.
 
-**Proved of the functions that the routes call,** for any stored rows:
+### Proved of the functions that the routes call
+
+These hold for any stored rows.
 - A new plan is for the size, sites and times in the request. It fits on the disk even if the backups
   that are already overdue are never confirmed. One that goes overdue later can still flag it.
 - Booking a transfer flags nobody, whether or not it makes room, and a refused one changes nothing.
@@ -234,7 +296,9 @@ includes an admin, and a booking is open until it's canceled or missed, or both 
   completion. As no change overbooks a disk, there's at least one. Without a flag, it names none.
 - A disk never overflows if only the bookings that have room at their start go ahead.
 
-**Checked on every change,** which isn't saved unless:
+### Checked on every change
+
+These aren't proved, but a change that would break one isn't saved.
 - A new or moved booking fits beside the overdue backups.
 - No link or disk is cut below its bookings, and no link is moved from under them. That check is proved
   to let no overbooking through.
@@ -245,28 +309,31 @@ includes an admin, and a booking is open until it's canceled or missed, or both 
 The server library also lets a request about a transfer save only one change, so one request can't
 confirm both copies.
 
-**Only tested,** mostly against a model of a lab with two disks, a choice of routes and a changing
-network:
-- That a plan is found when there is one, and that it's the earliest. On small networks it's compared
-  with trying every route and start. However large the network, a new plan or an offered completion is
-  never later than the best route of one or two links would give.
+### Only tested
+
+Most of these are tested against a model of a lab with two disks, a choice of routes and a changing
+network.
+- A plan is found when there is one, and it's the earliest. On small networks it's compared with trying
+  every route and start. However large the network, a new plan or an offered completion is never later
+  than the best route of one or two links would give.
 - Longer routes have a limit. The search leaves none out until it has tried about 24,000, or fewer on
   busy links. Nine sites that are all linked to one another can reach that. It then follows only a few
   routes to each site, so it may miss a route of three links or more, and say `too_late` though that's
   in time. Once it has left one out and read 12 million changes of speed or disk space, it just goes on
   by the links that would be quickest by themselves.
-- That room is made whenever the three steps allow it, that they move no other booking, and that
-  they give the order, the new plans and the `earliest_completion` that they should.
-- That planning at the quotas takes up to about half of the second that the store allows, even if it
-  makes room. That's timed on seven shapes of network, so another could be slower. It only takes that
-  long with nearly all 200,000 steps in the way of large footage.
-- That a fair change to a link or a disk is accepted.
-- That each route hands those functions the right request, booking, reason and time.
-- The rest of each reply: the steps and times that it shows, a status such as `overdue`, which refusal
-  it gives, and which bookings are on which page of a list.
-- That data from before bookings could be missed, flexible or postponed still opens, and shows them as
-  it did, with any new fields. An invitation from before codes could be withdrawn still works.
-- That a code stops working when it's replaced, its invitee is removed, or its maker is removed or
-  demoted. Also who may invite, demote or remove a member, before and after they join.
-- Signing in, simultaneous requests, and keeping bookings, moves, confirmations, withdrawals, missed marks
-  and postponements through crashes and retries.
+- Room is made whenever the three steps allow it. They move no other booking, and give the order, the
+  new plans and the `earliest_completion` that they should.
+- Planning at the quotas takes up to about half of the second that the store allows, even if it makes
+  room. That's timed on seven shapes of network, so another could be slower. It only takes that long
+  with nearly all 200,000 steps in the way of large footage.
+- A fair change to a link or a disk is accepted.
+- Each route hands the proved functions the right request, booking, reason and time.
+- The rest of each reply is right. That covers the steps and times that it shows, a status such as
+  `overdue`, which refusal it gives, and which bookings are on which page of a list.
+- Data from before bookings could be missed, flexible or postponed still opens, and shows them as it
+  did, with any new fields. An invitation from before codes could be withdrawn still works.
+- A code stops working after a week, or when it's replaced, its invitee is removed, or its maker is
+  removed or demoted. Only the right people can invite, demote or remove a member, before and after
+  they join.
+- Signing in and out works, and so do simultaneous requests. Bookings, moves, confirmations,
+  withdrawals, missed marks and postponements are kept through crashes and retries.
