@@ -23,22 +23,24 @@ pub fn accept_invitation(name: Str, code: Str) -> Reply {
   anonymous().post("/join", form.finish())
 }
 
-// Adds a member of the crew, and logs them in.
-pub fn add_member(name: Str) -> TestClient {
-  invited = signed_in("ada").post("/members", json.object().put("name", name).finish())
-  expect accept_invitation(name, invited.text_at("code")).status() == 204
-  signed_in(name)
-}
-
 pub fn give_role(by: TestClient, id: Str, role: Role) -> Reply {
   by.put("/members/{id}/role", json.object().put("role", role.name).finish())
 }
 
-pub fn add_engineer(name: Str) -> TestClient {
-  engineer = add_member(name)
-  expect give_role(signed_in("ada"), member_id(name), :engineer).status() == 204
-  engineer
+// Adds a member, and logs them in.
+pub fn enroll(admin: TestClient, name: Str, role: Role) -> TestClient {
+  invited = admin.post("/members", json.object().put("name", name).finish())
+  expect accept_invitation(name, invited.text_at("code")).status() == 204
+  if role is not :crew {
+    expect give_role(admin, invited.text_at("id"), role).status() == 204
+  }
+
+  signed_in(name)
 }
+
+pub fn add_member(name: Str) -> TestClient { enroll(signed_in("ada"), name, :crew) }
+
+pub fn add_engineer(name: Str) -> TestClient { enroll(signed_in("ada"), name, :engineer) }
 
 pub fn put_link(client: TestClient, name: Str, from: Str, to: Str, speed: Int) -> Reply {
   form = json.object().put("from", from).put("to", to).put("bytes_per_second", speed)
